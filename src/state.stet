@@ -1,0 +1,38 @@
+// The stored data, and the rules that every change to it has to pass.
+import server/saved_state { Tx }
+import server/store
+
+pub type Role = lead | architect | planner | tower_team
+
+pub data Designer { name: Text, role: Role }
+
+pub type State {
+  pub team: store.Table<Text, Designer> = store.Table(),  // by member id
+}
+
+pub State is store.Tables
+
+pub const database = saved_state.Database<State>.new()
+
+pub fn State.is_lead(self, member_id: Str) -> Bool { @team.get(member_id)?.role == :lead }
+
+fn State.has_lead(self) -> Bool { @team.all().values().any(designer => designer.role is :lead) }
+
+pub State is saved_state.Stored {
+  keeps_members = true
+
+  fn rules(before: State, after: State, edit tx: Tx) {
+    State { team } = after  // A new table won't compile until it's listed here.
+    by_lead = before.is_lead(tx.user_id)
+
+    // A lead who is named in the server's settings is added in the change that makes their account.
+    from_settings = tx.role > 0 and tx.caller_id == ""
+    same_team = team.all_changes(before.team, (_, _, _) => false)
+    tx.guard_rule("only a lead changes the team", same_team or by_lead or from_settings)
+    tx.guard_rule(
+      "the team keeps a lead",
+      same_team or after.has_lead(),
+      message: "The team needs a lead designer. Appoint another one first.",
+    )
+  }
+}
