@@ -5,6 +5,8 @@
 // that share a wall.
 import json { Json }
 
+part proofs/geometry
+
 // On the site's grid, where x runs east and y north, within 100 km of its origin.
 pub type Coordinate = Int where -100_000_000 <= it <= 100_000_000
 
@@ -49,17 +51,43 @@ pub spec fn scaled(from: Int, to: Int, t: Fraction) -> Int { from * t.bottom + (
 
 // Returns what it would take to see over the building, or none if it isn't in the way.
 pub fn obstruction(line: Sightline, building: Building) -> Clearance? {
+  claim if result is none {
+    every t: Fraction { not touches(line, building, t) }
+  }
+
+  claim if result is not none {
+    any t: Fraction { touches(line, building, t) }
+  }
+
   span = try crossing(line.target, line.eye, building.footprint)
   rise = building.height - line.target_height
 
   // A roof that's above the target hides it with its near edge, and one below it with its far edge.
   edge = if rise >= 0 { span.near } else { span.far }
+  prove span.has(edge)
+  prove every t: Fraction {
+    if touches(line, building, t) { touches(line, building, edge) }
+  } by {
+    edge_is_blocked_too(line.eye_height - line.target_height, rise, t, edge)
+  }
+
+  prove touches(line, building, edge)
+    == ((line.eye_height - line.target_height) * edge.top <= rise * edge.bottom)
+
   if edge.top == 0 {
     return if rise >= 0 { :impossible } else { none }
   }
 
   grazing_height = line.target_height + (rise * edge.bottom).floor_div(edge.top)
   if line.eye_height <= grazing_height { :at(grazing_height + 1) } else { none }
+}
+
+// An eye sees over a building from the height that `obstruction` gives, and from no lower one.
+pub proof fn clearance_is_exact(line: Sightline, building: Building, eye_height: Height) {
+  claim if obstruction(line, building) is some(clearance) {
+    (obstruction(Sightline { ..line, eye_height }, building) is none)
+      == (clearance is :at(needed) and needed <= eye_height)
+  }
 }
 
 // A part of a line, including both its ends. `near` is the end that's nearer the target.
@@ -69,6 +97,11 @@ fn Fraction.is_before(self, other: Fraction) -> Bool { @top * other.bottom < oth
 
 // The part of a line that's over a footprint, as seen from above.
 fn crossing(from: Position, to: Position, area: Footprint) -> Span? {
+  claim if result is some(span) { is_in_order(span.near, span.far) }
+  claim every t: Fraction {
+    is_over(from, to, area, t) == (result is some(span) and span.has(t))
+  }
+
   x = try axis_crossing(from.x, to.x, area.west, area.east)
   y = try axis_crossing(from.y, to.y, area.south, area.north)
   near = if x.near.is_before(y.near) { y.near } else { x.near }
@@ -79,6 +112,9 @@ fn crossing(from: Position, to: Position, area: Footprint) -> Span? {
 // The part of a line that's between two walls, along one axis.
 fn axis_crossing(from: Coordinate, to: Coordinate, low: Coordinate, high: Coordinate) -> Span? {
   require low < high
+  claim every t: Fraction {
+    is_between(from, to, low, high, t) == (result is some(span) and span.has(t))
+  }
 
   if max(from, to) < low or high < min(from, to) { return none }
   if from == to {
