@@ -1,0 +1,82 @@
+// The things that designers edit, and how one designer's change is merged with the others' work.
+import json { Json }
+import ./geometry { Building, Height, Position }
+
+const name_bytes = ascii_set_where(c => c is 'a'..='z' | '0'..='9' | '-' | '_')
+
+pub type Name = Text
+  where 1 <= it.size <= 64 and it.bytes.all(byte => name_bytes.has(byte)),
+    "must be 1 to 64 of a-z, 0-9, - and _"
+
+pub type Surface = Text where 1 <= it.char_count() <= 80
+
+pub data Tower is Json { position: Position, eye_height: Height }
+
+// A spot on a runway or a taxiway, which `surface` names, and the tower that watches it.
+pub data Point is Json {
+  surface: Surface,
+  position: Position,
+  height: Height,
+  tower: Name,
+  required: Bool,
+}
+
+// An item as its editor last saw it, and as they want it. None means that it doesn't exist.
+pub data Delta<T> { name: Name, from: T? = none, to: T? = none }
+pub Delta<T: Json> is Json
+
+pub type Change = building(Delta<Building>) | tower(Delta<Tower>) | point(Delta<Point>)
+pub Change is Json { tag = :member("kind") }
+
+// Someone else has given a field another value, or has added or removed the item.
+pub data Conflict {}
+
+// Makes the change from `from` to `to` in a value that others have since changed to `current`.
+fn merge<T: Equal + Copy>(from: T, to: T, current: T) -> T {
+  claim fails == (to != from and current != from and current != to)
+  claim if succeeds and to != from { result == to }
+  claim if succeeds and current != from { result == current }
+
+  if current == from or current == to { return to }
+  if to != from { fail Conflict {} }
+  current
+}
+
+// Returns the same change, made to the item as it is now.
+pub fn Delta.rebased<T: Equal + Copy>(
+  self,
+  current: T?,
+  merge_fields: fn(T, T, T) -> T fails Conflict,
+) -> Delta<T> {
+  to: T? = match (@from, @to, current) {
+    (some(base), some(wanted), some(now)) => merge_fields(base, wanted, now)
+    else => merge(@from, @to, current)
+  }
+
+  Delta { name: @name, from: current, to }
+}
+
+// A footprint or a position is merged whole, since a mix of two would be one that nobody drew.
+pub fn merge_building(from: Building, to: Building, current: Building) -> Building {
+  Building {
+    footprint: merge(from.footprint, to.footprint, current.footprint),
+    height: merge(from.height, to.height, current.height),
+  }
+}
+
+pub fn merge_tower(from: Tower, to: Tower, current: Tower) -> Tower {
+  Tower {
+    position: merge(from.position, to.position, current.position),
+    eye_height: merge(from.eye_height, to.eye_height, current.eye_height),
+  }
+}
+
+pub fn merge_point(from: Point, to: Point, current: Point) -> Point {
+  Point {
+    surface: merge(from.surface, to.surface, current.surface),
+    position: merge(from.position, to.position, current.position),
+    height: merge(from.height, to.height, current.height),
+    tower: merge(from.tower, to.tower, current.tower),
+    required: merge(from.required, to.required, current.required),
+  }
+}

@@ -1,0 +1,36 @@
+fn tower(x: geometry.Coordinate, eye_height: Height) -> Tower {
+  Tower { position: Position { x, y: 0 }, eye_height }
+}
+
+fn merged(from: Tower?, to: Tower?, current: Tower?) -> Tower? {
+  Delta { name: "main", from, to }.rebased(current, merge_tower).to
+}
+
+test "changes to different fields are both kept" {
+  expect merged(tower(0, 50), tower(0, 60), tower(7, 50)) == tower(7, 60)
+  expect merged(tower(0, 50), tower(7, 50), tower(0, 60)) == tower(7, 60)
+}
+
+test "changes to one field conflict, unless they agree" {
+  expect merged(tower(0, 50), tower(0, 60), tower(0, 55)) fails Conflict {}
+  expect merged(tower(0, 50), tower(0, 60), tower(0, 60)) == tower(0, 60)
+}
+
+test "adding an item doesn't replace another of that name" {
+  expect merged(none, tower(0, 50), none) == tower(0, 50)
+  expect merged(none, tower(0, 50), tower(7, 50)) fails Conflict {}
+}
+
+test "a removal conflicts with a change, whichever is first" {
+  expect merged(tower(0, 50), none, tower(0, 50)) is none
+  expect merged(tower(0, 50), none, tower(0, 60)) fails Conflict {}
+  expect merged(tower(0, 50), tower(0, 60), none) fails Conflict {}
+}
+
+test "either designer can change every field of a point" (from: Point, to: Point) {
+  expect merge_point(from, to, from) == to and merge_point(from, from, to) == to
+}
+
+test "either designer can change every field of a building" (from: Building, to: Building) {
+  expect merge_building(from, to, from) == to and merge_building(from, from, to) == to
+}
