@@ -1,14 +1,26 @@
 // Who may do what. Every handler starts with `permit`, inside the read or the change that it
 // guards.
 import error
+import ./items { Change }
 import ./state { Designer, Role, State }
 
-pub type Action = look | manage_team
+pub type Action = look | edit_buildings | edit_points | edit_towers | manage_team
 
 table may(role: Role, action: Action) -> Bool {
-  :lead | _     => true
-  _     | :look => true
-  _     | _     => false
+  :lead       | _               => true
+  :architect  | :edit_buildings => true
+  :planner    | :edit_points    => true
+  :tower_team | :edit_towers    => true
+  _           | :look           => true
+  _           | _               => false
+}
+
+pub fn action_for(change: Change) -> Action {
+  match change {
+    :building(_) => :edit_buildings
+    :point(_) => :edit_points
+    :tower(_) => :edit_towers
+  }
 }
 
 // Anyone can sign up, so an account gives no access until a lead puts it on the team.

@@ -28,8 +28,9 @@ pub Delta<T: Json> is Json
 pub type Change = building(Delta<Building>) | tower(Delta<Tower>) | point(Delta<Point>)
 pub Change is Json { tag = :member("kind") }
 
-// Someone else has given a field another value, or has added or removed the item.
-pub data Conflict {}
+// Why a change can't be made. In a `conflict`, someone else has given the same field another value,
+// or has added or removed the item.
+pub type Refusal = conflict | unknown_tower | tower_in_use | too_many_items
 
 // Makes the change from `from` to `to` in a value that others have since changed to `current`.
 fn merge<T: Equal + Copy>(from: T, to: T, current: T) -> T {
@@ -38,7 +39,7 @@ fn merge<T: Equal + Copy>(from: T, to: T, current: T) -> T {
   claim if succeeds and current != from { result == current }
 
   if current == from or current == to { return to }
-  if to != from { fail Conflict {} }
+  if to != from { fail Refusal.conflict }
   current
 }
 
@@ -46,7 +47,7 @@ fn merge<T: Equal + Copy>(from: T, to: T, current: T) -> T {
 pub fn Delta.rebased<T: Equal + Copy>(
   self,
   current: T?,
-  merge_fields: fn(T, T, T) -> T fails Conflict,
+  merge_fields: fn(T, T, T) -> T fails Refusal,
 ) -> Delta<T> {
   to: T? = match (@from, @to, current) {
     (some(base), some(wanted), some(now)) => merge_fields(base, wanted, now)

@@ -12,19 +12,19 @@ test "changes to different fields are both kept" {
 }
 
 test "changes to one field conflict, unless they agree" {
-  expect merged(tower(0, 50), tower(0, 60), tower(0, 55)) fails Conflict {}
+  expect merged(tower(0, 50), tower(0, 60), tower(0, 55)) fails :conflict
   expect merged(tower(0, 50), tower(0, 60), tower(0, 60)) == tower(0, 60)
 }
 
 test "adding an item doesn't replace another of that name" {
   expect merged(none, tower(0, 50), none) == tower(0, 50)
-  expect merged(none, tower(0, 50), tower(7, 50)) fails Conflict {}
+  expect merged(none, tower(0, 50), tower(7, 50)) fails :conflict
 }
 
 test "a removal conflicts with a change, whichever is first" {
   expect merged(tower(0, 50), none, tower(0, 50)) is none
-  expect merged(tower(0, 50), none, tower(0, 60)) fails Conflict {}
-  expect merged(tower(0, 50), tower(0, 60), none) fails Conflict {}
+  expect merged(tower(0, 50), none, tower(0, 60)) fails :conflict
+  expect merged(tower(0, 50), tower(0, 60), none) fails :conflict
 }
 
 test "either designer can change every field of a point" (from: Point, to: Point) {

@@ -10,12 +10,16 @@ import server/http
 import server/members
 import server/saved_state
 import ./accounts
+import ./edits
 import ./state { database, Designer }
 import ./team
+import ./views
 
 fn add_routes(edit router: http.Router<Text>) {
   accounts.add_routes(edit router)
   team.add_routes(edit router)
+  edits.add_routes(edit router)
+  views.add_routes(edit router)
   router.health("/healthz", () => true)
 }
 

@@ -3,6 +3,9 @@ import json
 import server/access_test { Customer }
 import server/request_search
 import server/scenarios { Reply, TestClient, anonymous, as_user, kill, start }
+import ./items { Change }
+import ./samples { block, point, set_building, set_point, set_tower, tower }
+import ./geometry
 
 with scenarios
 
@@ -81,11 +84,77 @@ test "a lost lead is replaced by naming a new one in the settings" {
   })
 }
 
+fn submit(designer: TestClient, change: Change) -> Reply {
+  designer.post("/edits", json.encode(change))
+}
+
+data Airport { lea: TestClient, ada: TestClient, pat: TestClient, tom: TestClient }
+
+// An eye at 50 sees the threshold over a hangar of 20, and would down to 41.
+fn open_airport() -> Airport {
+  lea = log_in("lea")
+  ada = hire(lea, "ada", "architect")
+  pat = hire(lea, "pat", "planner")
+  tom = hire(lea, "tom", "tower_team")
+  expect submit(tom, set_tower(none, tower(50))).status() == 201
+  expect submit(pat, set_point("threshold", none, point(1000))).status() == 201
+  expect submit(ada, set_building("hangar", none, block(500, 20))).status() == 201
+  Airport { lea, ada, pat, tom }
+}
+
+fn raise_hangar(height: geometry.Height) -> Change {
+  set_building("hangar", block(500, 20), block(500, height))
+}
+
+test "each team edits only its own kind of item" {
+  with_server(() => {
+    Airport { ada, pat, tom, .. } = open_airport()
+    for other in [pat, tom] { expect submit(other, raise_hangar(21)).status() == 403 }
+    for other in [ada, pat] {
+      expect submit(other, set_tower(tower(50), tower(51))).status() == 403
+    }
+
+    for other in [ada, tom] {
+      expect submit(other, set_point("threshold", point(1000), none)).status() == 403
+    }
+  })
+}
+
+test "two architects' changes to one building are merged, and a clash is refused" {
+  with_server(() => {
+    Airport { lea, ada, .. } = open_airport()
+    abe = hire(lea, "abe", "architect")
+    expect submit(ada, raise_hangar(22)).status() == 201
+    expect submit(abe, set_building("hangar", block(500, 20), block(400, 20))).status() == 201
+    expect submit(abe, raise_hangar(21)).text_at("error") == "conflict"
+    expect abe.get("/model").json_at("buildings.hangar") == json.encode(block(400, 22))
+  })
+}
+
+test "a malformed edit is refused" {
+  with_server(() => {
+    lea = log_in("lea")
+    valid = json.encode(set_building("shed", none, block(500, 20)))
+    for (good, bad) in [
+      ("450", "500"),
+      ("20", "10000001"),
+      ("20", "20.5"),
+      ("shed", "A b"),
+      (`"to"`, `"too"`),
+    ] {
+      expect lea.post("/edits", valid.replace(good, bad)).status() == 400
+    }
+  })
+}
+
 // The next two tests find each route by themselves. If one of them can't make a request work, send
 // that route one here.
 fn set_up_team(name: Str) -> Customer {
   (lead, outsider) = (log_in("lea"), sign_up(name))
   architect = hire(lead, "{name}_architect", "architect")
+  _ = submit(lead, set_tower(none, tower(50)))
+  _ = submit(lead, set_point("{name}-point", none, point(1000)))
+  _ = submit(architect, set_building("{name}-shed", none, block(500, 20)))
   Customer {
     people: [lead, architect, outsider],
     refused: [

@@ -1,0 +1,68 @@
+// The airport's buildings, towers and points, each with the edit that last changed it.
+import json { Json }
+import server/store
+import ./geometry { Building }
+import ./items { Change, Delta, Point, Refusal, Tower }
+
+pub const max_buildings = 2_000
+pub const max_towers = 100
+pub const max_points = 5_000
+
+// An edit's id, and the name of the designer who made it.
+pub data Stamp is Json { edit_id: Text, author: Text }
+
+pub data Stamped<T> { item: T, last_change: Stamp }
+
+// Each table is by name.
+pub type Layout {
+  pub readonly buildings: store.Table<Text, Stamped<Building>> = store.Table(),
+  pub readonly towers: store.Table<Text, Stamped<Tower>> = store.Table(),
+  pub readonly points: store.Table<Text, Stamped<Point>> = store.Table(),
+}
+
+pub Layout is store.Tables
+
+pub fn Layout.new() -> Layout { Layout {} }
+
+// Merges a change with what others have done since its author looked. Returns the change as it was
+// made, which is from the item as it stood.
+pub fn Layout.apply(edit self, change: Change, stamp: Stamp) -> Change {
+  match change {
+    :building(wanted) => {
+      made = wanted.rebased(@buildings.get(wanted.name)?.item, items.merge_building)
+      save(edit @buildings, made, stamp, max_buildings)
+      :building(made)
+    }
+    :tower(wanted) => {
+      made = wanted.rebased(@towers.get(wanted.name)?.item, items.merge_tower)
+      if made.to is none and not @watched_by(made.name).is_empty() { fail Refusal.tower_in_use }
+      save(edit @towers, made, stamp, max_towers)
+      :tower(made)
+    }
+    :point(wanted) => {
+      made = wanted.rebased(@points.get(wanted.name)?.item, items.merge_point)
+      if made.to is some(point) and not @towers.has(point.tower) { fail Refusal.unknown_tower }
+      save(edit @points, made, stamp, max_points)
+      :point(made)
+    }
+  }
+}
+
+fn save<T: Equal + Copy + Owned>(
+  edit rows: store.Table<Text, Stamped<T>>,
+  made: Delta<T>,
+  stamp: Stamp,
+  limit: Int,
+) {
+  if made.to == made.from { return }  // Repeating a colleague's change doesn't make it yours.
+  item = made.to else return rows.remove(made.name)
+  if made.from is none and rows.size() >= limit { fail Refusal.too_many_items }
+  rows.put(made.name, Stamped { item, last_change: stamp })
+}
+
+// The names of the points that a tower watches.
+pub fn Layout.watched_by(self, tower: Str) -> List<Text> {
+  @points.all()
+    .keys()
+    .filter(name => @points.get(name) is some(point) and point.item.tower == tower)
+}
