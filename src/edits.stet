@@ -13,7 +13,8 @@ fn submit(caller: SignedIn<Text>, request: Request, change: Change) -> Response 
   database.write(request, caller, (state, tx) => {
     access.permit(state, tx.user_id, access.action_for(change))
     stamp = Stamp { edit_id: tx.new_id(), author: access.designer(state, tx.user_id).name }
-    made = state.layout.apply(change, stamp) catch refusal { fail explain(refusal) }
+    (model, made) = state.model.with_change(change, stamp) catch refusal { fail explain(refusal) }
+    state.model = model
     http.json_of(201, made)
   })
 }
@@ -24,6 +25,7 @@ fn explain(refusal: Refusal) -> error.Error {
     :unknown_tower => "The point's tower isn't in the model."
     :tower_in_use => "The tower still watches some points."
     :too_many_items => "The model has no room for another item of this kind."
+    :too_many_obstructions => "That would leave more obstructions than the model has room for."
   }
 
   error.conflict(reason, code: "{refusal}")

@@ -1,7 +1,7 @@
 // The airport's buildings, towers and points, each with the edit that last changed it.
 import json { Json }
 import server/store
-import ./geometry { Building }
+import ./geometry { Building, Sightline }
 import ./items { Change, Delta, Point, Refusal, Tower }
 
 pub const max_buildings = 2_000
@@ -24,23 +24,39 @@ pub Layout is store.Tables
 
 pub fn Layout.new() -> Layout { Layout {} }
 
+pub fn Layout.building(self, name: Str) -> Building? { @buildings.get(name)?.item }
+pub fn Layout.tower(self, name: Str) -> Tower? { @towers.get(name)?.item }
+pub fn Layout.point(self, name: Str) -> Point? { @points.get(name)?.item }
+
+// The line to a point from the eye in its tower.
+pub fn Layout.sightline(self, point_name: Str) -> Sightline? {
+  point = try @point(point_name)
+  tower = try @tower(point.tower)
+  Sightline {
+    eye: tower.position,
+    eye_height: tower.eye_height,
+    target: point.position,
+    target_height: point.height,
+  }
+}
+
 // Merges a change with what others have done since its author looked. Returns the change as it was
 // made, which is from the item as it stood.
 pub fn Layout.apply(edit self, change: Change, stamp: Stamp) -> Change {
   match change {
     :building(wanted) => {
-      made = wanted.rebased(@buildings.get(wanted.name)?.item, items.merge_building)
+      made = wanted.rebased(@building(wanted.name), items.merge_building)
       save(edit @buildings, made, stamp, max_buildings)
       :building(made)
     }
     :tower(wanted) => {
-      made = wanted.rebased(@towers.get(wanted.name)?.item, items.merge_tower)
+      made = wanted.rebased(@tower(wanted.name), items.merge_tower)
       if made.to is none and not @watched_by(made.name).is_empty() { fail Refusal.tower_in_use }
       save(edit @towers, made, stamp, max_towers)
       :tower(made)
     }
     :point(wanted) => {
-      made = wanted.rebased(@points.get(wanted.name)?.item, items.merge_point)
+      made = wanted.rebased(@point(wanted.name), items.merge_point)
       if made.to is some(point) and not @towers.has(point.tower) { fail Refusal.unknown_tower }
       save(edit @points, made, stamp, max_points)
       :point(made)
@@ -62,7 +78,5 @@ fn save<T: Equal + Copy + Owned>(
 
 // The names of the points that a tower watches.
 pub fn Layout.watched_by(self, tower: Str) -> List<Text> {
-  @points.all()
-    .keys()
-    .filter(name => @points.get(name) is some(point) and point.item.tower == tower)
+  @points.all().keys().filter(name => @point(name) is some(point) and point.tower == tower)
 }

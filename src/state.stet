@@ -1,7 +1,7 @@
 // The stored data, and the rules that every change to it has to pass.
 import server/saved_state { Tx }
 import server/store
-import ./layout { Layout }
+import ./model { Model }
 
 pub type Role = lead | architect | planner | tower_team
 
@@ -9,7 +9,7 @@ pub data Designer { name: Text, role: Role }
 
 pub type State {
   pub team: store.Table<Text, Designer> = store.Table(),  // by member id
-  pub layout: Layout = Layout(),
+  pub model: Model = Model(),
 }
 
 pub State is store.Tables
@@ -24,7 +24,7 @@ pub State is saved_state.Stored {
   keeps_members = true
 
   fn rules(before: State, after: State, edit tx: Tx) {
-    State { team, layout: _ } = after  // A new table won't compile until it's listed here.
+    State { team, model: _ } = after  // A new table won't compile until it's listed here.
     by_lead = before.is_lead(tx.user_id)
 
     // A lead who is named in the server's settings is added in the change that makes their account.

@@ -21,7 +21,7 @@ data ModelReply is Json {
 fn show_model(caller: SignedIn<Text>, request: Request) -> ModelReply {
   database.read(request, state => {
     access.permit(state, caller.id, :look)
-    layout = state.layout
+    layout = state.model.layout
     ModelReply {
       buildings: by_name(layout.buildings),
       towers: by_name(layout.towers),

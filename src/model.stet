@@ -1,0 +1,96 @@
+// The layout, together with every obstruction in it. An edit retraces only the sightlines that it
+// can affect.
+import server/store
+import ./geometry { Building, Clearance, Sightline }
+import ./items { Change, Refusal }
+import ./layout { Layout, Stamp }
+
+pub const max_obstructions = 25_000
+
+// A building that's in the way of a point. `cause` is the edit that put it in the way.
+pub data Obstruction { clearance: Clearance, cause: Stamp }
+
+pub type Model {
+  pub readonly layout: Layout = Layout(),
+  // By the point's name, and then the building's.
+  pub readonly obstructions: store.Table<(Text, Text), Obstruction> = store.Table(),
+}
+
+pub Model is store.Tables
+
+pub fn Model.new() -> Model { Model {} }
+
+// Returns the model as a change would leave it, and the change as it was merged. This model stays
+// as it is, so the caller can compare the two. Copies of a table share their rows.
+pub fn Model.with_change(self, change: Change, stamp: Stamp) -> (Model, Change) {
+  var layout = copy @layout, obstructions = copy @obstructions
+  made = layout.apply(change, stamp)
+  (points, buildings) = affected(layout, made)
+  retrace(edit obstructions, @layout, layout, points, buildings, stamp)
+  if obstructions.size() > max_obstructions { fail Refusal.too_many_obstructions }
+  (Model { layout, obstructions }, made)
+}
+
+// The points whose sightlines a change can affect, and the buildings to trace them against.
+fn affected(layout: Layout, change: Change) -> (List<Text>, List<Text>) {
+  match change {
+    :building(building) => (layout.points.all().keys(), [building.name])
+    :tower(tower) => (layout.watched_by(tower.name), layout.buildings.all().keys())
+    :point(point) => ([point.name], layout.buildings.all().keys())
+  }
+}
+
+// A building before and after a change.
+data Versions { name: Text, was: Building?, now: Building? }
+
+fn retrace(
+  edit obstructions: store.Table<(Text, Text), Obstruction>,
+  before: Layout,
+  after: Layout,
+  points: [Text],
+  buildings: [Text],
+  stamp: Stamp,
+) {
+  boxes =
+    buildings.map(name => Versions { name, was: before.building(name), now: after.building(name) })
+  for point in points {
+    retrace_point(
+      edit obstructions,
+      point,
+      before.sightline(point),
+      after.sightline(point),
+      boxes,
+      stamp,
+    )
+
+    // Give up early once it would be over the limit even if every old obstruction were cleared.
+    if obstructions.size() > 2 * max_obstructions { fail Refusal.too_many_obstructions }
+  }
+}
+
+fn retrace_point(
+  edit obstructions: store.Table<(Text, Text), Obstruction>,
+  point: Str,
+  was: Sightline?,
+  now: Sightline?,
+  boxes: [Versions],
+  stamp: Stamp,
+) {
+  for box in boxes {
+    // Tracing the old line again is much quicker than looking its answer up.
+    found = trace_line(now, box.now)
+    if found == trace_line(was, box.was) { continue }
+
+    key: (Text, Text) = (point, box.name)
+    if found is some(clearance) {
+      cause = obstructions.get(key)?.cause else stamp
+      obstructions.put(key, Obstruction { clearance, cause })
+    } else {
+      obstructions.remove(key)
+    }
+  }
+}
+
+fn trace_line(line: Sightline?, building: Building?) -> Clearance? {
+  geometry.obstruction(try line, try building)
+}

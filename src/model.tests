@@ -1,0 +1,67 @@
+import ./samples { block, by, point, set_building, set_point, set_tower, Step, tower }
+
+fn Model.make(edit self, author: Str, change: Change) { self = @with_change(change, by(author)).0 }
+
+fn Model.clearances(self) -> List<(Text, Text, Clearance)> {
+  @obstructions.all().to_list().map(((key, row)) => (key.0, key.1, row.clearance))
+}
+
+test "buildings behind the first are found, each with the edit that put it in the way" {
+  var model = Model()
+  model.make("tom", set_tower(none, tower(50)))
+  model.make("pat", set_point("p", none, point(1000)))
+  model.make("ada", set_building("hangar", none, block(500, 20)))
+  model.make("abe", set_building("terminal", none, block(200, 48)))
+  expect model.clearances() == [("p", "terminal", :at(61))]
+
+  model.make("tom", set_tower(tower(50), tower(40)))
+  model.make("ada", set_building("terminal", block(200, 48), block(200, 40)))
+  expect model.clearances() == [("p", "hangar", :at(41)), ("p", "terminal", :at(51))]
+  expect model.obstructions.all().values().map(row => row.cause.author) == ["tom", "abe"]
+
+  model.make("ada", set_building("terminal", block(200, 40), none))
+  expect model.clearances() == [("p", "hangar", :at(41))]
+}
+
+test "after any edits, the obstructions are those of a complete recheck" (steps: List<Step>) {
+  var model = Model()
+  model.make("tom", set_tower(none, tower(50)))
+  for step in steps {
+    model.make("ada", step.change(model.layout)) catch :unknown_tower | :tower_in_use {}
+
+    var rechecked = List<(Text, Text, Clearance)>()
+    for (point_name, stored) in model.layout.points.all().to_list() {
+      target = stored.item
+      eye = model.layout.towers.get(target.tower)?.item else panic("a point has no tower")
+      line = Sightline {
+        eye: eye.position,
+        eye_height: eye.eye_height,
+        target: target.position,
+        target_height: target.height,
+      }
+
+      for (name, building) in model.layout.buildings.all().to_list() {
+        if geometry.obstruction(line, building.item) is some(clearance) {
+          rechecked.push((point_name, name, clearance))
+        }
+      }
+    }
+
+    expect model.clearances() == rechecked
+  }
+}
+
+test "an edit is refused if it would leave more than 25,000 obstructions" {
+  var model = Model()
+  model.make("tom", set_tower(none, tower(50)))
+  for i in 0..250 { model.make("pat", set_point("p{i}", none, point(1000))) }
+  for i in 0..100 {
+    model.make("ada", set_building("b{i}", none, block(500, 30)))
+  }
+
+  expect model.obstructions.size() == 25_000
+  expect model.make("ada", set_building("more", none, block(500, 30))) fails :too_many_obstructions
+
+  model.make("tom", set_tower(tower(50), tower(61)))
+  expect model.obstructions.size() == 0
+}
