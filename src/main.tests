@@ -147,6 +147,22 @@ test "a malformed edit is refused" {
   })
 }
 
+test "hidden points are listed with whoever hid them, and outlast a crash" {
+  with_server(() => {
+    Airport { ada, pat, .. } = open_airport()
+    _ = submit(pat, set_point("apron", none, items.Point { ..point(300), required: false }))
+    expect pat.get("/hidden").body == `{"hidden":[]}`
+    expect submit(ada, set_building("shed", none, block(200, 20))).status() == 201
+
+    kill()
+    start([])
+    listed = pat.get("/hidden")
+    expect listed.int_at("hidden.size") == 1 and listed.text_at("hidden.0.point") == "apron"
+    expect listed.int_at("hidden.0.eye_height_needed") == 61
+    expect listed.text_at("hidden.0.blocked_by.0.caused_by.author") == "ada"
+  })
+}
+
 // The next two tests find each route by themselves. If one of them can't make a request work, send
 // that route one here.
 fn set_up_team(name: Str) -> Customer {

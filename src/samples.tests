@@ -2,6 +2,7 @@
 import ./geometry { Building, Coordinate, Footprint, Height, Position }
 import ./items { Change, Delta, Name, Point, Tower }
 import ./layout { Layout, Stamp }
+import ./model { Model }
 
 pub fn tower(eye_height: Height) -> Tower {
   Tower { position: Position { x: 0, y: 0 }, eye_height }
@@ -35,6 +36,17 @@ pub fn set_building(name: Name, from: Building?, to: Building?) -> Change {
 }
 
 pub fn by(author: Str) -> Stamp { Stamp { edit_id: "edit of {author}", author } }
+
+pub fn edited(model: Model, author: Str, change: Change) -> Model {
+  model.with_change(change, by(author)).0
+}
+
+// An eye at 50 sees the threshold over a hangar of 20, and would down to 41.
+pub fn small_airport() -> Model {
+  var model = edited(Model(), "tom", set_tower(none, tower(50)))
+  model = edited(model, "pat", set_point("threshold", none, point(1000)))
+  edited(model, "ada", set_building("hangar", none, block(500, 20)))
+}
 
 pub type Few = Int where 0 <= it <= 2
 pub type Level = Int where 0 <= it <= 6

@@ -5,11 +5,15 @@ import server/store
 import server/verbs { Verbs }
 import ./access
 import ./geometry { Building }
+import ./hidden { HiddenPoint }
 import ./items { Point, Tower }
 import ./layout { Stamped }
 import ./state { database }
 
-pub fn add_routes(edit router: http.Router<Text>) { router.read("GET /model", show_model) }
+pub fn add_routes(edit router: http.Router<Text>) {
+  router.read("GET /model", show_model)
+  router.read("GET /hidden", show_hidden)
+}
 
 // Each item is in the form that an edit's `from` takes.
 data ModelReply is Json {
@@ -32,4 +36,13 @@ fn show_model(caller: SignedIn<Text>, request: Request) -> ModelReply {
 
 fn by_name<T: Copy + Owned>(rows: store.Table<Text, Stamped<T>>) -> Map<Text, T> {
   Map.of(rows.all().to_list(), ((name, row)) => (name, row.item))
+}
+
+data HiddenReply is Json { hidden: List<HiddenPoint> }
+
+fn show_hidden(caller: SignedIn<Text>, request: Request) -> HiddenReply {
+  database.read(request, state => {
+    access.permit(state, caller.id, :look)
+    HiddenReply { hidden: hidden.list(state.model) }
+  })
 }
