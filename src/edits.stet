@@ -1,21 +1,51 @@
 // The routes for editing the model.
 import error
+import json { Json }
 import server/http { Request, Response, SignedIn }
 import server/verbs { Verbs }
 import ./access
+import ./hidden { HiddenPoint }
 import ./items { Change, Refusal }
 import ./layout { Stamp }
-import ./state { database }
+import ./state { database, Edit, Status }
+import ./workflow { Review }
 
 pub fn add_routes(edit router: http.Router<Text>) { router.write("POST /edits", submit) }
 
+data EditReply is Json {
+  id: Text,
+  author: Text,
+  submitted_at: Moment,
+  status: Status,
+  change: Change,
+  hid: List<Text>,
+  would_hide: List<HiddenPoint>? = none,
+}
+
+fn reply_for(id: Str, record: Edit) -> EditReply {
+  Edit { author, submitted_at, status, change, hid } = record
+  EditReply { id, author, submitted_at, status, change, hid }
+}
+
+fn EditReply.with_review(self, review: Review) -> EditReply {
+  EditReply { ..self, change: review.change, would_hide: review.would_hide }
+}
+
+// The check and the save are one change to the store, so each edit is checked with all before it.
 fn submit(caller: SignedIn<Text>, request: Request, change: Change) -> Response {
   database.write(request, caller, (state, tx) => {
     access.permit(state, tx.user_id, access.action_for(change))
     stamp = Stamp { edit_id: tx.new_id(), author: access.designer(state, tx.user_id).name }
-    (model, made) = state.model.with_change(change, stamp) catch refusal { fail explain(refusal) }
-    state.model = model
-    http.json_of(201, made)
+    review = workflow.submit(edit state, change, stamp, tx.now) catch refusal {
+      fail explain(refusal)
+    }
+
+    reply = reply_for(stamp.edit_id, error.found(state.edits.get(stamp.edit_id)))
+    if review is some(found) {
+      http.json_of(202, reply.with_review(found))
+    } else {
+      http.json_of(201, reply)
+    }
   })
 }
 

@@ -37,7 +37,11 @@ pub fn list(model: Model) -> List<HiddenPoint> {
 
 // Describes each point that one of these obstructions hides, with all that's in its way.
 pub fn describe_all(model: Model, obstructions: [(Text, Text)]) -> List<HiddenPoint> {
-  Set.of(obstructions.map(((point, _)) => point)).map(point => describe(model, point))
+  points_of(obstructions).map(point => describe(model, point))
+}
+
+pub fn points_of(obstructions: [(Text, Text)]) -> List<Text> {
+  Set.of(obstructions.map(((point, _)) => point)).keys()
 }
 
 fn describe(model: Model, name: Str) -> HiddenPoint {

@@ -28,6 +28,8 @@ pub fn Layout.building(self, name: Str) -> Building? { @buildings.get(name)?.ite
 pub fn Layout.tower(self, name: Str) -> Tower? { @towers.get(name)?.item }
 pub fn Layout.point(self, name: Str) -> Point? { @points.get(name)?.item }
 
+pub fn Layout.is_required(self, point_name: Str) -> Bool { @point(point_name)?.required == true }
+
 // The line to a point from the eye in its tower.
 pub fn Layout.sightline(self, point_name: Str) -> Sightline? {
   point = try @point(point_name)

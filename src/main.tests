@@ -1,5 +1,6 @@
 // These tests run the real server on a simulated network, disk and clock.
 import json
+import tasks
 import server/access_test { Customer }
 import server/request_search
 import server/scenarios { Reply, TestClient, anonymous, as_user, kill, start }
@@ -160,6 +161,29 @@ test "hidden points are listed with whoever hid them, and outlast a crash" {
     expect listed.int_at("hidden.size") == 1 and listed.text_at("hidden.0.point") == "apron"
     expect listed.int_at("hidden.0.eye_height_needed") == 61
     expect listed.text_at("hidden.0.blocked_by.0.caused_by.author") == "ada"
+  })
+}
+
+test "an edit that hides a required point is held, with its blockers and the eye height needed" {
+  with_server(() => {
+    Airport { ada, .. } = open_airport()
+    held = submit(ada, raise_hangar(30))
+    expect held.status() == 202 and held.text_at("status") == "held"
+    expect held.text_at("would_hide.0.point") == "threshold"
+    expect held.text_at("would_hide.0.blocked_by.0.building") == "hangar"
+    expect held.int_at("would_hide.0.eye_height_needed") == 61
+    expect ada.get("/model").int_at("buildings.hangar.height") == 20
+  })
+}
+
+test "of a lowered tower and a raised building that arrive at once, exactly one is held" {
+  with_server(() => {
+    Airport { ada, tom, .. } = open_airport()
+    edits = [(tom, set_tower(tower(50), tower(45))), (ada, raise_hangar(24))]
+    statuses =
+      simulate(only: [], () => tasks.map_index(2, i => submit(edits[i].0, edits[i].1).status()))
+    expect statuses.has(201) and statuses.has(202)
+    expect ada.get("/hidden").int_at("hidden.size") == 0
   })
 }
 

@@ -1,15 +1,27 @@
 // The stored data, and the rules that every change to it has to pass.
 import server/saved_state { Tx }
 import server/store
+import ./items { Change }
 import ./model { Model }
 
 pub type Role = lead | architect | planner | tower_team
 
 pub data Designer { name: Text, role: Role }
 
+pub type Status = applied | held
+
+pub data Edit {
+  author: Text,
+  submitted_at: Moment,
+  change: Change,
+  status: Status,
+  hid: List<Text> = [],  // the points that it hid, or hid further, as it went into the model
+}
+
 pub type State {
   pub team: store.Table<Text, Designer> = store.Table(),  // by member id
   pub model: Model = Model(),
+  pub edits: store.Table<Text, Edit> = store.Table(),  // by id, so oldest first
 }
 
 pub State is store.Tables
@@ -24,7 +36,7 @@ pub State is saved_state.Stored {
   keeps_members = true
 
   fn rules(before: State, after: State, edit tx: Tx) {
-    State { team, model: _ } = after  // A new table won't compile until it's listed here.
+    State { team, model: _, edits: _ } = after  // A new table won't compile until it's listed here.
     by_lead = before.is_lead(tx.user_id)
 
     // A lead who is named in the server's settings is added in the change that makes their account.

@@ -1,0 +1,28 @@
+// The life of an edit. It goes into the model at once, unless it would hide a required point.
+import ./hidden { HiddenPoint }
+import ./items { Change }
+import ./layout { Stamp }
+import ./state { Edit, State }
+import ./trial { Trial }
+
+// What a held edit would do to the model as it stands.
+pub data Review { change: Change, would_hide: List<HiddenPoint> }
+
+fn review_of(tried: Trial) -> Review {
+  Review { change: tried.change, would_hide: hidden.describe_all(tried.model, tried.worsened) }
+}
+
+// Records a new edit, and applies or holds it. Returns its review if it's held.
+pub fn submit(edit state: State, change: Change, stamp: Stamp, now: Moment) -> Review? {
+  tried = trial.run(state.model, change, stamp)
+  record = Edit { author: stamp.author, submitted_at: now, change: tried.change, status: :held }
+  if tried.needs_approval() {
+    state.edits.insert(stamp.edit_id, record)
+    return review_of(tried)
+  }
+
+  hid = hidden.points_of(tried.worsened)
+  state.edits.insert(stamp.edit_id, Edit { ..record, status: :applied, hid })
+  state.model = tried.model
+  none
+}
