@@ -10,7 +10,11 @@ import ./layout { Stamp }
 import ./state { database, Edit, Status }
 import ./workflow { Review }
 
-pub fn add_routes(edit router: http.Router<Text>) { router.write("POST /edits", submit) }
+pub fn add_routes(edit router: http.Router<Text>) {
+  router.write("POST /edits", submit)
+  router.read("GET /edits", list)
+  router.read("GET /edits/:id", show)
+}
 
 data EditReply is Json {
   id: Text,
@@ -20,6 +24,7 @@ data EditReply is Json {
   change: Change,
   hid: List<Text>,
   would_hide: List<HiddenPoint>? = none,
+  refusal: Refusal? = none,  // why a held edit couldn't go into the model as it stands
 }
 
 fn reply_for(id: Str, record: Edit) -> EditReply {
@@ -49,6 +54,37 @@ fn submit(caller: SignedIn<Text>, request: Request, change: Change) -> Response 
   })
 }
 
+type PageSize = Int where 1 <= it <= 200
+data Wanted is http.Query { status: Status? = none, from: Text = "", limit: PageSize = 50 }
+data EditsReply is Json { edits: List<EditReply>, next: Text? }
+
+fn list(caller: SignedIn<Text>, request: Request, wanted: Wanted) -> EditsReply {
+  database.read(request, state => {
+    access.permit(state, caller.id, :look)
+    page = if wanted.status is some(status) {
+      state.edits
+        .all_with_key(it => it.status, status.name)
+        .reversed()
+        .page(wanted.from, wanted.limit, (id, record) => reply_for(id, record))
+    } else {
+      state.edits.all()
+        .reversed()
+        .page(wanted.from, wanted.limit, (id, record) => reply_for(id, record))
+    }
+
+    EditsReply { edits: page.items, next: page.next }
+  })
+}
+
+fn show(caller: SignedIn<Text>, request: Request, id: Str) -> EditReply {
+  database.read(request, state => {
+    access.permit(state, caller.id, :look)
+    reply = reply_for(id, error.found(state.edits.get(id)))
+    if reply.status is not :held { return reply }
+    reply.with_review(workflow.review(state, id)) catch refusal { EditReply { ..reply, refusal } }
+  })
+}
+
 fn explain(refusal: Refusal) -> error.Error {
   reason: error.Sentence = match refusal {
     :conflict => "The item is no longer as `from` has it, and the changes can't be merged."
@@ -56,6 +92,7 @@ fn explain(refusal: Refusal) -> error.Error {
     :tower_in_use => "The tower still watches some points."
     :too_many_items => "The model has no room for another item of this kind."
     :too_many_obstructions => "That would leave more obstructions than the model has room for."
+    :not_held => "The edit isn't waiting for a decision."
   }
 
   error.conflict(reason, code: "{refusal}")

@@ -30,7 +30,13 @@ pub Change is Json { tag = :member("kind") }
 
 // Why a change can't be made. In a `conflict`, someone else has given the same field another value,
 // or has added or removed the item.
-pub type Refusal = conflict | unknown_tower | tower_in_use | too_many_items | too_many_obstructions
+pub type Refusal =
+  | conflict
+  | unknown_tower
+  | tower_in_use
+  | too_many_items
+  | too_many_obstructions
+  | not_held
 
 // Makes the change from `from` to `to` in a value that others have since changed to `current`.
 fn merge<T: Equal + Copy>(from: T, to: T, current: T) -> T {

@@ -187,6 +187,35 @@ test "of a lowered tower and a raised building that arrive at once, exactly one 
   })
 }
 
+test "a held edit is shown against the model as it stands" {
+  with_server(() => {
+    Airport { lea, ada, tom, .. } = open_airport()
+    id = submit(ada, raise_hangar(30)).text_at("id")
+    expect lea.get("/edits/{id}").int_at("would_hide.size") == 1
+
+    _ = submit(tom, set_tower(tower(50), tower(61)))
+    expect lea.get("/edits/{id}").int_at("would_hide.size") == 0
+
+    _ = submit(ada, raise_hangar(21))
+    expect lea.get("/edits/{id}").text_at("refusal") == "conflict"
+    expect lea.get("/edits/unknown").status() == 404
+  })
+}
+
+test "edits are listed newest first, in pages or by status" {
+  with_server(() => {
+    Airport { lea, ada, .. } = open_airport()
+    id = submit(ada, raise_hangar(30)).text_at("id")
+    held = lea.get("/edits?status=held")
+    expect held.int_at("edits.size") == 1 and held.text_at("edits.0.id") == id
+
+    first = lea.get("/edits?limit=3")
+    rest = lea.get("/edits?from={first.text_at("next")}")
+    expect first.text_at("edits.0.id") == id
+    expect rest.int_at("edits.size") == 1 and rest.text_at("edits.0.author") == "tom"
+  })
+}
+
 // The next two tests find each route by themselves. If one of them can't make a request work, send
 // that route one here.
 fn set_up_team(name: Str) -> Customer {

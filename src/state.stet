@@ -18,10 +18,16 @@ pub data Edit {
   hid: List<Text> = [],  // the points that it hid, or hid further, as it went into the model
 }
 
+pub data EditIndexes { status: store.Index<Text> }
+
+pub EditIndexes is store.Indexes<Text, Edit> {
+  fn add_keys(edit self, _id: Text, record: Edit) { @status.add(record.status.name) }
+}
+
 pub type State {
   pub team: store.Table<Text, Designer> = store.Table(),  // by member id
   pub model: Model = Model(),
-  pub edits: store.Table<Text, Edit> = store.Table(),  // by id, so oldest first
+  pub edits: store.Table<Text, Edit, store.InMemory, EditIndexes> = store.Table(),  // by id
 }
 
 pub State is store.Tables

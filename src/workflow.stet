@@ -1,6 +1,6 @@
 // The life of an edit. It goes into the model at once, unless it would hide a required point.
 import ./hidden { HiddenPoint }
-import ./items { Change }
+import ./items { Change, Refusal }
 import ./layout { Stamp }
 import ./state { Edit, State }
 import ./trial { Trial }
@@ -25,4 +25,17 @@ pub fn submit(edit state: State, change: Change, stamp: Stamp, now: Moment) -> R
   state.edits.insert(stamp.edit_id, Edit { ..record, status: :applied, hid })
   state.model = tried.model
   none
+}
+
+// A review is never stored, since any later edit could put it out of date.
+pub fn review(state: State, id: Str) -> Review { review_of(try_again(state, id)) }
+
+fn try_again(state: State, id: Str) -> Trial {
+  record = held_edit(state, id)
+  trial.run(state.model, record.change, Stamp { edit_id: id, author: record.author })
+}
+
+fn held_edit(state: State, id: Str) -> Edit {
+  if state.edits.get(id) is some(record) and record.status is :held { return record }
+  fail Refusal.not_held
 }
