@@ -4,7 +4,7 @@ import error
 import ./items { Change }
 import ./state { Designer, Role, State }
 
-pub type Action = look | edit_buildings | edit_points | edit_towers | manage_team
+pub type Action = look | edit_buildings | edit_points | edit_towers | decide | manage_team
 
 table may(role: Role, action: Action) -> Bool {
   :lead       | _               => true
@@ -27,6 +27,12 @@ pub fn action_for(change: Change) -> Action {
 pub fn permit(state: State, member_id: Str, action: Action) {
   if not may(designer(state, member_id).role, action) {
     fail error.forbidden("Your role doesn't allow that.", code: "wrong_role")
+  }
+}
+
+pub fn permit_withdrawal(state: State, member_id: Str, edit_id: Str) {
+  if designer(state, member_id).name != error.found(state.edits.get(edit_id)).author {
+    fail error.forbidden("Only its author can withdraw an edit.", code: "not_author")
   }
 }
 

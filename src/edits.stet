@@ -2,18 +2,22 @@
 import error
 import json { Json }
 import server/http { Request, Response, SignedIn }
+import server/saved_state { Tx }
 import server/verbs { Verbs }
 import ./access
 import ./hidden { HiddenPoint }
 import ./items { Change, Refusal }
 import ./layout { Stamp }
-import ./state { database, Edit, Status }
+import ./state { database, Decision, Edit, State, Status }
 import ./workflow { Review }
 
 pub fn add_routes(edit router: http.Router<Text>) {
   router.write("POST /edits", submit)
   router.read("GET /edits", list)
   router.read("GET /edits/:id", show)
+  router.write("POST /edits/:id/approve", approve)
+  router.write("POST /edits/:id/reject", reject)
+  router.write("POST /edits/:id/withdraw", withdraw)
 }
 
 data EditReply is Json {
@@ -21,19 +25,28 @@ data EditReply is Json {
   author: Text,
   submitted_at: Moment,
   status: Status,
+  decision: Decision?,
   change: Change,
   hid: List<Text>,
   would_hide: List<HiddenPoint>? = none,
+  review_code: Text? = none,
   refusal: Refusal? = none,  // why a held edit couldn't go into the model as it stands
 }
 
 fn reply_for(id: Str, record: Edit) -> EditReply {
-  Edit { author, submitted_at, status, change, hid } = record
-  EditReply { id, author, submitted_at, status, change, hid }
+  Edit { author, submitted_at, status, decision, change, hid } = record
+  EditReply { id, author, submitted_at, status, decision, change, hid }
 }
 
+fn find(state: State, id: Str) -> EditReply { reply_for(id, error.found(state.edits.get(id))) }
+
 fn EditReply.with_review(self, review: Review) -> EditReply {
-  EditReply { ..self, change: review.change, would_hide: review.would_hide }
+  EditReply {
+    ..self,
+    change: review.change,
+    would_hide: review.would_hide,
+    review_code: review.code(),
+  }
 }
 
 // The check and the save are one change to the store, so each edit is checked with all before it.
@@ -45,7 +58,7 @@ fn submit(caller: SignedIn<Text>, request: Request, change: Change) -> Response 
       fail explain(refusal)
     }
 
-    reply = reply_for(stamp.edit_id, error.found(state.edits.get(stamp.edit_id)))
+    reply = find(state, stamp.edit_id)
     if review is some(found) {
       http.json_of(202, reply.with_review(found))
     } else {
@@ -79,10 +92,45 @@ fn list(caller: SignedIn<Text>, request: Request, wanted: Wanted) -> EditsReply 
 fn show(caller: SignedIn<Text>, request: Request, id: Str) -> EditReply {
   database.read(request, state => {
     access.permit(state, caller.id, :look)
-    reply = reply_for(id, error.found(state.edits.get(id)))
+    reply = find(state, id)
     if reply.status is not :held { return reply }
     reply.with_review(workflow.review(state, id)) catch refusal { EditReply { ..reply, refusal } }
   })
+}
+
+data Approval is Json { review_code: Text }
+
+fn approve(caller: SignedIn<Text>, request: Request, id: Str, approval: Approval) -> Response {
+  database.write(request, caller, (state, tx) => {
+    access.permit(state, tx.user_id, :decide)
+    decision = decision_on(state, tx, id)
+    workflow.approve(edit state, id, approval.review_code, decision) catch e { fail explain(e) }
+    http.json_of(200, find(state, id))
+  })
+}
+
+fn reject(caller: SignedIn<Text>, request: Request, id: Str) -> Response {
+  database.write(request, caller, (state, tx) => {
+    access.permit(state, tx.user_id, :decide)
+    decision = decision_on(state, tx, id)
+    workflow.reject(edit state, id, decision) catch e { fail explain(e) }
+    http.json_of(200, find(state, id))
+  })
+}
+
+fn withdraw(caller: SignedIn<Text>, request: Request, id: Str) -> Response {
+  database.write(request, caller, (state, tx) => {
+    access.permit_withdrawal(state, tx.user_id, id)
+    decision = decision_on(state, tx, id)
+    workflow.withdraw(edit state, id, decision) catch e { fail explain(e) }
+    http.json_of(200, find(state, id))
+  })
+}
+
+// Fails with 404 if there's no such edit.
+fn decision_on(state: State, tx: Tx, id: Str) -> Decision {
+  _ = error.found(state.edits.get(id))
+  Decision { by: access.designer(state, tx.user_id).name, at: tx.now }
 }
 
 fn explain(refusal: Refusal) -> error.Error {
@@ -93,6 +141,7 @@ fn explain(refusal: Refusal) -> error.Error {
     :too_many_items => "The model has no room for another item of this kind."
     :too_many_obstructions => "That would leave more obstructions than the model has room for."
     :not_held => "The edit isn't waiting for a decision."
+    :stale_review => "That isn't the edit's current review code. Look at the edit again."
   }
 
   error.conflict(reason, code: "{refusal}")

@@ -37,6 +37,7 @@ pub type Refusal =
   | too_many_items
   | too_many_obstructions
   | not_held
+  | stale_review
 
 // Makes the change from `from` to `to` in a value that others have since changed to `current`.
 fn merge<T: Equal + Copy>(from: T, to: T, current: T) -> T {

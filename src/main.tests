@@ -216,19 +216,88 @@ test "edits are listed newest first, in pages or by status" {
   })
 }
 
+// Approves the edit that `shown` describes.
+fn approve(lead: TestClient, shown: Reply) -> Reply {
+  body = json.object().put("review_code", shown.text_at("review_code")).finish()
+  lead.post("/edits/{shown.text_at("id")}/approve", body)
+}
+
+test "only a lead approves an edit, and unrelated work doesn't spoil their review" {
+  with_server(() => {
+    Airport { lea, ada, .. } = open_airport()
+    held = submit(ada, raise_hangar(30))
+    expect approve(ada, held).status() == 403
+    expect submit(ada, set_building("shed", none, block(200, 5))).status() == 201
+
+    approved = approve(lea, held)
+    expect approved.text_at("status") == "approved" and approved.text_at("decision.by") == "lea"
+    expect approved.json_at("hid") == `["threshold"]`
+    expect lea.get("/hidden").json_at("hidden") == held.json_at("would_hide")
+    expect approve(lea, held).text_at("error") == "not_held"
+  })
+}
+
+test "an approval is refused if the edit would now do something else" {
+  with_server(() => {
+    Airport { lea, ada, tom, .. } = open_airport()
+    held = submit(ada, raise_hangar(30))
+    expect submit(tom, set_tower(tower(50), tower(45))).status() == 201
+    expect approve(lea, held).text_at("error") == "stale_review"
+    expect lea.get("/hidden").int_at("hidden.size") == 0
+    expect approve(lea, lea.get("/edits/{held.text_at("id")}")).status() == 200
+  })
+}
+
+test "an approval doesn't overwrite a later edit" {
+  with_server(() => {
+    Airport { lea, ada, .. } = open_airport()
+    held = submit(ada, raise_hangar(30))
+    _ = submit(ada, raise_hangar(21))
+    expect approve(lea, held).text_at("error") == "conflict"
+    expect lea.get("/model").int_at("buildings.hangar.height") == 21
+  })
+}
+
+test "a lead's rejection or its author's withdrawal ends a held edit" {
+  with_server(() => {
+    Airport { lea, ada, .. } = open_airport()
+    for (verb, status, allowed, other) in [
+      ("reject", "rejected", lea, ada),
+      ("withdraw", "withdrawn", ada, lea),
+    ] {
+      held = submit(ada, raise_hangar(30))
+      path = "/edits/{held.text_at("id")}/{verb}"
+      expect other.post(path, "").status() == 403
+      expect allowed.post(path, "").text_at("status") == status
+      expect approve(lea, held).text_at("error") == "not_held"
+      expect allowed.post("/edits/unknown/{verb}", "").status() == 404
+    }
+
+    expect lea.get("/edits?status=held").int_at("edits.size") == 0
+    expect lea.get("/model").int_at("buildings.hangar.height") == 20
+  })
+}
+
 // The next two tests find each route by themselves. If one of them can't make a request work, send
 // that route one here.
 fn set_up_team(name: Str) -> Customer {
   (lead, outsider) = (log_in("lea"), sign_up(name))
   architect = hire(lead, "{name}_architect", "architect")
+  _ = submit(architect, set_building("{name}-shed", none, block(200, 5)))
   _ = submit(lead, set_tower(none, tower(50)))
   _ = submit(lead, set_point("{name}-point", none, point(1000)))
-  _ = submit(architect, set_building("{name}-shed", none, block(500, 20)))
+  _ = submit(lead, set_point("{name}-apron", none, items.Point { ..point(210), required: false }))
+  held = List.filled_by(4, i => submit(architect, set_building("{name}-{i}", none, block(500, 30))))
+  _ = approve(lead, held[0])
+  _ = lead.post("/edits/{held[1].text_at("id")}/reject", "")
+  _ = architect.post("/edits/{held[2].text_at("id")}/withdraw", "")
   Customer {
     people: [lead, architect, outsider],
     refused: [
       (outsider, "/* except /join /login /logout /healthz"),
       (architect, "PUT DELETE /team/*"),
+      (architect, "/edits/:id/approve"),
+      (architect, "/edits/:id/reject"),
     ],
   }
 }

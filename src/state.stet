@@ -1,4 +1,5 @@
 // The stored data, and the rules that every change to it has to pass.
+import json { Json }
 import server/saved_state { Tx }
 import server/store
 import ./items { Change }
@@ -8,13 +9,16 @@ pub type Role = lead | architect | planner | tower_team
 
 pub data Designer { name: Text, role: Role }
 
-pub type Status = applied | held
+pub type Status = applied | held | approved | rejected | withdrawn
+
+pub data Decision is Json { by: Text, at: Moment }
 
 pub data Edit {
   author: Text,
   submitted_at: Moment,
   change: Change,
   status: Status,
+  decision: Decision? = none,
   hid: List<Text> = [],  // the points that it hid, or hid further, as it went into the model
 }
 

@@ -1,12 +1,19 @@
-// The life of an edit. It goes into the model at once, unless it would hide a required point.
+// The life of an edit. It goes into the model at once, unless it would hide a required point. Then
+// it's held until a lead approves or rejects it, or its author withdraws it.
+import codec
+import json { Json }
+import sha256
 import ./hidden { HiddenPoint }
 import ./items { Change, Refusal }
 import ./layout { Stamp }
-import ./state { Edit, State }
+import ./state { Decision, Edit, State }
 import ./trial { Trial }
 
 // What a held edit would do to the model as it stands.
-pub data Review { change: Change, would_hide: List<HiddenPoint> }
+pub data Review is Json { change: Change, would_hide: List<HiddenPoint> }
+
+// An approval quotes this, to say what the lead saw. Edits elsewhere in the model don't change it.
+pub fn Review.code(self) -> Text { codec.hex(sha256.sha256(json.encode(self))) }
 
 fn review_of(tried: Trial) -> Review {
   Review { change: tried.change, would_hide: hidden.describe_all(tried.model, tried.worsened) }
@@ -29,6 +36,30 @@ pub fn submit(edit state: State, change: Change, stamp: Stamp, now: Moment) -> R
 
 // A review is never stored, since any later edit could put it out of date.
 pub fn review(state: State, id: Str) -> Review { review_of(try_again(state, id)) }
+
+pub fn approve(edit state: State, id: Str, review_code: Str, decision: Decision) {
+  tried = try_again(state, id)
+  if review_of(tried).code() != review_code { fail Refusal.stale_review }
+
+  hid = hidden.points_of(tried.worsened)
+  state.edits.put(id, Edit {
+    ..held_edit(state, id),
+    change: tried.change,
+    status: :approved,
+    decision,
+    hid,
+  })
+
+  state.model = tried.model
+}
+
+pub fn reject(edit state: State, id: Str, decision: Decision) {
+  state.edits.put(id, Edit { ..held_edit(state, id), status: :rejected, decision })
+}
+
+pub fn withdraw(edit state: State, id: Str, decision: Decision) {
+  state.edits.put(id, Edit { ..held_edit(state, id), status: :withdrawn, decision })
+}
 
 fn try_again(state: State, id: Str) -> Trial {
   record = held_edit(state, id)
