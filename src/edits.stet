@@ -12,10 +12,14 @@ import ./state { database, Decision, Edit, State, Status }
 import ./workflow { Review }
 
 pub fn add_routes(edit router: http.Router<Text>) {
-  router.write("POST /edits", submit)
+  // A change to a tower may trace every point against every building.
+  router.with(http.Options { cpu: 5s }, group => {
+    group.write("POST /edits", submit)
+    group.read("GET /edits/:id", show)
+    group.write("POST /edits/:id/approve", approve)
+  })
+
   router.read("GET /edits", list)
-  router.read("GET /edits/:id", show)
-  router.write("POST /edits/:id/approve", approve)
   router.write("POST /edits/:id/reject", reject)
   router.write("POST /edits/:id/withdraw", withdraw)
 }

@@ -1,0 +1,130 @@
+// Runs the built server on the largest model that its limits allow, where every sightline passes
+// over every building, and checks that the result is really on the disk.
+import error
+import exec
+import json { Json }
+import settings
+import web
+import /src/geometry { Building, Footprint, Height, Position }
+import /src/items { Change, Delta, Name, Point, Tower }
+
+data Session is Json { token: Text }
+data Blocker is Json { building: Text }
+data HiddenPoint is Json { point: Text, eye_height_needed: Int, blocked_by: List<Blocker> }
+data Hidden is Json { hidden: List<HiddenPoint> }
+
+data Edit is Json {
+  id: Text,
+  status: Text,
+  review_code: Text = "",
+  would_hide: List<HiddenPoint> = [],
+}
+
+// Starts the server, and waits until it says that it's ready.
+fn start() -> exec.Child {
+  program = settings.program("PROGRAM") else panic("PROGRAM isn't set")
+  options = exec.Start {
+    output: :pipe,
+    error: :inherit,
+    settings: [
+      exec.EnvVar { name: "LEAD_NAME", value: "lea" },
+      exec.EnvVar { name: "LEAD_PASSWORD", value: "a long password" },
+    ],
+    overrides: exec.any_environment(),
+  }
+
+  :started(server) = exec.start(program, options) else panic("the server didn't start")
+  if Exec.stream(server, :output)?.next() is none { panic("the server didn't start") }
+  server
+}
+
+fn longest_name(number: Int) -> Name { number.zero_pad(64) }
+
+fn tower(eye_height: Height) -> Tower { Tower { position: Position { x: 0, y: 0 }, eye_height } }
+
+fn building(height: Height) -> Building {
+  footprint = Footprint { west: 400_000, east: 500_000, south: -900_000, north: 900_000 }
+  Building { footprint, height }
+}
+
+fn set_eye(api: web.Client, from: Height?, to: Height) -> Edit {
+  submit(api, :tower(Delta { name: longest_name(0), from: from.map(tower), to: tower(to) }))
+}
+
+fn set_roof(api: web.Client, number: Int, from: Height?, to: Height) -> Edit {
+  name = longest_name(number)
+  submit(api, :building(Delta { name, from: from.map(building), to: building(to) }))
+}
+
+fn add_point(api: web.Client, number: Int) -> Edit {
+  point = Point {
+    surface: "r".repeat(80),
+    position: Position { x: 1_000_000, y: number * 300 },
+    height: 0,
+    tower: longest_name(0),
+    required: true,
+  }
+
+  submit(api, :point(Delta { name: longest_name(number), to: point }))
+}
+
+fn submit(api: web.Client, change: Change) -> Edit {
+  api.post_json<Edit>("/edits", json.encode(change))
+}
+
+fn verify(what: Str, is_right: fn() -> Bool fails error.Error) {
+  started = Clock.monotonic()
+  if not is_right() { panic("failed: {what}") }
+  Console.print("{Clock.monotonic() - started}: {what}")
+}
+
+fn main() {
+  url = settings.url("URL") else panic("URL isn't set")
+  var api = web.Client { site: web.site(url) }, server = start()
+  session = api.post_json<Session>("/login", `{"name":"lea","password":"a long password"}`)
+  api.auth = web.bearer_from_secret(copy session.token, url)
+
+  _ = set_eye(api, none, 50_000)
+  for i in 0..2_000 {
+    _ = set_roof(api, i, none, if i < 5 { 20_000 } else { 10_000 })
+  }
+
+  for i in 0..5_000 { _ = add_point(api, i) }
+  verify("the model is shown", () => api.get("/model").status == 200)
+  verify("ten million obstructions are refused", () => {
+    change = Change.tower(Delta { name: longest_name(0), from: tower(50_000), to: tower(0) })
+    request = web.Request { method: "POST", body: :json(json.encode(change)) }
+    api.send("/edits", request).status() == 409
+  })
+
+  held = set_eye(api, 50_000, 40_000)
+  verify("a lowered tower is held for 25,000 obstructions", () => {
+    held.would_hide.count(each => each.eye_height_needed == 40_001 and each.blocked_by.size == 5)
+      == 5_000
+  })
+
+  verify("it's reviewed", () => api.get_json<Edit>("/edits/{held.id}") == held)
+  verify("it's approved", () => {
+    approval = json.object().put("review_code", held.review_code).finish()
+    api.post_json<Edit>("/edits/{held.id}/approve", approval).status == "approved"
+  })
+
+  verify("a harmless edit still goes in", () => {
+    set_roof(api, 9, 10_000, 11_000).status == "applied"
+  })
+
+  verify("the edits are listed", () => api.get("/edits?limit=200").status == 200)
+
+  _ = exec.stop(server, :kill, 0s)
+  server = start()
+  verify(
+    "the hidden points outlast a kill",
+    () => api.get_json<Hidden>("/hidden").hidden == held.would_hide,
+  )
+  verify("the needed height clears them", () => {
+    _ = set_eye(api, 40_000, 40_001)
+    api.get_json<Hidden>("/hidden").hidden.is_empty()
+  })
+
+  if exec.stop(server, :term, 10s) is not :exited(0) { panic("the server didn't stop cleanly") }
+}
