@@ -5,27 +5,57 @@ import ./geometry { Building, Clearance, Sightline }
 import ./items { Change, Refusal }
 import ./layout { Layout, Stamp }
 
+part proofs/model
+
 pub const max_obstructions = 25_000
 
 // A building that's in the way of a point. `cause` is the edit that put it in the way.
 pub data Obstruction { clearance: Clearance, cause: Stamp }
 
+// By the point's name, and then the building's.
+pub type Obstructions = store.Table<(Text, Text), Obstruction>
+
 pub type Model {
   pub readonly layout: Layout = Layout(),
-  // By the point's name, and then the building's.
-  pub readonly obstructions: store.Table<(Text, Text), Obstruction> = store.Table(),
+  pub readonly obstructions: Obstructions = store.Table(),
 }
 
 pub Model is store.Tables
 
-pub fn Model.new() -> Model { Model {} }
+pub fn Model.new() -> Model {
+  claim result.is_current()
+
+  Model {}
+}
+
+// The stored obstructions are just those that a complete recheck would find.
+pub spec fn Model.is_current(self) -> Bool {
+  every point: Text, building: Text {
+    stored(@obstructions, point, building) == rechecked(@layout, point, building)
+  }
+}
+
+pub spec fn stored(obstructions: Obstructions, point: Text, building: Text) -> Clearance? {
+  obstructions.row((point, building))?.clearance
+}
+
+pub spec fn rechecked(layout: Layout, point: Text, building: Text) -> Clearance? {
+  trace_line(layout.sightline(point), layout.building(building))
+}
 
 // Returns the model as a change would leave it, and the change as it was merged. This model stays
 // as it is, so the caller can compare the two. Copies of a table share their rows.
 pub fn Model.with_change(self, change: Change, stamp: Stamp) -> (Model, Change) {
+  claim if succeeds and @is_current() { result.0.is_current() }
+
   var layout = copy @layout, obstructions = copy @obstructions
   made = layout.apply(change, stamp)
   (points, buildings) = affected(layout, made)
+  prove every point: Text, building: Text {
+    (points.has(point) and buildings.has(building))
+      or rechecked(layout, point, building) == rechecked(@layout, point, building)
+  }
+
   retrace(edit obstructions, @layout, layout, points, buildings, stamp)
   if obstructions.size() > max_obstructions { fail Refusal.too_many_obstructions }
   (Model { layout, obstructions }, made)
@@ -44,24 +74,24 @@ fn affected(layout: Layout, change: Change) -> (List<Text>, List<Text>) {
 data Versions { name: Text, was: Building?, now: Building? }
 
 fn retrace(
-  edit obstructions: store.Table<(Text, Text), Obstruction>,
+  edit obstructions: Obstructions,
   before: Layout,
   after: Layout,
   points: [Text],
   buildings: [Text],
   stamp: Stamp,
 ) {
+  claim if succeeds {
+    is_retraced(old obstructions, obstructions, before, after, points, buildings)
+  }
+
   boxes =
     buildings.map(name => Versions { name, was: before.building(name), now: after.building(name) })
-  for point in points {
-    retrace_point(
-      edit obstructions,
-      point,
-      before.sightline(point),
-      after.sightline(point),
-      boxes,
-      stamp,
-    )
+  prove names(boxes) == buildings
+  for done, point in points {
+    invariant is_retraced(old obstructions, obstructions, before, after, points[..done], buildings)
+
+    retrace_point(edit obstructions, before, after, point, boxes, stamp)
 
     // Give up early once it would be over the limit even if every old obstruction were cleared.
     if obstructions.size() > 2 * max_obstructions { fail Refusal.too_many_obstructions }
@@ -69,14 +99,30 @@ fn retrace(
 }
 
 fn retrace_point(
-  edit obstructions: store.Table<(Text, Text), Obstruction>,
-  point: Str,
-  was: Sightline?,
-  now: Sightline?,
+  edit obstructions: Obstructions,
+  before: Layout,
+  after: Layout,
+  point: Text,
   boxes: [Versions],
   stamp: Stamp,
 ) {
-  for box in boxes {
+  proved require every box in boxes {
+    box.was == before.building(box.name) and box.now == after.building(box.name)
+  }
+
+  claim is_retraced(old obstructions, obstructions, before, after, [point], names(boxes))
+
+  (was, now) = (before.sightline(point), after.sightline(point))
+  for done, box in boxes {
+    invariant is_retraced(
+      old obstructions,
+      obstructions,
+      before,
+      after,
+      [point],
+      names(boxes)[..done],
+    )
+
     // Tracing the old line again is much quicker than looking its answer up.
     found = trace_line(now, box.now)
     if found == trace_line(was, box.was) { continue }

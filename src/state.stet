@@ -58,5 +58,10 @@ pub State is saved_state.Stored {
       same_team or after.has_lead(),
       message: "The team needs a lead designer. Appoint another one first.",
     )
+
+    // A new model is current, and no route or job can leave it stale.
+    if not tx.skips_proof {
+      proved require if before.model.is_current() { after.model.is_current() }
+    }
   }
 }
