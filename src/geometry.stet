@@ -28,6 +28,10 @@ pub data Sightline { eye: Position, eye_height: Height, target: Position, target
 // The lowest eye height that sees the target. There's none if the target is in the building.
 pub type Clearance = at(Int) | impossible
 
+pub fn Clearance.height(self) -> Int? {
+  if self is :at(height) { height } else { none }
+}
+
 // A place on a sightline, from 0 at the target to 1 at the eye.
 pub data Fraction { top: Int, bottom: Int } where 0 <= top <= bottom and bottom > 0
 

@@ -30,21 +30,62 @@ pub data Blocker {
 
 pub Blocker is Json { writes_null = true }
 
+// It names just the buildings that the model has in the point's way, and the lowest eye height that
+// clears them all.
+pub spec fn HiddenPoint.is_accurate(self, model: Model) -> Bool {
+  names_all = every building: Text {
+    if model.obstructions.row((@point, building)) is not none {
+      @blocked_by.any(each => each.building == building)
+    }
+  }
+
+  names_no_others = every each in @blocked_by {
+    model.obstructions.row((@point, each.building)) is some(row)
+      and each.eye_height_needed == row.clearance.height()
+  }
+
+  names_all
+    and names_no_others
+    and not @blocked_by.is_empty()
+    and @eye_height_needed == height_to_clear(@blocked_by)
+}
+
 // Every hidden point, in order of name.
 pub fn list(model: Model) -> List<HiddenPoint> {
+  claim every point: Text, building: Text {
+    if model.obstructions.row((point, building)) is not none {
+      result.any(each => each.point == point)
+    }
+  }
+
+  claim every each in result { each.is_accurate(model) }
+
   describe_all(model, model.obstructions.all().keys())
 }
 
 // Describes each point that one of these obstructions hides, with all that's in its way.
 pub fn describe_all(model: Model, obstructions: [(Text, Text)]) -> List<HiddenPoint> {
+  claim every key in obstructions { result.any(each => each.point == key.0) }
+  claim if obstructions.all(key => model.obstructions.has(key)) {
+    every each in result { each.is_accurate(model) }
+  }
+
   points_of(obstructions).map(point => describe(model, point))
 }
 
 pub fn points_of(obstructions: [(Text, Text)]) -> List<Text> {
+  claim every key in obstructions { result.has(key.0) }
+  claim every point in result { obstructions.any(key => key.0 == point) }
+
   Set.of(obstructions.map(((point, _)) => point)).keys()
 }
 
-fn describe(model: Model, name: Str) -> HiddenPoint {
+fn describe(model: Model, name: Text) -> HiddenPoint {
+  claim result.point == name
+  claim every building: Text {
+    if model.obstructions.row((name, building)) is not none { result.is_accurate(model) }
+  }
+
   point = model.layout.points.get(name) else panic("a hidden point isn't in the layout")
   tower = model.layout.towers.get(point.item.tower) else panic("a point has no tower")
   blocked_by = model.obstructions.all().under(name).keys().map(key => blocker(model, key))
@@ -63,18 +104,27 @@ fn describe(model: Model, name: Str) -> HiddenPoint {
 }
 
 fn blocker(model: Model, key: (Text, Text)) -> Blocker {
+  claim result.building == key.1
+  claim model.obstructions.row(key) is some(row)
+    and result.eye_height_needed == row.clearance.height()
+
   obstruction = model.obstructions.get(key) else panic("a listed obstruction is missing")
   building = model.layout.buildings.get(key.1) else panic("a blocker isn't in the layout")
   Blocker {
     building: key.1,
     building_changed_by: building.last_change,
     caused_by: obstruction.cause,
-    eye_height_needed: if obstruction.clearance is :at(height) { height } else { none },
+    eye_height_needed: obstruction.clearance.height(),
   }
 }
 
 // Raising an eye never puts another building in its way, so the highest of these is enough.
 fn height_to_clear(blockers: [Blocker]) -> Int? {
+  claim blockers.is_empty() or every eye: Int {
+    (result is some(height) and height <= eye)
+      == blockers.all(each => each.eye_height_needed is some(needed) and needed <= eye)
+  }
+
   if blockers.any(each => each.eye_height_needed is none) { return none }
   blockers.filter_map(each => each.eye_height_needed).max()
 }

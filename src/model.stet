@@ -35,6 +35,10 @@ pub spec fn Model.is_current(self) -> Bool {
   }
 }
 
+pub spec fn Model.hides_required(self, point: Text, building: Text) -> Bool {
+  @layout.point(point)?.required == true and rechecked(@layout, point, building) is not none
+}
+
 pub spec fn stored(obstructions: Obstructions, point: Text, building: Text) -> Clearance? {
   obstructions.row((point, building))?.clearance
 }

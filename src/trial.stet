@@ -11,9 +11,32 @@ pub data Trial {
 }
 
 pub fn run(before: Model, wanted: Change, stamp: Stamp) -> Trial {
+  claim if succeeds and before.is_current() { result.model.is_current() }
+  claim if succeeds and before.is_current() and not result.needs_approval() {
+    every point: Text, building: Text {
+      if result.model.hides_required(point, building) { before.hides_required(point, building) }
+    }
+  }
+
   (after, change) = before.with_change(wanted, stamp)
   worsened =
     after.obstructions.all().keys().filter(key => is_worse(loss(before, key), loss(after, key)))
+  prove every point: Text, building: Text {
+    if before.is_current()
+        and after.hides_required(point, building)
+        and not before.hides_required(point, building) {
+      worsened.has((point, building))
+    }
+  } by {
+    prove model.stored(after.obstructions, point, building) is not none
+    prove after.obstructions.all().keys().has((point, building))
+    prove loss(after, (point, building)) is some(now) and now.required
+    prove model.stored(before.obstructions, point, building)
+      == model.rechecked(before.layout, point, building)
+    prove loss(before, (point, building))?.required != true
+    prove is_worse(loss(before, (point, building)), loss(after, (point, building)))
+  }
+
   Trial { model: after, change, worsened }
 }
 

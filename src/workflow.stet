@@ -21,6 +21,17 @@ fn review_of(tried: Trial) -> Review {
 
 // Records a new edit, and applies or holds it. Returns its review if it's held.
 pub fn submit(edit state: State, change: Change, stamp: Stamp, now: Moment) -> Review? {
+  // Whatever the edit, and whatever came before it, no building is newly in a required point's way.
+  claim if (old state).model.is_current() {
+    every point: Text, building: Text {
+      if state.model.hides_required(point, building) {
+        (old state).model.hides_required(point, building)
+      }
+    }
+  }
+
+  claim if fails or result is not none { identical(state.model, (old state).model) }
+
   tried = trial.run(state.model, change, stamp)
   record = Edit { author: stamp.author, submitted_at: now, change: tried.change, status: :held }
   if tried.needs_approval() {
@@ -38,6 +49,8 @@ pub fn submit(edit state: State, change: Change, stamp: Stamp, now: Moment) -> R
 pub fn review(state: State, id: Str) -> Review { review_of(try_again(state, id)) }
 
 pub fn approve(edit state: State, id: Str, review_code: Str, decision: Decision) {
+  claim if succeeds { review(old state, id).code() == review_code }
+
   tried = try_again(state, id)
   if review_of(tried).code() != review_code { fail Refusal.stale_review }
 
