@@ -42,11 +42,24 @@ pub fn State.is_lead(self, member_id: Str) -> Bool { @team.get(member_id)?.role 
 
 fn State.has_lead(self) -> Bool { @team.all().values().any(designer => designer.role is :lead) }
 
+// No required point has gained a blocker, and no hidden point has become required.
+fn hides_nothing_required(before: Model, after: Model) -> Bool {
+  no_new_blocker = after.obstructions.all_changes(before.obstructions, ((point, _), was, _) => {
+    was is not none or not after.layout.is_required(point)
+  })
+
+  no_new_blocker and after.layout.points.all_changes(before.layout.points, (point, _, _) => {
+    before.layout.is_required(point)
+      or not after.layout.is_required(point)
+      or after.obstructions.count_under(point) == 0
+  })
+}
+
 pub State is saved_state.Stored {
   keeps_members = true
 
   fn rules(before: State, after: State, edit tx: Tx) {
-    State { team, model: _, edits: _ } = after  // A new table won't compile until it's listed here.
+    State { team, model, edits } = after  // A new table won't compile until it's listed here.
     by_lead = before.is_lead(tx.user_id)
 
     // A lead who is named in the server's settings is added in the change that makes their account.
@@ -57,6 +70,17 @@ pub State is saved_state.Stored {
       "the team keeps a lead",
       same_team or after.has_lead(),
       message: "The team needs a lead designer. Appoint another one first.",
+    )
+
+    approves = not edits.all_changes(before.edits, (_, _, now) => now?.status != :approved)
+    tx.guard_rule("only a lead approves an edit", by_lead or not approves)
+    tx.guard_rule(
+      "only an approval hides a required point",
+      approves or hides_nothing_required(before.model, model),
+    )
+    tx.guard_rule(
+      "an edit's record is final unless it's held",
+      edits.all_old_rows(before.edits, record => record.status is :held),
     )
 
     // A new model is current, and no route or job can leave it stale.
