@@ -278,6 +278,54 @@ test "a lead's rejection or its author's withdrawal ends a held edit" {
   })
 }
 
+test "an approval that races with a lowered tower never takes it in unseen" {
+  with_server(() => {
+    Airport { lea, ada, tom, .. } = open_airport()
+    held = submit(ada, raise_hangar(30))
+    statuses = simulate(only: [], () => tasks.map_index(2, i => {
+      reply = if i == 0 { approve(lea, held) } else { submit(tom, set_tower(tower(50), tower(45))) }
+      reply.status()
+    }))
+
+    expect statuses == [200, 202] or statuses == [409, 201]
+  })
+}
+
+test "of an approval and a withdrawal that arrive at once, exactly one takes effect" {
+  with_server(() => {
+    Airport { lea, ada, .. } = open_airport()
+    held = submit(ada, raise_hangar(30))
+    path = "/edits/{held.text_at("id")}/withdraw"
+    statuses = simulate(only: [], () => tasks.map_index(2, i => {
+      if i == 0 { approve(lea, held).status() } else { ada.post(path, "").status() }
+    }))
+
+    height = lea.get("/model").int_at("buildings.hangar.height")
+    expect (statuses == [200, 409] and height == 30) or (statuses == [409, 200] and height == 20)
+  })
+}
+
+test "whatever fails, acknowledged work is kept, and a retry doesn't repeat it" {
+  with_server(() => {
+    Airport { lea, ada, .. } = open_airport()
+    held = submit(ada, raise_hangar(30))
+    (lead, architect) =
+      (lea.with_header("idempotency-key", "a"), ada.with_header("idempotency-key", "b"))
+    shed = set_building("shed", none, block(200, 5))
+    (approved, added) = simulate(() => (approve(lead, held), submit(architect, shed)))
+
+    // The edit's status, the layout and the hidden points are saved together.
+    is_approved = lea.get("/edits/{held.text_at("id")}").text_at("status") == "approved"
+    expect is_approved == (lea.get("/model").int_at("buildings.hangar.height") == 30)
+    expect is_approved == (lea.get("/hidden").int_at("hidden.size") == 1)
+    if approved.end is :status(200) { expect is_approved }
+    if added.end is :status(201) { expect lea.get("/model").contains("shed") }
+
+    expect approve(lead, held).status() == 200 and submit(architect, shed).status() == 201
+    expect lea.get("/edits").int_at("edits.size") == 5
+  })
+}
+
 // The next two tests find each route by themselves. If one of them can't make a request work, send
 // that route one here.
 fn set_up_team(name: Str) -> Customer {
