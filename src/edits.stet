@@ -57,6 +57,7 @@ fn EditReply.with_review(self, review: Review) -> EditReply {
 fn submit(caller: SignedIn<Text>, request: Request, change: Change) -> Response {
   database.write(request, caller, (state, tx) => {
     access.permit(state, tx.user_id, access.action_for(change))
+    error.check(not change.is_empty(), "`from` and `to` have to differ.", code: "empty_change")
     stamp = Stamp { edit_id: tx.new_id(), author: access.designer(state, tx.user_id).name }
     review = workflow.submit(edit state, change, stamp, tx.now) catch refusal {
       fail explain(refusal)

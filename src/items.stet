@@ -28,6 +28,14 @@ pub Delta<T: Json> is Json
 pub type Change = building(Delta<Building>) | tower(Delta<Tower>) | point(Delta<Point>)
 pub Change is Json { tag = :member("kind") }
 
+pub fn Change.is_empty(self) -> Bool {
+  match self {
+    :building(delta) => delta.from == delta.to
+    :tower(delta) => delta.from == delta.to
+    :point(delta) => delta.from == delta.to
+  }
+}
+
 // Why a change can't be made. In a `conflict`, someone else has given the same field another value,
 // or has added or removed the item.
 pub type Refusal =

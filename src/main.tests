@@ -148,6 +148,13 @@ test "a malformed edit is refused" {
   })
 }
 
+test "a removal that forgets its `from` isn't reported as done" {
+  with_server(() => {
+    reply = open_airport().ada.post("/edits", `{"kind":"building","name":"hangar","to":null}`)
+    expect reply.status() == 400 and reply.text_at("error") == "empty_change"
+  })
+}
+
 test "hidden points are listed with whoever hid them, and outlast a crash" {
   with_server(() => {
     Airport { ada, pat, .. } = open_airport()
