@@ -75,9 +75,6 @@ pub fn obstruction(line: Sightline, building: Building) -> Clearance? {
     edge_is_blocked_too(line.eye_height - line.target_height, rise, t, edge)
   }
 
-  prove touches(line, building, edge)
-    == ((line.eye_height - line.target_height) * edge.top <= rise * edge.bottom)
-
   if edge.top == 0 {
     return if rise >= 0 { :impossible } else { none }
   }

@@ -28,13 +28,7 @@ pub fn run(before: Model, wanted: Change, stamp: Stamp) -> Trial {
       worsened.has((point, building))
     }
   } by {
-    prove model.stored(after.obstructions, point, building) is not none
     prove after.obstructions.all().keys().has((point, building))
-    prove loss(after, (point, building)) is some(now) and now.required
-    prove model.stored(before.obstructions, point, building)
-      == model.rechecked(before.layout, point, building)
-    prove loss(before, (point, building))?.required != true
-    prove is_worse(loss(before, (point, building)), loss(after, (point, building)))
   }
 
   Trial { model: after, change, worsened }

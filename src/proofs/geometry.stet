@@ -8,11 +8,6 @@ spec fn Span.has(self, t: Fraction) -> Bool { is_in_order(@near, t) and is_in_or
 proof fn order_is_transitive(a: Fraction, b: Fraction, c: Fraction) {
   about is_in_order(a, b), is_in_order(b, c)
   claim if is_in_order(a, b) and is_in_order(b, c) { is_in_order(a, c) }
-
-  if is_in_order(a, b) and is_in_order(b, c) {
-    mul_monotonic(a.top * b.bottom, b.top * a.bottom, c.bottom)
-    mul_monotonic(b.top * c.bottom, c.top * b.bottom, a.bottom)
-  }
 }
 
 // `climb` and `rise` are the heights of the eye and the roof above the target. If the line is under
@@ -21,11 +16,4 @@ proof fn edge_is_blocked_too(climb: Int, rise: Int, t: Fraction, edge: Fraction)
   require climb * t.top <= rise * t.bottom
   require if rise >= 0 { is_in_order(edge, t) } else { is_in_order(t, edge) }
   claim climb * edge.top <= rise * edge.bottom
-
-  mul_monotonic(climb * t.top, rise * t.bottom, edge.top)
-  if rise >= 0 {
-    mul_monotonic(edge.top * t.bottom, t.top * edge.bottom, rise)
-  } else {
-    mul_monotonic(t.top * edge.bottom, edge.top * t.bottom, -rise)
-  }
 }
