@@ -31,6 +31,10 @@ fn add_lead_from_settings() {
   members.add_admin_from_env_with("LEAD_NAME", "LEAD_PASSWORD", database, (draft, lead) => {
     draft.state.team.insert(lead.id, Designer { name: lead.name, role: :lead })
   })
+
+  if database.state().team.size() == 0 {
+    fail settings.invalid("LEAD_NAME", "is needed at the first start, along with LEAD_PASSWORD")
+  }
 }
 
 fn main() {
