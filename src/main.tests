@@ -342,6 +342,7 @@ fn set_up_team(name: Str) -> Customer {
   _ = submit(lead, set_tower(none, tower(50)))
   _ = submit(lead, set_point("{name}-point", none, point(1000)))
   _ = submit(lead, set_point("{name}-apron", none, items.Point { ..point(210), required: false }))
+  _ = submit(architect, set_building("{name}-shed", block(200, 5), block(200, 6)))
   held = List.filled_by(4, i => submit(architect, set_building("{name}-{i}", none, block(500, 30))))
   _ = approve(lead, held[0])
   _ = lead.post("/edits/{held[1].text_at("id")}/reject", "")
