@@ -91,6 +91,14 @@ pub proof fn clearance_is_exact(line: Sightline, building: Building, eye_height:
   }
 }
 
+// So the height that clears a point's blockers also clears every other building.
+pub proof fn higher_eye_stays_clear(line: Sightline, building: Building, eye_height: Height) {
+  require eye_height >= line.eye_height
+  claim if obstruction(line, building) is none {
+    obstruction(Sightline { ..line, eye_height }, building) is none
+  }
+}
+
 // A part of a line, including both its ends. `near` is the end that's nearer the target.
 data Span { near: Fraction, far: Fraction }
 
