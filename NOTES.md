@@ -14,3 +14,18 @@
 5. The eye height that we're told will clear a point does clear it, and nothing lower does.
 6. The lead never approves something other than what they were shown.
 7. Nobody's edit is lost, whether to a colleague's edit or to a crash.
+
+## Other rules that a user would notice
+- A line of sight that only grazes a roof, a wall or a corner is blocked. A tower blocks nothing unless it's also entered as a building.
+- `eye_height_needed` is null if the point is in a building or on its surface, since no height would do. It may be higher than a tower can be set.
+- Positions are within 100 km of the origin on each axis, and heights are from -1 km to 10 km. An item's name is 1 to 64 of a-z, 0-9, - and _.
+- A lead's own edits are held like anyone's, and they may approve them.
+- Adding or moving a required point to a hidden spot is held, and so is making a hidden point required.
+- After an approval, an edit is held again if it adds a blocker to that point, moves it to another hidden spot, or leaves the eye further below what a blocker needs.
+- A held edit isn't part of the model, so later edits aren't checked against it. It's checked against them whenever it's shown or approved. It stays held until someone decides, even if it would no longer hide anything, or its author has left.
+- `caused_by` is the edit that first put that building in that point's way, and names its author, not its approver. The latest edits of the building, the tower and the point are shown beside it.
+- A footprint or a position is merged as one field. A removal conflicts with any change that its author hadn't seen. An edit whose `from` and `to` are the same gets 400.
+- A tower can't be removed while it watches a point.
+- An edit that would go over one of the model's limits gets 409, and isn't held.
+- Anyone can make an account, but it shows nothing until a lead gives it a role. Accounts can't be renamed or deleted, and passwords can't be changed.
+- The last lead can't step down. A lost lead is replaced by starting the server with a new `LEAD_NAME` and `LEAD_PASSWORD`.
