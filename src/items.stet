@@ -2,6 +2,8 @@
 import json { Json }
 import ./geometry { Building, Height, Position }
 
+part specs/items
+
 const name_bytes = ascii_set_where(c => c is 'a'..='z' | '0'..='9' | '-' | '_')
 
 pub type Name = Text
@@ -74,6 +76,9 @@ pub fn Delta.rebased<T: Equal + Copy>(
 
 // A footprint or a position is merged whole, since a mix of two would be one that nobody drew.
 pub fn merge_building(from: Building, to: Building, current: Building) -> Building {
+  claim fails == buildings_clash(from, to, current)
+  claim if succeeds { building_keeps_both(from, to, current, result) }
+
   Building {
     footprint: merge(from.footprint, to.footprint, current.footprint),
     height: merge(from.height, to.height, current.height),
@@ -81,6 +86,9 @@ pub fn merge_building(from: Building, to: Building, current: Building) -> Buildi
 }
 
 pub fn merge_tower(from: Tower, to: Tower, current: Tower) -> Tower {
+  claim fails == towers_clash(from, to, current)
+  claim if succeeds { tower_keeps_both(from, to, current, result) }
+
   Tower {
     position: merge(from.position, to.position, current.position),
     eye_height: merge(from.eye_height, to.eye_height, current.eye_height),
@@ -88,6 +96,9 @@ pub fn merge_tower(from: Tower, to: Tower, current: Tower) -> Tower {
 }
 
 pub fn merge_point(from: Point, to: Point, current: Point) -> Point {
+  claim fails == points_clash(from, to, current)
+  claim if succeeds { point_keeps_both(from, to, current, result) }
+
   Point {
     surface: merge(from.surface, to.surface, current.surface),
     position: merge(from.position, to.position, current.position),

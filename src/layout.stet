@@ -4,6 +4,8 @@ import server/store
 import ./geometry { Building, Sightline }
 import ./items { Change, Delta, Point, Refusal, Tower }
 
+part specs/layout
+
 pub const max_buildings = 2_000
 pub const max_towers = 100
 pub const max_points = 5_000
@@ -45,6 +47,15 @@ pub fn Layout.sightline(self, point_name: Str) -> Sightline? {
 // Merges a change with what others have done since its author looked. Returns the change as it was
 // made, which is from the item as it stood.
 pub fn Layout.apply(edit self, change: Change, stamp: Stamp) -> Change {
+  claim if succeeds {
+    (old self).merges(change, result) and @follows(old self, result, stamp)
+  }
+
+  claim if succeeds and (old self).has_every_tower() { @has_every_tower() }
+  claim if (old self).has_every_tower() {
+    if fails refusal { (old self).has_grounds(change, refusal) }
+  }
+
   match change {
     :building(wanted) => {
       made = wanted.rebased(@building(wanted.name), items.merge_building)

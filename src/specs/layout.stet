@@ -1,0 +1,77 @@
+// What a change has to do to the layout, and when it may be refused. Only claims use these.
+part of layout
+
+// `made` is the change `wanted`, merged with its item as this layout has it.
+pub spec fn Layout.merges(self, wanted: Change, made: Change) -> Bool {
+  match wanted {
+    :building(asked) => made is :building(delta)
+      and delta.is_merge_of(asked, @buildings.row(asked.name)?.item, items.building_keeps_both)
+    :tower(asked) => made is :tower(delta)
+      and delta.is_merge_of(asked, @towers.row(asked.name)?.item, items.tower_keeps_both)
+    :point(asked) => made is :point(delta)
+      and delta.is_merge_of(asked, @points.row(asked.name)?.item, items.point_keeps_both)
+  }
+}
+
+// This layout is `before` with one change made to it, and nothing else touched.
+pub spec fn Layout.follows(self, before: Layout, made: Change, stamp: Stamp) -> Bool {
+  match made {
+    :building(delta) => is_saved(before.buildings, @buildings, delta, stamp)
+      and identical(self, Layout { ..before, buildings: @buildings })
+    :tower(delta) => is_saved(before.towers, @towers, delta, stamp)
+      and identical(self, Layout { ..before, towers: @towers })
+    :point(delta) => is_saved(before.points, @points, delta, stamp)
+      and identical(self, Layout { ..before, points: @points })
+  }
+}
+
+// Only the delta's row differs. It has the new item, and the stamp unless the item was already so.
+spec fn is_saved<T: Equal + Copy + Owned>(
+  was: store.Table<Text, Stamped<T>>,
+  now: store.Table<Text, Stamped<T>>,
+  delta: Delta<T>,
+  stamp: Stamp,
+) -> Bool {
+  was.row(delta.name)?.item == delta.from and every name: Text {
+    if name == delta.name and delta.to != delta.from {
+      now.row(name)?.item == delta.to
+        and (now.row(name) is none or now.row(name)?.last_change == stamp)
+    } else {
+      now.row(name) == was.row(name)
+    }
+  }
+}
+
+// The only grounds on which a layout refuses a change. The limits are README.md's, written out so
+// that a slip in the code's constants is caught.
+pub spec fn Layout.has_grounds(self, wanted: Change, refusal: Refusal) -> Bool {
+  match (wanted, refusal) {
+    (:building(asked), :conflict) =>
+      asked.conflicts(@buildings.row(asked.name)?.item, items.buildings_clash)
+    (:tower(asked), :conflict) => asked.conflicts(@towers.row(asked.name)?.item, items.towers_clash)
+    (:point(asked), :conflict) => asked.conflicts(@points.row(asked.name)?.item, items.points_clash)
+    (:building(asked), :too_many_items) => lacks_room(@buildings, asked, 2_000)
+    (:tower(asked), :too_many_items) => lacks_room(@towers, asked, 100)
+    (:point(asked), :too_many_items) => lacks_room(@points, asked, 5_000)
+    (:tower(asked), :tower_in_use) => asked.to is none and any point: Text {
+      @points.row(point) is some(row) and row.item.tower == asked.name
+    }
+    (:point(asked), :unknown_tower) => asked.to is some(point) and @towers.row(point.tower) is none
+    else => false
+  }
+}
+
+spec fn lacks_room<T: Copy + Owned>(
+  rows: store.Table<Text, Stamped<T>>,
+  asked: Delta<T>,
+  limit: Int,
+) -> Bool {
+  asked.to is not none and rows.row(asked.name) is none and rows.size() >= limit
+}
+
+// Every point's tower exists. A point with none would have no sightline, and so never be hidden.
+pub spec fn Layout.has_every_tower(self) -> Bool {
+  every point: Text {
+    if @points.row(point) is some(row) { @towers.row(row.item.tower) is not none }
+  }
+}
