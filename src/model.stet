@@ -5,7 +5,7 @@ import ./geometry { Building, Clearance, Sightline }
 import ./items { Change, Refusal }
 import ./layout { Layout, Stamp }
 
-part proofs/model
+part specs/model, proofs/model
 
 pub const max_obstructions = 25_000
 
@@ -28,29 +28,19 @@ pub fn Model.new() -> Model {
   Model {}
 }
 
-// The stored obstructions are just those that a complete recheck would find.
-pub spec fn Model.is_current(self) -> Bool {
-  every point: Text, building: Text {
-    stored(@obstructions, point, building) == rechecked(@layout, point, building)
-  }
-}
-
-pub spec fn Model.hides_required(self, point: Text, building: Text) -> Bool {
-  @layout.point(point)?.required == true and rechecked(@layout, point, building) is not none
-}
-
-pub spec fn stored(obstructions: Obstructions, point: Text, building: Text) -> Clearance? {
-  obstructions.row((point, building))?.clearance
-}
-
-pub spec fn rechecked(layout: Layout, point: Text, building: Text) -> Clearance? {
-  trace_line(layout.sightline(point), layout.building(building))
-}
-
 // Returns the model as a change would leave it, and the change as it was merged. This model stays
 // as it is, so the caller can compare the two. Copies of a table share their rows.
 pub fn Model.with_change(self, change: Change, stamp: Stamp) -> (Model, Change) {
   claim if succeeds and @is_current() { result.0.is_current() }
+  claim if succeeds {
+    @layout.merges(change, result.1) and result.0.layout.follows(@layout, result.1, stamp)
+  }
+
+  claim if @is_current() {
+    if fails refusal {
+      refusal is :too_many_obstructions or @layout.has_grounds(change, refusal)
+    }
+  }
 
   var layout = copy @layout, obstructions = copy @obstructions
   made = layout.apply(change, stamp)
