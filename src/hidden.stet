@@ -1,9 +1,11 @@
 // What designers are told about a hidden point: what's in the way, whose edits led to that, and how
 // high the eye would have to be.
 import json { Json }
-import ./geometry { Position }
+import ./geometry { Height, Position, Sightline }
 import ./layout { Stamp }
-import ./model { Model }
+import ./model { line_to, Model }
+
+part specs/hidden
 
 // Here and in Blocker, `eye_height_needed` is none if no height would be enough.
 pub data HiddenPoint {
@@ -29,26 +31,6 @@ pub data Blocker {
 }
 
 pub Blocker is Json { writes_null = true }
-
-// It names just the buildings that the model has in the point's way, and the lowest eye height that
-// clears them all.
-pub spec fn HiddenPoint.is_accurate(self, model: Model) -> Bool {
-  names_all = every building: Text {
-    if model.obstructions.row((@point, building)) is not none {
-      @blocked_by.any(each => each.building == building)
-    }
-  }
-
-  names_no_others = every each in @blocked_by {
-    model.obstructions.row((@point, each.building)) is some(row)
-      and each.eye_height_needed == row.clearance.height()
-  }
-
-  names_all
-    and names_no_others
-    and not @blocked_by.is_empty()
-    and @eye_height_needed == height_to_clear(@blocked_by)
-}
 
 // Every hidden point, in order of name.
 pub fn list(model: Model) -> List<HiddenPoint> {
@@ -105,8 +87,7 @@ fn describe(model: Model, name: Text) -> HiddenPoint {
 
 fn blocker(model: Model, key: (Text, Text)) -> Blocker {
   claim result.building == key.1
-  claim model.obstructions.row(key) is some(row)
-    and result.eye_height_needed == row.clearance.height()
+  claim result.is_accurate(model, key.0)
 
   obstruction = model.obstructions.get(key) else panic("a listed obstruction is missing")
   building = model.layout.buildings.get(key.1) else panic("a blocker isn't in the layout")

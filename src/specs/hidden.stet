@@ -1,0 +1,97 @@
+// What it means for a hidden point's description to be true. Only claims use these.
+part of hidden
+
+// It shows the point and its tower as the model has them, names just the buildings that are in the
+// way, and gives the lowest eye height that clears them all.
+pub spec fn HiddenPoint.is_accurate(self, model: Model) -> Bool {
+  names_all = every building: Text {
+    if model.obstructions.row((@point, building)) is not none {
+      @blocked_by.any(each => each.building == building)
+    }
+  }
+
+  names_no_others = every each in @blocked_by { each.is_accurate(model, @point) }
+
+  @shows_its_rows(model)
+    and names_all
+    and names_no_others
+    and not @blocked_by.is_empty()
+    and @eye_height_needed == height_to_clear(@blocked_by)
+}
+
+pub spec fn HiddenPoint.shows_its_rows(self, model: Model) -> Bool {
+  point = model.layout.points.row(@point) else return false
+  tower = model.layout.towers.row(point.item.tower) else return false
+  @surface == point.item.surface
+    and @position == point.item.position
+    and @required == point.item.required
+    and @point_changed_by == point.last_change
+    and @tower == point.item.tower
+    and @tower_changed_by == tower.last_change
+    and @eye_height == tower.item.eye_height
+}
+
+pub spec fn Blocker.is_accurate(self, model: Model, point: Text) -> Bool {
+  obstruction = model.obstructions.row((point, @building)) else return false
+  building = model.layout.buildings.row(@building) else return false
+  @building_changed_by == building.last_change
+    and @caused_by == obstruction.cause
+    and match obstruction.clearance {
+      :at(height) => @eye_height_needed == height
+      :impossible => @eye_height_needed is none
+    }
+}
+
+// Whether the point's tower would see it past every building, with its eye at this height.
+pub spec fn is_seen_from(model: Model, point: Text, eye_height: Height) -> Bool {
+  line = line_to(model.layout, point) else return false
+  every name: Text {
+    if model.layout.buildings.row(name) is some(building) {
+      geometry.obstruction(Sightline { ..line, eye_height }, building.item) is none
+    }
+  }
+}
+
+// A tower team that sets the eye to the height that it was told sees the point, and one that stops
+// short of it doesn't. If it was told that no height will do, none does.
+pub proof fn needed_height_is_exact(model: Model, shown: HiddenPoint, eye_height: Height) {
+  require model.is_current() and shown.is_accurate(model)
+  claim is_seen_from(model, shown.point, eye_height)
+    == (shown.eye_height_needed is some(needed) and needed <= eye_height)
+
+  line = line_to(model.layout, shown.point) else return
+  prove every name: Text {
+    if model.layout.buildings.row(name) is some(building) {
+      raised = geometry.obstruction(Sightline { ..line, eye_height }, building.item)
+      if model.obstructions.row((shown.point, name)) is some(row) {
+        (raised is none) == (row.clearance is :at(needed) and needed <= eye_height)
+          and (row.clearance is :impossible
+            or row.clearance is :at(least) and least > line.eye_height)
+      } else {
+        raised is none or eye_height < line.eye_height
+      }
+    }
+  } by {
+    if model.layout.buildings.row(name) is some(building) {
+      geometry.clearance_is_exact(line, building.item, eye_height)
+      geometry.clearance_is_exact(line, building.item, line.eye_height)
+      if eye_height >= line.eye_height {
+        geometry.higher_eye_stays_clear(line, building.item, eye_height)
+      }
+    }
+  }
+
+  is_high_enough =
+    shown.blocked_by.all(each => each.eye_height_needed is some(needed) and needed <= eye_height)
+  prove is_high_enough == (shown.eye_height_needed is some(needed) and needed <= eye_height)
+  prove if is_high_enough { eye_height > line.eye_height } by {
+    prove shown.blocked_by[0].is_accurate(model, shown.point)
+  }
+
+  prove if is_high_enough { is_seen_from(model, shown.point, eye_height) }
+  prove every each in shown.blocked_by {
+    if is_seen_from(model, shown.point, eye_height) {
+      each.eye_height_needed is some(needed) and needed <= eye_height
+    }
+  }
+}
