@@ -36,6 +36,7 @@ pub fn Model.with_change(self, change: Change, stamp: Stamp) -> (Model, Change) 
     @layout.merges(change, result.1) and result.0.layout.follows(@layout, result.1, stamp)
   }
 
+  claim if succeeds and @is_current() { result.0.blames_fairly(self, stamp) }
   claim if @is_current() {
     if fails refusal {
       refusal is :too_many_obstructions or @layout.has_grounds(change, refusal)
@@ -76,14 +77,22 @@ fn retrace(
   stamp: Stamp,
 ) {
   claim if succeeds {
-    is_retraced(old obstructions, obstructions, before, after, points, buildings)
+    is_retraced(old obstructions, obstructions, before, after, points, buildings, stamp)
   }
 
   boxes =
     buildings.map(name => Versions { name, was: before.building(name), now: after.building(name) })
   prove names(boxes) == buildings
   for done, point in points {
-    invariant is_retraced(old obstructions, obstructions, before, after, points[..done], buildings)
+    invariant is_retraced(
+      old obstructions,
+      obstructions,
+      before,
+      after,
+      points[..done],
+      buildings,
+      stamp,
+    )
 
     retrace_point(edit obstructions, before, after, point, boxes, stamp)
 
@@ -104,7 +113,7 @@ fn retrace_point(
     box.was == before.building(box.name) and box.now == after.building(box.name)
   }
 
-  claim is_retraced(old obstructions, obstructions, before, after, [point], names(boxes))
+  claim is_retraced(old obstructions, obstructions, before, after, [point], names(boxes), stamp)
 
   (was, now) = (before.sightline(point), after.sightline(point))
   for done, box in boxes {
@@ -115,6 +124,7 @@ fn retrace_point(
       after,
       [point],
       names(boxes)[..done],
+      stamp,
     )
 
     // Tracing the old line again is much quicker than looking its answer up.

@@ -2,7 +2,7 @@
 part of model
 
 // Each pair of these points and buildings whose answer has changed is stored with its new one, and
-// all other pairs are as they were.
+// keeps its cause if it had one. All other pairs are as they were.
 spec fn is_retraced(
   was: Obstructions,
   now: Obstructions,
@@ -10,12 +10,18 @@ spec fn is_retraced(
   after: Layout,
   points: [Text],
   buildings: [Text],
+  stamp: Stamp,
 ) -> Bool {
   every point: Text, building: Text {
     answer = rechecked(after, point, building)
     is_updated =
       points.has(point) and buildings.has(building) and answer != rechecked(before, point, building)
-    stored(now, point, building) == if is_updated { answer } else { stored(was, point, building) }
+    (row, old_row) = (now.row((point, building)), was.row((point, building)))
+    if is_updated {
+      row?.clearance == answer and (row is none or row?.cause == (old_row?.cause else stamp))
+    } else {
+      row == old_row
+    }
   }
 }
 

@@ -34,3 +34,23 @@ pub spec fn line_to(layout: Layout, point: Text) -> Sightline? {
     target_height: target.height,
   }
 }
+
+// After the edit `stamp`, an obstruction that was there before keeps its cause, and a new one has
+// that edit as its cause. So that nobody is blamed for someone else's work, the edit that's named
+// also has to be the one that just changed the building, the point or the point's tower.
+pub spec fn Model.blames_fairly(self, before: Model, stamp: Stamp) -> Bool {
+  every point: Text, building: Text {
+    match (before.obstructions.row((point, building)), @obstructions.row((point, building))) {
+      (_, none) => true
+      (some(was), some(now)) => now.cause == was.cause
+      (none, some(now)) => now.cause == stamp and is_involved(@layout, point, building, stamp)
+    }
+  }
+}
+
+spec fn is_involved(layout: Layout, point: Text, building: Text, stamp: Stamp) -> Bool {
+  target = layout.points.row(point) else return false
+  target.last_change == stamp
+    or layout.towers.row(target.item.tower)?.last_change == stamp
+    or layout.buildings.row(building)?.last_change == stamp
+}
