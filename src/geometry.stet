@@ -55,6 +55,7 @@ pub spec fn scaled(from: Int, to: Int, t: Fraction) -> Int { from * t.bottom + (
 
 // Returns what it would take to see over the building, or none if it isn't in the way.
 pub fn obstruction(line: Sightline, building: Building) -> Clearance? {
+  claim never panics
   claim if result is none {
     every t: Fraction { not touches(line, building, t) }
   }

@@ -1,8 +1,10 @@
 // Trying a change on a copy of the model, to see what it would hide.
-import ./geometry { Clearance, Sightline }
+import ./geometry { Clearance, Height, Sightline }
 import ./items { Change }
-import ./layout { Stamp }
-import ./model { Model }
+import ./layout { Layout, Stamp }
+import ./model { line_to, Model, rechecked }
+
+part specs/trial
 
 pub data Trial {
   model: Model,                  // as the change would leave it
@@ -18,20 +20,55 @@ pub fn run(before: Model, wanted: Change, stamp: Stamp) -> Trial {
     }
   }
 
-  (after, change) = before.with_change(wanted, stamp)
-  worsened =
-    after.obstructions.all().keys().filter(key => is_worse(loss(before, key), loss(after, key)))
-  prove every point: Text, building: Text {
-    if before.is_current()
-        and after.hides_required(point, building)
-        and not before.hides_required(point, building) {
-      worsened.has((point, building))
-    }
-  } by {
-    prove after.obstructions.all().keys().has((point, building))
+  claim if before.with_change(wanted, stamp) returns (after, change) {
+    succeeds and identical(result.model, after) and result.change == change
   }
 
-  Trial { model: after, change, worsened }
+  claim if succeeds and before.is_current() {
+    every point: Text, building: Text {
+      result.worsened.has((point, building))
+        == hides_further(before.layout, result.model.layout, point, building)
+    }
+  }
+
+  claim if succeeds and before.is_current() {
+    result.needs_approval() == needs_lead(before.layout, result.model.layout)
+  }
+
+  (after, change) = before.with_change(wanted, stamp)
+  keys = worsened(before, after)
+  prove every key in keys {
+    if before.is_current() and after.layout.is_required(key.0) {
+      needs_lead(before.layout, after.layout)
+    }
+  } by {
+    prove keys.has((key.0, key.1))
+    prove requires(after.layout, key.0) and hides_further(before.layout, after.layout, key.0, key.1)
+  }
+
+  Trial { model: after, change, worsened: keys }
+}
+
+fn worsened(before: Model, after: Model) -> List<(Text, Text)> {
+  claim if before.is_current() and after.is_current() {
+    every point: Text, building: Text {
+      result.has((point, building)) == hides_further(before.layout, after.layout, point, building)
+    }
+  }
+
+  keys = after.obstructions.all().keys()
+  prove every point: Text, building: Text {
+    if before.is_current() and after.is_current() {
+      is_worse(loss(before, (point, building)), loss(after, (point, building)))
+        == hides_further(before.layout, after.layout, point, building)
+    }
+  }
+
+  prove every point: Text, building: Text {
+    keys.has((point, building)) == (after.obstructions.row((point, building)) is not none)
+  }
+
+  keys.filter(key => is_worse(loss(before, key), loss(after, key)))
 }
 
 pub fn Trial.needs_approval(self) -> Bool {
@@ -61,7 +98,7 @@ fn is_worse(before: Loss?, after: Loss?) -> Bool {
 
   match (was.clearance, now.clearance) {
     (:at(was_needed), :at(needed)) =>
-      needed - now.line.eye_height > was_needed - was.line.eye_height
+      i128(needed) - now.line.eye_height > i128(was_needed) - was.line.eye_height
     (:at(_), :impossible) => true
     (:impossible, _) => false
   }

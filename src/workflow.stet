@@ -30,6 +30,21 @@ pub fn submit(edit state: State, change: Change, stamp: Stamp, now: Moment) -> R
     }
   }
 
+  // An edit that fits the model is held if it needs the lead, and otherwise goes in.
+  claim if (old state).model.is_current()
+      and (old state).model.with_change(change, stamp) returns (after, _) {
+    succeeds
+      and if trial.needs_lead((old state).model.layout, after.layout) {
+        result is not none
+      } else {
+        result is none and identical(state.model, after)
+      }
+  }
+
+  claim if succeeds and (old state).model.is_current() {
+    not trial.needs_lead((old state).model.layout, state.model.layout)
+  }
+
   claim if fails or result is not none { identical(state.model, (old state).model) }
 
   tried = trial.run(state.model, change, stamp)

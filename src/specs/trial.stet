@@ -1,0 +1,66 @@
+// Which changes need the lead, in terms of a complete recheck of the layout before and after. Only
+// claims use these.
+part of trial
+
+// The building is newly in the point's way, or it's still in the way and the point has become
+// required, has moved, or has its eye further below what the building needs.
+pub spec fn hides_further(before: Layout, after: Layout, point: Text, building: Text) -> Bool {
+  clearance = rechecked(after, point, building) else return false
+  old_clearance = rechecked(before, point, building) else return true
+  (some(was), some(now)) = (line_to(before, point), line_to(after, point)) else return true
+  falls_further_short = old_clearance is :at(was_needed) and match clearance {
+    :at(needed) => needed - now.eye_height > was_needed - was.eye_height
+    :impossible => true
+  }
+
+  (requires(after, point) and not requires(before, point))
+    or (now.target, now.target_height) != (was.target, was.target_height)
+    or falls_further_short
+}
+
+pub spec fn requires(layout: Layout, point: Text) -> Bool {
+  layout.points.row(point)?.item.required == true
+}
+
+pub spec fn needs_lead(before: Layout, after: Layout) -> Bool {
+  any point: Text, building: Text {
+    requires(after, point) and hides_further(before, after, point, building)
+  }
+}
+
+// The harm that the rule is there to prevent, in the tower team's terms. Raise the eye by the same
+// amount, or by nothing, before and after a change that needs no lead. If a building is then in the
+// way of a required point, it was already in the way of that very spot, which was already required.
+pub proof fn no_view_is_lost(
+  before: Layout,
+  after: Layout,
+  point: Text,
+  building: Text,
+  old_eye: Height,
+  eye: Height,
+) {
+  require requires(after, point) and not needs_lead(before, after)
+  claim if line_to(after, point) is some(now)
+      and after.buildings.row(building) is some(box)
+      and eye >= now.eye_height
+      and geometry.obstruction(Sightline { ..now, eye_height: eye }, box.item) is not none {
+    requires(before, point)
+      and line_to(before, point) is some(was)
+      and (was.target, was.target_height) == (now.target, now.target_height)
+      and before.buildings.row(building) is some(old_box)
+      and if old_eye - was.eye_height == eye - now.eye_height {
+        geometry.obstruction(Sightline { ..was, eye_height: old_eye }, old_box.item) is not none
+      }
+  }
+
+  prove not hides_further(before, after, point, building)
+
+  if line_to(after, point) is some(now) and after.buildings.row(building) is some(box) {
+    geometry.clearance_is_exact(now, box.item, eye)
+    if eye >= now.eye_height { geometry.higher_eye_stays_clear(now, box.item, eye) }
+  }
+
+  if line_to(before, point) is some(was) and before.buildings.row(building) is some(box) {
+    geometry.clearance_is_exact(was, box.item, old_eye)
+  }
+}
