@@ -48,6 +48,7 @@ pub fn list(model: Model) -> List<HiddenPoint> {
 // Describes each point that one of these obstructions hides, with all that's in its way.
 pub fn describe_all(model: Model, obstructions: [(Text, Text)]) -> List<HiddenPoint> {
   claim every key in obstructions { result.any(each => each.point == key.0) }
+  claim every each in result { obstructions.any(key => key.0 == each.point) }
   claim if obstructions.all(key => model.obstructions.has(key)) {
     every each in result { each.is_accurate(model) }
   }

@@ -6,8 +6,11 @@ import sha256
 import ./hidden { HiddenPoint }
 import ./items { Change, Refusal }
 import ./layout { Stamp }
+import ./model { Model }
 import ./state { Decision, Edit, State }
 import ./trial { Trial }
+
+part specs/workflow, proofs/workflow
 
 // What a held edit would do to the model as it stands.
 pub data Review is Json { change: Change, would_hide: List<HiddenPoint> }
@@ -15,7 +18,24 @@ pub data Review is Json { change: Change, would_hide: List<HiddenPoint> }
 // An approval quotes this, to say what the lead saw. Edits elsewhere in the model don't change it.
 pub fn Review.code(self) -> Text { codec.hex(sha256.sha256(json.encode(self))) }
 
+// Reviews that differ in anything are hashed from different texts, so short of a collision in
+// SHA-256, they have different codes.
+pub proof fn code_covers_the_whole_review(a: Review, b: Review) {
+  claim a.code() == codec.hex(sha256.sha256(json.encode(a)))
+  claim if json.encode(a) == json.encode(b) {
+    json.try_decode<Review>(json.encode(a)) == a and a == b
+  }
+}
+
 fn review_of(tried: Trial) -> Review {
+  claim result.change == tried.change
+  claim every before: Model {
+    if is_trial_from(tried, before) { result.lists(before, tried.model) }
+  } by {
+    worsened_are_stored(before, tried)
+    points_are_listed(before, tried, result.would_hide.map(each => each.point))
+  }
+
   Review { change: tried.change, would_hide: hidden.describe_all(tried.model, tried.worsened) }
 }
 
@@ -45,6 +65,14 @@ pub fn submit(edit state: State, change: Change, stamp: Stamp, now: Moment) -> R
     not trial.needs_lead((old state).model.layout, state.model.layout)
   }
 
+  // The review of a held edit shows what it would have done.
+  claim if (old state).model.is_current()
+      and (old state).model.with_change(change, stamp) returns (after, made) {
+    if succeeds and result is some(shown) {
+      shown.change == made and shown.describes((old state).model, after, stamp)
+    }
+  }
+
   claim if fails or result is not none { identical(state.model, (old state).model) }
 
   tried = trial.run(state.model, change, stamp)
@@ -65,6 +93,18 @@ pub fn review(state: State, id: Str) -> Review { review_of(try_again(state, id))
 
 pub fn approve(edit state: State, id: Str, review_code: Str, decision: Decision) {
   claim if succeeds { review(old state, id).code() == review_code }
+  claim if review(old state, id) returns shown { succeeds == (shown.code() == review_code) }
+  claim if fails { identical(state, old state) }
+
+  // What's saved is what the review showed: the held change merged with the work since, under its
+  // author's name.
+  claim if succeeds and (old state).model.is_current() {
+    (old state).edits.row(id) is some(held)
+      and held.status is :held
+      and (old state).model.layout.merges(held.change, review(old state, id).change)
+      and review(old state, id)
+        .describes((old state).model, state.model, Stamp { edit_id: id, author: held.author })
+  }
 
   tried = try_again(state, id)
   if review_of(tried).code() != review_code { fail Refusal.stale_review }

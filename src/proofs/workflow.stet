@@ -1,0 +1,31 @@
+// Lemmas that lead from a trial's obstructions to the points that a review or a record lists.
+part of workflow
+
+spec fn is_trial_from(tried: Trial, before: Model) -> Bool {
+  tried.model.is_current() and every point: Text, building: Text {
+    tried.worsened.has((point, building))
+      == trial.hides_further(before.layout, tried.model.layout, point, building)
+  }
+}
+
+proof fn points_are_listed(before: Model, tried: Trial, points: [Text]) {
+  require is_trial_from(tried, before)
+  require every key in tried.worsened { points.has(key.0) }
+  require every point in points { tried.worsened.any(key => key.0 == point) }
+  claim lists_hidden_further(points, before, tried.model)
+
+  prove every key in tried.worsened {
+    trial.hides_further(before.layout, tried.model.layout, key.0, key.1)
+  } by {
+    prove tried.worsened.has((key.0, key.1))
+  }
+}
+
+proof fn worsened_are_stored(before: Model, tried: Trial) {
+  require is_trial_from(tried, before)
+  claim every key in tried.worsened { tried.model.obstructions.row(key) is not none } by {
+    prove tried.worsened.has((key.0, key.1))
+    prove trial.hides_further(before.layout, tried.model.layout, key.0, key.1)
+    prove tried.model.obstructions.row((key.0, key.1)) is not none
+  }
+}
