@@ -2,7 +2,9 @@
 import json { Json }
 import server/saved_state { Tx }
 import server/store
+import ./audit
 import ./items { Change }
+import ./layout { Stamp }
 import ./model { Model }
 
 pub type Role = lead | architect | planner | tower_team
@@ -21,6 +23,8 @@ pub data Edit {
   decision: Decision? = none,
   hid: List<Text> = [],  // the points that it hid, or hid further, as it went into the model
 }
+
+pub fn Edit.stamp(self, id: Str) -> Stamp { Stamp { edit_id: id, author: @author } }
 
 pub data EditIndexes { status: store.Index<Text> }
 
@@ -42,17 +46,21 @@ pub fn State.is_lead(self, member_id: Str) -> Bool { @team.get(member_id)?.role 
 
 fn State.has_lead(self) -> Bool { @team.all().values().any(designer => designer.role is :lead) }
 
-// No required point has gained a blocker, and no hidden point has become required.
-fn hides_nothing_required(before: Model, after: Model) -> Bool {
-  no_new_blocker = after.obstructions.all_changes(before.obstructions, ((point, _), was, _) => {
-    was is not none or not after.layout.is_required(point)
+// The edits that go into the model between `before` and `after`, with their ids.
+fn entering_edits(before: State, after: State) -> List<(Text, Edit)> {
+  var entering = List<(Text, Edit)>()
+  _ = after.edits.all_changes(before.edits, (id, _, now) => {
+    if now is some(record) and record.status is :applied | :approved { entering.push((id, record)) }
+    true
   })
 
-  no_new_blocker and after.layout.points.all_changes(before.layout.points, (point, _, _) => {
-    before.layout.is_required(point)
-      or not after.layout.is_required(point)
-      or after.obstructions.count_under(point) == 0
-  })
+  entering
+}
+
+// An approval covers the points that its record lists, and only if no other edit goes in with it.
+fn is_approved(points: [Text], entering: [(Text, Edit)]) -> Bool {
+  [(_, record)] = entering else return false
+  record.status is :approved and Set.of(record.hid).has_all(Set.of(points))
 }
 
 pub State is saved_state.Stored {
@@ -74,9 +82,18 @@ pub State is saved_state.Stored {
 
     approves = not edits.all_changes(before.edits, (_, _, now) => now?.status != :approved)
     tx.guard_rule("only a lead approves an edit", by_lead or not approves)
+
+    entering = entering_edits(before, after)
+    changes = entering.map(((id, record)) => (record.stamp(id), record.change))
     tx.guard_rule(
-      "only an approval hides a required point",
-      approves or hides_nothing_required(before.model, model),
+      "the layout changes only as an edit's record says",
+      audit.is_explained(before.model.layout, model.layout, changes),
+    )
+
+    hidden = audit.hidden_further(before.model, model)
+    tx.guard_rule(
+      "only its approval lets an edit hide a required point",
+      hidden.is_empty() or is_approved(hidden, entering),
     )
     tx.guard_rule(
       "an edit's record is final unless it's held",

@@ -1,11 +1,13 @@
 // These tests break each rule in `State.rules` on purpose. The routes never do, so nothing else
 // would notice if a rule were weakened or removed.
-import ./samples { block, edited, point, set_building, set_point, small_airport }
+import ./items { Point }
+import ./samples { block, edited, point, set_building, set_point, set_tower, small_airport, tower }
 
-// Returns whether the rules let `user_id` make this change, where Lea leads and Ada is an
-// architect.
-fn is_allowed(user_id: Str, make_change: fn(edit State)) -> Bool {
+// Returns the rule that stops `user_id` from making this change, where Lea leads and Ada is an
+// architect. The hangar hides the optional apron and, with approval, the required exit.
+fn broken_rule(user_id: Str, make_change: fn(edit State)) -> Text? {
   var before = State { model: edited(small_airport(), "pat", set_point("apron", none, apron())) }
+  before.model = edited(before.model, "pat", set_point("exit", none, point(600)))
   record(edit before, "waiting", :held)
   record(edit before, "done", :rejected)
   appoint(edit before, "lea", :lead)
@@ -13,11 +15,14 @@ fn is_allowed(user_id: Str, make_change: fn(edit State)) -> Bool {
   var after = copy before, tx = saved_state.fake_tx(user_id, Moment.epoch())
   make_change(edit after)
   saved_state.run_rules(before, after, edit tx)
-  tx.broken_rule is none
+  "{try tx.broken_rule}"
 }
 
-// This is hidden behind the hangar.
-fn apron() -> items.Point { items.Point { ..point(600), required: false } }
+fn is_allowed(user_id: Str, make_change: fn(edit State)) -> Bool {
+  broken_rule(user_id, make_change) is none
+}
+
+fn apron() -> Point { Point { ..point(600), required: false } }
 
 fn raise_hangar() -> Change { set_building("hangar", block(500, 20), block(500, 30)) }
 
@@ -50,13 +55,88 @@ test "only a lead approves an edit" {
   expect not is_allowed(each("ada", ""), state => record(edit state, "waiting", :approved))
 }
 
-test "only an approval hides a required point" {
-  change = each(raise_hangar(), set_point("apron", apron(), point(600)))
-  expect not is_allowed("lea", state => { state.model = edited(state.model, "ada", change) })
-  expect is_allowed("lea", state => {
+// Puts Ada's change in the model, and records it under `id`.
+fn enter(edit state: State, id: Str, change: Change, status: Status, hid: List<Text> = []) {
+  entered = Edit { author: "ada", submitted_at: Moment.epoch(), change, status, hid }
+  state.model = state.model.with_change(change, entered.stamp(id)).0
+  state.edits.put(id, entered)
+}
+
+const needs_approval = "only its approval lets an edit hide a required point"
+
+test "only an approval that lists a required point hides it, or hides it further" {
+  (change, name) = each(
+    (set_building("shed", none, block(900, 30)), "threshold"),
+    (set_point("apron", apron(), point(600)), "apron"),
+    (set_building("hangar", block(500, 20), block(500, 21)), "exit"),
+    (set_building("hangar", block(500, 20), block(600, 1)), "exit"),
+    (set_tower(tower(50), tower(49)), "exit"),
+    (set_point("exit", point(600), point(610)), "exit"),
+    (set_point("exit", point(600), Point { ..point(600), height: 1 }), "exit"),
+  )
+
+  expect broken_rule("ada", state => enter(edit state, "new", change, :applied, [name]))
+    == needs_approval
+  expect broken_rule("lea", state => enter(edit state, "waiting", change, :approved, ["other"]))
+    == needs_approval
+  expect is_allowed("lea", state => enter(edit state, "waiting", change, :approved, [name]))
+}
+
+test "an edit that eases an obstruction, or hides only an optional point, needs no approval" {
+  change = each(
+    set_building("hangar", block(500, 20), block(500, 19)),
+    set_tower(tower(50), tower(51)),
+    set_point("apron", apron(), Point { ..apron(), height: -1 }),
+    set_point("exit", point(600), Point { ..point(600), surface: "Taxiway A" }),
+    set_point("exit", point(600), none),
+  )
+
+  expect is_allowed("ada", state => enter(edit state, "new", change, :applied))
+}
+
+test "an approval has to list every point that it hides, and covers no other edit" {
+  hid: List<Text> = ["exit", "threshold"]
+  expect is_allowed("lea", state => enter(edit state, "waiting", raise_hangar(), :approved, hid))
+  expect broken_rule("lea", state => enter(edit state, "waiting", raise_hangar(), :approved, [
+    "exit",
+  ])) == needs_approval
+  expect broken_rule("lea", state => {
+    enter(edit state, "waiting", raise_hangar(), :approved, hid)
+    enter(edit state, "waiting too", set_tower(tower(50), tower(49)), :approved, hid)
+  }) == needs_approval
+}
+
+const needs_record = "the layout changes only as an edit's record says"
+
+test "nothing slips into the layout beside an approval, or without a record" {
+  change = each(
+    set_building("shed", none, block(200, 1)),
+    set_tower(tower(50), tower(49)),
+    set_point("apron", apron(), none),
+  )
+
+  expect broken_rule("lea", state => { state.model = edited(state.model, "ada", change) })
+    == needs_record
+  expect broken_rule("lea", state => {
+    enter(edit state, "waiting", raise_hangar(), :approved, ["exit", "threshold"])
     state.model = edited(state.model, "ada", change)
-    record(edit state, "waiting", :approved)
-  })
+  }) == needs_record
+}
+
+test "an edit's record has the change that was made, and the author that the item shows" {
+  made = set_tower(tower(50), tower(51))
+  (change, author, status) = each(
+    (set_tower(tower(50), tower(52)), "ada", Status.applied),
+    (set_tower(tower(49), tower(51)), "ada", Status.applied),
+    (set_tower(tower(50), tower(51), "ramp"), "ada", Status.applied),
+    (made, "abe", Status.applied),
+    (made, "ada", Status.held),
+  )
+
+  expect broken_rule("ada", state => {
+    enter(edit state, "new", made, :applied)
+    state.edits.put("new", Edit { author, submitted_at: Moment.epoch(), change, status })
+  }) == needs_record
 }
 
 test "an edit's record is final unless it's held" {

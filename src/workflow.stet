@@ -131,7 +131,7 @@ pub fn withdraw(edit state: State, id: Str, decision: Decision) {
 
 fn try_again(state: State, id: Str) -> Trial {
   record = held_edit(state, id)
-  trial.run(state.model, record.change, Stamp { edit_id: id, author: record.author })
+  trial.run(state.model, record.change, record.stamp(id))
 }
 
 fn held_edit(state: State, id: Str) -> Edit {

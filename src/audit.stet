@@ -1,0 +1,96 @@
+// What one change to the stored data did to the model, for `State.rules` to judge. This compares
+// the rows before and after. It doesn't use trial.stet's code, so that it catches a slip there.
+import server/store
+import ./geometry { Clearance, Height }
+import ./items { Change, Delta, Name, Point }
+import ./layout { Layout, Stamp, Stamped }
+import ./model { Model }
+import ./trial { hides_further, requires }
+
+// The required points that have gained a blocker, or are hidden and have become required, moved, or
+// have their eye further below what a blocker needs.
+pub fn hidden_further(before: Model, after: Model) -> List<Text> {
+  var suspects = Set<Text>()
+  _ = after.obstructions.all_changes(before.obstructions, ((point, _), _, _) => {
+    suspects.add(point)
+    true
+  })
+
+  // Moving a point or an eye may leave its obstructions' rows as they were.
+  _ = after.layout.points.all_changes(before.layout.points, (point, _, _) => {
+    suspects.add(point)
+    true
+  })
+
+  if not after.layout.towers.all_changes(before.layout.towers, (_, _, _) => false) {
+    suspects.extend(after.layout.points.all().keys())
+  }
+
+  suspects.keys().filter(point => is_hidden_further(before, after, point))
+}
+
+fn is_hidden_further(before: Model, after: Model, name: Text) -> Bool {
+  claim if before.is_current() and after.is_current() {
+    result
+      == (requires(after.layout, name)
+        and any building: Text { hides_further(before.layout, after.layout, name, building) })
+  }
+
+  now = after.layout.point(name) else return false
+  keys = after.obstructions.all().under(name).keys()
+  if not now.required or keys.is_empty() { return false }
+  prove if after.is_current() { model.rechecked(after.layout, name, keys[0].1) is not none }
+
+  was = before.layout.point(name) else return true
+  if not was.required or was.position != now.position or was.height != now.height { return true }
+
+  lowered_by = eye_height(before.layout, was) - eye_height(after.layout, now)
+  spec are_current = before.is_current() and after.is_current()
+  prove every building: Text {
+    if are_current {
+      is_further = hides_further(before.layout, after.layout, name, building)
+      is_further == is_deeper(before, after, (name, building), lowered_by)
+        and (keys.has((name, building)) or not is_further)
+    }
+  }
+
+  prove every key in keys {
+    if are_current and is_deeper(before, after, key, lowered_by) {
+      hides_further(before.layout, after.layout, name, key.1)
+    }
+  }
+
+  keys.any(key => is_deeper(before, after, key, lowered_by))
+}
+
+fn is_deeper(before: Model, after: Model, key: (Text, Text), eye_lowered_by: Int) -> Bool {
+  match (before.obstructions.get(key)?.clearance, after.obstructions.get(key)?.clearance) {
+    (_, none) | (some(:impossible), _) => false
+    (none, _) | (_, some(:impossible)) => true
+    (some(:at(was_needed)), some(:at(needed))) => i128(needed) + eye_lowered_by > was_needed
+  }
+}
+
+fn eye_height(layout: Layout, point: Point) -> Height {
+  layout.tower(point.tower)?.eye_height else panic("a point has no tower")
+}
+
+// Whether each item that differs was changed just as one of these edits says, and has its stamp.
+pub fn is_explained(before: Layout, after: Layout, edits: [(Stamp, Change)]) -> Bool {
+  explains_rows(edits, before.buildings, after.buildings, delta => :building(delta))
+    and explains_rows(edits, before.towers, after.towers, delta => :tower(delta))
+    and explains_rows(edits, before.points, after.points, delta => :point(delta))
+}
+
+fn explains_rows<T: Equal + Copy + Owned>(
+  edits: [(Stamp, Change)],
+  before: store.Table<Text, Stamped<T>>,
+  after: store.Table<Text, Stamped<T>>,
+  as_change: fn(Delta<T>) -> Change,
+) -> Bool {
+  after.all_changes(before, (key, was, now) => {
+    name = Name.of(key) else return false
+    made = as_change(Delta { name, from: was?.item, to: now?.item })
+    edits.any(((stamp, change)) => change == made and (now is none or now?.last_change == stamp))
+  })
+}
