@@ -6,6 +6,9 @@ import ./audit
 import ./items { Change }
 import ./layout { Stamp }
 import ./model { Model }
+import ./trial
+
+part specs/state
 
 pub type Role = lead | architect | planner | tower_team
 
@@ -81,7 +84,8 @@ pub State is saved_state.Stored {
     )
 
     approves = not edits.all_changes(before.edits, (_, _, now) => now?.status != :approved)
-    tx.guard_rule("only a lead approves an edit", by_lead or not approves)
+    kept_approver = tx.keeps_rule("only a lead approves an edit", by_lead or not approves)
+    proved require kept_approver
 
     entering = entering_edits(before, after)
     changes = entering.map(((id, record)) => (record.stamp(id), record.change))
@@ -95,14 +99,20 @@ pub State is saved_state.Stored {
       "only its approval lets an edit hide a required point",
       hidden.is_empty() or is_approved(hidden, entering),
     )
-    tx.guard_rule(
-      "an edit's record is final unless it's held",
-      edits.all_old_rows(before.edits, record => record.status is :held),
-    )
 
-    // A new model is current, and no route or job can leave it stale.
+    is_final = edits.all_old_rows(before.edits, record => record.status is :held)
+    kept_final = tx.keeps_rule("an edit's record is final unless it's held", is_final)
+    proved require kept_final
+
+    // A new model is current, and no route or job can leave it stale or get round the workflow.
     if not tx.skips_proof {
       proved require if before.model.is_current() { after.model.is_current() }
+      proved require if before.model.is_current() { records_every_change(before, after) }
+      proved require if before.model.is_current() {
+        hides_only_with_approval(before, after, tx.user_id)
+      }
+
+      proved require names_the_caller(before, after, tx.user_id)
     }
   }
 }

@@ -7,8 +7,8 @@ import ./hidden { HiddenPoint }
 import ./items { Change, Refusal }
 import ./layout { Stamp }
 import ./model { Model }
-import ./state { Decision, Edit, State }
-import ./trial { Trial }
+import ./state { Decision, Edit, State, Status }
+import ./trial { lists_hidden_further, Trial }
 
 part specs/workflow, proofs/workflow
 
@@ -39,6 +39,16 @@ fn review_of(tried: Trial) -> Review {
   Review { change: tried.change, would_hide: hidden.describe_all(tried.model, tried.worsened) }
 }
 
+fn points_hidden(tried: Trial) -> List<Text> {
+  claim every before: Model {
+    if is_trial_from(tried, before) { lists_hidden_further(result, before, tried.model) }
+  } by {
+    points_are_listed(before, tried, result)
+  }
+
+  hidden.points_of(tried.worsened)
+}
+
 // Records a new edit, and applies or holds it. Returns its review if it's held.
 pub fn submit(edit state: State, change: Change, stamp: Stamp, now: Moment) -> Review? {
   // Whatever the edit, and whatever came before it, no building is newly in a required point's way.
@@ -65,6 +75,14 @@ pub fn submit(edit state: State, change: Change, stamp: Stamp, now: Moment) -> R
     not trial.needs_lead((old state).model.layout, state.model.layout)
   }
 
+  // Held or not, the edit is recorded as it was merged.
+  claim if (old state).model.with_change(change, stamp) returns (_, made) {
+    succeeds
+      and state.edits.row(stamp.edit_id) is some(record)
+      and record.change == made
+      and record.status == if result is none { Status.applied } else { Status.held }
+  }
+
   // The review of a held edit shows what it would have done.
   claim if (old state).model.is_current()
       and (old state).model.with_change(change, stamp) returns (after, made) {
@@ -82,7 +100,7 @@ pub fn submit(edit state: State, change: Change, stamp: Stamp, now: Moment) -> R
     return review_of(tried)
   }
 
-  hid = hidden.points_of(tried.worsened)
+  hid = points_hidden(tried)
   state.edits.insert(stamp.edit_id, Edit { ..record, status: :applied, hid })
   state.model = tried.model
   none
@@ -109,7 +127,7 @@ pub fn approve(edit state: State, id: Str, review_code: Str, decision: Decision)
   tried = try_again(state, id)
   if review_of(tried).code() != review_code { fail Refusal.stale_review }
 
-  hid = hidden.points_of(tried.worsened)
+  hid = points_hidden(tried)
   state.edits.put(id, Edit {
     ..held_edit(state, id),
     change: tried.change,

@@ -28,6 +28,17 @@ pub spec fn needs_lead(before: Layout, after: Layout) -> Bool {
   }
 }
 
+// These are all the points that are hidden further, required or not, and no others.
+pub spec fn lists_hidden_further(points: [Text], before: Model, after: Model) -> Bool {
+  has_all = every point: Text, building: Text {
+    if hides_further(before.layout, after.layout, point, building) { points.has(point) }
+  }
+
+  has_all and every point in points {
+    any building: Text { hides_further(before.layout, after.layout, point, building) }
+  }
+}
+
 // The harm that the rule is there to prevent, in the tower team's terms. Raise the eye by the same
 // amount, or by nothing, before and after a change that needs no lead. If a building is then in the
 // way of a required point, it was already in the way of that very spot, which was already required.

@@ -1,0 +1,48 @@
+// What every change to the stored data has to do, whichever route makes it. Only proofs use these.
+part of state
+
+// The edit goes into the model in this change.
+spec fn enters(before: State, after: State, id: Text) -> Bool {
+  is_in_model(after.edits.row(id)) and not is_in_model(before.edits.row(id))
+}
+
+spec fn is_in_model(record: Edit?) -> Bool { record?.status is some(:applied | :approved) }
+
+// The model changes only as an edit goes in, and that edit's record tells the truth: its change is
+// all that happened to the layout, under its author's name, and `hid` lists what that hid.
+spec fn records_every_change(before: State, after: State) -> Bool {
+  are_true = every id: Text {
+    if enters(before, after, id) and after.edits.row(id) is some(record) {
+      stamp = Stamp { edit_id: id, author: record.author }
+      after.model.layout.follows(before.model.layout, record.change, stamp)
+        and after.model.blames_fairly(before.model, stamp)
+        and trial.lists_hidden_further(record.hid, before.model, after.model)
+    }
+  }
+
+  are_true and (identical(after.model, before.model) or any id: Text { enters(before, after, id) })
+}
+
+// An edit that hides a required point further goes in only if it was held, and a lead approves it.
+spec fn hides_only_with_approval(before: State, after: State, user_id: Text) -> Bool {
+  every id: Text {
+    if enters(before, after, id) and trial.needs_lead(before.model.layout, after.model.layout) {
+      before.edits.row(id)?.status == :held
+        and after.edits.row(id)?.status == :approved
+        and before.team.row(user_id)?.role == :lead
+    }
+  }
+}
+
+// An edit's author is whoever sent it, for good. Its decision names whoever made that.
+spec fn names_the_caller(before: State, after: State, user_id: Text) -> Bool {
+  caller = before.team.row(user_id)?.name
+  every id: Text {
+    match (before.edits.row(id), after.edits.row(id)) {
+      (was, none) => was is none
+      (none, some(now)) => caller == now.author and now.decision is none
+      (some(was), some(now)) => now == was
+        or (now.author == was.author and now.decision is some(decision) and caller == decision.by)
+    }
+  }
+}
