@@ -1,11 +1,13 @@
 // These tests run the real server on a simulated network, disk and clock.
-import json
+import json { Json }
 import tasks
 import server/access_test { Customer }
 import server/request_search
 import server/scenarios { Reply, TestClient, anonymous, as_user, kill, start }
 import ./items { Change }
-import ./samples { block, point, set_building, set_point, set_tower, tower }
+import ./layout { Stamp }
+import ./plain { Outcome, PlainAirport, Tweak }
+import ./samples { block, Few, point, set_building, set_point, set_tower, tower }
 import ./geometry
 
 with scenarios
@@ -330,6 +332,121 @@ test "whatever fails, acknowledged work is kept, and a retry doesn't repeat it" 
 
     expect approve(lead, held).status() == 200 and submit(architect, shed).status() == 201
     expect lea.get("/edits").int_at("edits.size") == 5
+  })
+}
+
+type Action =
+  | send(tweak: Tweak, is_first: Bool, is_by_lead: Bool, is_out_of_date: Bool)
+  | decide(which: Few, looks_again: Bool)
+  | crash
+
+type Actions = List<Action> where it.size <= 40
+
+// A held edit, with what the lead was last shown of it.
+data Waiting { stamp: Stamp, change: Change, shown: Reply, expected: Outcome }
+
+// The plain airport after each edit that has gone in, and the edits that are held.
+data Mirror { history: List<PlainAirport> = [PlainAirport {}], waiting: List<Waiting> = [] }
+
+fn Mirror.airport(self, edits_ago: Size = 0) -> PlainAirport {
+  @history[max(@history.size - 1 - edits_ago, 0)]
+}
+
+fn expect_review(reply: Reply, expected: Outcome) {
+  expect reply.json_at("change") == json.encode(expected.change)
+  expect reply.json_at("would_hide") == json.encode(expected.would_hide)
+}
+
+fn Mirror.accept(edit self, reply: Reply, expected: Outcome) {
+  expect reply.json_at("change") == json.encode(expected.change)
+  expect reply.json_at("hid") == json.encode(expected.would_hide.map(each => each.point))
+  @history.push(expected.airport)
+}
+
+fn Mirror.send(edit self, designer: TestClient, author: Text, change: Change) {
+  reply = submit(designer, change)
+  stamp = Stamp { edit_id: if reply.status() < 300 { reply.text_at("id") } else { "" }, author }
+  expected = @airport().try_edit(change, stamp) catch refusal {
+    expect reply.status() == 409 and reply.text_at("error") == "{refusal}"
+    return
+  }
+
+  if expected.would_hide.any(each => each.required) {
+    expect reply.status() == 202
+    expect_review(reply, expected)
+    @waiting.push(Waiting { stamp, change: expected.change, shown: reply, expected })
+  } else {
+    expect reply.status() == 201
+    @accept(reply, expected)
+  }
+}
+
+fn Mirror.decide(edit self, lead: TestClient, index: Size, looks_again: Bool) {
+  var held = @waiting.remove(index)
+  expected = @airport().try_edit(held.change, held.stamp) catch refusal {
+    expect approve(lead, held.shown).text_at("error") == "{refusal}"
+    return
+  }
+
+  if looks_again {
+    held = Waiting { ..held, shown: lead.get("/edits/{held.stamp.edit_id}"), expected }
+    expect_review(held.shown, expected)
+  }
+
+  reply = approve(lead, held.shown)
+  if (expected.change, expected.would_hide) == (held.expected.change, held.expected.would_hide) {
+    expect reply.status() == 200
+    @accept(reply, expected)
+  } else {
+    expect reply.text_at("error") == "stale_review"
+    @waiting.push(held)
+  }
+}
+
+data ModelReply is Json {
+  buildings: Map<Text, geometry.Building>,
+  towers: Map<Text, items.Tower>,
+  points: Map<Text, items.Point>,
+}
+
+test "the server agrees with a plain airport on what's held, what's hidden and who hid it" (
+  actions: Actions,
+) {
+  with_server(() => {
+    lea = log_in("lea")
+    (ada, pat, tom) =
+      (hire(lea, "ada", "architect"), hire(lea, "pat", "planner"), hire(lea, "tom", "tower_team"))
+    var mirror = Mirror {}
+    mirror.send(tom, "tom", set_tower(none, tower(50)))
+    mirror.send(pat, "pat", set_point("threshold", none, point(1000)))
+    mirror.send(ada, "ada", set_building("hangar", none, block(500, 20)))
+    mirror.send(ada, "ada", raise_hangar(30))
+    for action in actions {
+      match action {
+        :send(tweak, is_first, is_by_lead, is_out_of_date) => {
+          change = mirror.airport(if is_out_of_date { 2 } else { 0 }).change_for(tweak, is_first)
+          if change.is_empty() { continue }
+          match change {
+            _ if is_by_lead => mirror.send(lea, "lea", change)
+            :building(_) => mirror.send(ada, "ada", change)
+            :point(_) => mirror.send(pat, "pat", change)
+            :tower(_) => mirror.send(tom, "tom", change)
+          }
+        }
+        :decide(which, looks_again) => if not mirror.waiting.is_empty() {
+          mirror.decide(lea, which % mirror.waiting.size, looks_again)
+        }
+        :crash => {
+          kill()
+          start([])
+        }
+      }
+
+      PlainAirport { buildings, towers, points, hidden, .. } = mirror.airport()
+      expect json.decode<ModelReply>(ada.get("/model").body)
+        == ModelReply { buildings, towers, points }
+      expect ada.get("/hidden").json_at("hidden") == json.encode(hidden)
+    }
   })
 }
 
