@@ -134,6 +134,21 @@ test "two architects' changes to one building are merged, and a clash is refused
   })
 }
 
+test "of three changes to one building that arrive at once, only a clashing one is turned away" {
+  with_server(() => {
+    Airport { lea, ada, .. } = open_airport()
+    abe = hire(lea, "abe", "architect")
+    moved = set_building("hangar", block(500, 20), block(400, 20))
+    edits = [(ada, raise_hangar(21)), (abe, raise_hangar(22)), (lea, moved)]
+    statuses =
+      simulate(only: [], () => tasks.map_index(3, i => submit(edits[i].0, edits[i].1).status()))
+    expect statuses == [201, 409, 201] or statuses == [409, 201, 201]
+
+    height = if statuses[0] == 201 { 21 } else { 22 }
+    expect lea.get("/model").json_at("buildings.hangar") == json.encode(block(400, height))
+  })
+}
+
 test "a malformed edit is refused" {
   with_server(() => {
     lea = log_in("lea")
