@@ -43,7 +43,6 @@ pub fn run(before: Model, wanted: Change, stamp: Stamp) -> Trial {
     }
   } by {
     prove keys.has((key.0, key.1))
-    prove requires(after.layout, key.0) and hides_further(before.layout, after.layout, key.0, key.1)
   }
 
   Trial { model: after, change, worsened: keys }

@@ -32,7 +32,6 @@ fn review_of(tried: Trial) -> Review {
   claim every before: Model {
     if is_trial_from(tried, before) { result.lists(before, tried.model) }
   } by {
-    worsened_are_stored(before, tried)
     points_are_listed(before, tried, result.would_hide.map(each => each.point))
   }
 

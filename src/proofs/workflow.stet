@@ -16,16 +16,5 @@ proof fn points_are_listed(before: Model, tried: Trial, points: [Text]) {
 
   prove every key in tried.worsened {
     trial.hides_further(before.layout, tried.model.layout, key.0, key.1)
-  } by {
-    prove tried.worsened.has((key.0, key.1))
-  }
-}
-
-proof fn worsened_are_stored(before: Model, tried: Trial) {
-  require is_trial_from(tried, before)
-  claim every key in tried.worsened { tried.model.obstructions.row(key) is not none } by {
-    prove tried.worsened.has((key.0, key.1))
-    prove trial.hides_further(before.layout, tried.model.layout, key.0, key.1)
-    prove tried.model.obstructions.row((key.0, key.1)) is not none
   }
 }

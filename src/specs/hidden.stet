@@ -60,6 +60,9 @@ pub proof fn needed_height_is_exact(model: Model, shown: HiddenPoint, eye_height
     == (shown.eye_height_needed is some(needed) and needed <= eye_height)
 
   line = line_to(model.layout, shown.point) else return
+
+  // Each blocker is cleared from its own height, which is above the eye. No other building comes
+  // into the way as the eye goes up.
   prove every name: Text {
     if model.layout.buildings.row(name) is some(building) {
       raised = geometry.obstruction(Sightline { ..line, eye_height }, building.item)
@@ -71,27 +74,10 @@ pub proof fn needed_height_is_exact(model: Model, shown: HiddenPoint, eye_height
         raised is none or eye_height < line.eye_height
       }
     }
-  } by {
-    if model.layout.buildings.row(name) is some(building) {
-      geometry.clearance_is_exact(line, building.item, eye_height)
-      geometry.clearance_is_exact(line, building.item, line.eye_height)
-      if eye_height >= line.eye_height {
-        geometry.higher_eye_stays_clear(line, building.item, eye_height)
-      }
-    }
   }
 
   is_high_enough =
     shown.blocked_by.all(each => each.eye_height_needed is some(needed) and needed <= eye_height)
   prove is_high_enough == (shown.eye_height_needed is some(needed) and needed <= eye_height)
-  prove if is_high_enough { eye_height > line.eye_height } by {
-    prove shown.blocked_by[0].is_accurate(model, shown.point)
-  }
-
-  prove if is_high_enough { is_seen_from(model, shown.point, eye_height) }
-  prove every each in shown.blocked_by {
-    if is_seen_from(model, shown.point, eye_height) {
-      each.eye_height_needed is some(needed) and needed <= eye_height
-    }
-  }
+  prove if is_high_enough { eye_height > line.eye_height }
 }

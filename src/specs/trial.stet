@@ -66,11 +66,6 @@ pub proof fn no_view_is_lost(
 
   prove not hides_further(before, after, point, building)
 
-  if line_to(after, point) is some(now) and after.buildings.row(building) is some(box) {
-    geometry.clearance_is_exact(now, box.item, eye)
-    if eye >= now.eye_height { geometry.higher_eye_stays_clear(now, box.item, eye) }
-  }
-
   if line_to(before, point) is some(was) and before.buildings.row(building) is some(box) {
     geometry.clearance_is_exact(was, box.item, old_eye)
   }
