@@ -22,6 +22,8 @@
 - A lead's own edits are held like anyone's, and they may approve them.
 - Adding or moving a required point to a hidden spot is held, and so is making a hidden point required.
 - After an approval, an edit is held again if it adds a blocker to that point, moves it to another hidden spot, or leaves the eye further below what a blocker needs.
+- Once a point is approved as in a building or on its surface, no eye height or change to that building can be worse for it, so none is held on that account.
+- A held edit's `would_hide`, and an edit's `hid`, also list the optional points that it hides or hides further.
 - A held edit isn't part of the model, so later edits aren't checked against it. It's checked against them whenever it's shown or approved. It stays held until someone decides, even if it would no longer hide anything, or its author has left.
 - `caused_by` is the edit that first put that building in that point's way, and names its author, not its approver. The latest edits of the building, the tower and the point are shown beside it.
 - A footprint or a position is merged as one field. A removal conflicts with any change that its author hadn't seen. An edit whose `from` and `to` are the same gets 400.

@@ -53,14 +53,48 @@ The model has room for 2,000 buildings, 100 towers, 5,000 points and 25,000 obst
 
 ## What's proved, and what's tested
 
-Proved for all inputs, assuming that the store's tables work as documented:
+An edit hides a point *further* if it puts a building in its way, or if the point stays hidden and is made required, is moved, or has its eye further below what a blocker needs.
+
+### Proved
+
+These hold for all inputs, assuming that the store's tables work as documented. They say nothing of a request that panics or runs out of time, which saves nothing.
+
+Lines of sight:
 - A building counts as blocking a line of sight exactly when some part of the line touches it.
-- The eye height given for a building sees over it, and no lower one does. The height for a point is the lowest that clears all of its blockers, and raising an eye never puts another building in the way.
-- After any sequence of requests, the stored obstructions are those that tracing every point against every building would find.
-- The list of hidden points has just the points that have an obstruction, and names just the buildings in the way of each, including ones behind the first.
-- Submitting an edit never newly puts a building in the way of a required point, whatever edits came before it. So a lowered tower and a raised building can't hide one together without an approval. An edit that's held or refused leaves the model as it was.
-- Merging one field keeps whichever side changed it, and fails only if the two gave it different values.
+- After any sequence of requests, every point has its tower, and the stored obstructions are those that tracing each point from that tower against every building would find.
+- The list of hidden points has just the points that have an obstruction, and names just the buildings in the way of each, including ones behind the first. Each point's surface, position, `required`, tower and eye height are the model's.
+- From the `eye_height_needed`, the tower sees the point past every building, and from no lower height. If it's null, no height does.
 
-Checked at every save or call: only a lead approves an edit or changes the team; only an approval hides a required point; an approval quotes the code of the edit's current review; and the record of a decided edit never changes.
+Holding and approving:
+- No route hides a required point further, except as a lead approves a held edit. That's judged against the model as it stands, so a lowered tower and a raised building are checked together in either order.
+- An edit that fits the model is held if it hides a required point further, and otherwise goes in. One that's held or refused leaves the model as it was.
+- After an edit that wasn't held, raising an eye by any amount still sees a required point past every building that it would have before.
+- A review lists just the points that the edit hides further, each as it will be listed afterward. An approval makes the change that its review shows, and no other. The current review's code is always accepted.
+- Different reviews are hashed from different texts, so their codes differ unless SHA-256 collides.
 
-Only tested: that a point's line of sight is built from the right tower, that harmless edits aren't held and ones that worsen an approved obstruction are, which points a review lists, merging whole items, whose edit is named as a cause, the roles' other rights, the JSON, edits that arrive at once, and recovery from crashes and disk faults.
+Merging:
+- A building, a tower or a point is saved with both designers' changes to every field, and none that neither made. No other item is touched. That also holds for a held edit and the work done while it waited.
+- An edit is refused as a `conflict` only if both gave a field different values, or one added or removed the item. The refusals for a missing tower, a tower in use and too many items are also given only when they're true.
+
+Who did what:
+- The model changes only as an edit is applied or approved. That edit's record has the change that was made, and the points that it hid further.
+- An edit's author is the designer who sent it, and a decision names the one who made it. Only a lead approves, and the record of a decided edit never changes.
+- Each `changed_by` field names the edit that last altered that item, and its author. `caused_by` names the edit that put the building in the point's way, for as long as it stays there. That edit changed the building, the point or its tower.
+
+The proofs stop at the values that the handlers take and return. That a handler passes on the edit that was sent, and replies with the right list or review, is only tested.
+
+### Checked at run time
+
+An approval has to quote the code of the edit's current review.
+
+At every save, only a lead changes the team, and the team keeps a lead. Separate code also compares the rows before and after. Each changed item has to match an edit's record, and a required point that's hidden further has to be listed by the approval of the only edit that goes in.
+
+### Only tested
+
+- That an edit is refused for `too_many_obstructions` just when it would go over that limit, and that the limits on items are enforced.
+- That the checks at each save never turn away a fair edit or approval.
+- The order of the lists, and that nothing is in one twice.
+- The roles' other rights, and the JSON.
+- Edits and decisions that arrive at once, and recovery from crashes and disk faults.
+
+One test sends generated edits, approvals and crashes to the server, and compares each reply with a plain airport that rechecks everything. Another runs the largest model through the built program.
