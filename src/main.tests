@@ -50,6 +50,18 @@ test "signing up gives no access" {
   })
 }
 
+fn try_sign_up(name: Str) -> Reply {
+  body = json.object().put("name", name).put("password", "a long password").finish()
+  anonymous().post("/join", body)
+}
+
+test "an email address isn't accepted as a name, since no lead could give it a role" {
+  with_server(() => {
+    reply = try_sign_up("ada@example.com")
+    expect reply.status() == 400 and reply.text_at("error") == "bad_name"
+  })
+}
+
 test "only a lead gives roles, and access ends with the role" {
   with_server(() => {
     lea = log_in("lea")
