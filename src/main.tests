@@ -62,6 +62,21 @@ test "an email address isn't accepted as a name, since no lead could give it a r
   })
 }
 
+test "any name is either refused, or can be put on the team and taken off it" (part: Text) {
+  // A generated text seldom has one of these marks in an otherwise valid name.
+  name = "x{each("", "@", "/", " ", "%", "?", ":", "É")}{part.first_bytes(8)}"
+  with_server(() => {
+    reply = try_sign_up(name)
+    if reply.status() == 400 { return }
+
+    (lea, newcomer) = (log_in("lea"), as_user("newcomer").with_login(reply))
+    expect appoint(lea, name.percent_encode(), "planner").status() == 200
+    expect newcomer.get("/model").status() == 200
+    expect lea.delete("/team/{name.percent_encode()}").status() == 204
+    expect newcomer.get("/model").status() == 403
+  })
+}
+
 test "only a lead gives roles, and access ends with the role" {
   with_server(() => {
     lea = log_in("lea")
