@@ -30,4 +30,5 @@
 - A tower can't be removed while it watches a point.
 - An edit that would go over one of the model's limits gets 409, and isn't held.
 - Anyone can make an account, but it shows nothing until a lead gives it a role. Accounts can't be renamed or deleted, and passwords can't be changed.
+- Signing up with an @ in the name gets 400, since the service can't confirm whose email address that is.
 - The last lead can't step down. A lost lead is replaced by starting the server with a new `LEAD_NAME` and `LEAD_PASSWORD`.
