@@ -78,7 +78,8 @@ Merging:
 
 Who did what:
 - The model changes only as an edit is applied or approved. That edit's record has the change that was made, and the points that it hid further.
-- An edit's author is the designer who sent it, and a decision names the one who made it. Only a lead approves, and the record of a decided edit never changes.
+- An edit's author is the designer who sent it, and a decision names the one who made it.
+- An edit is taken only from a lead or the team that owns its kind of item. Only a lead approves or rejects it, and only its author withdraws it. Otherwise its record never changes.
 - Each `changed_by` field names the edit that last altered that item, and its author. `caused_by` names the edit that put the building in the point's way, for as long as it stays there. That edit changed the building, the point or its tower.
 
 The proofs stop at the values that the handlers take and return. That a handler passes on the edit that was sent, and replies with the right list or review, is only tested.
@@ -94,7 +95,8 @@ At every save, only a lead changes the team, and the team keeps a lead. Separate
 - That an edit is refused for `too_many_obstructions` just when it would go over that limit, and that the limits on items are enforced.
 - That the checks at each save never turn away a fair edit or approval.
 - The order of the lists, and that nothing is in one twice.
-- The roles' other rights, and the JSON.
+- That only the team can look, and that no role is refused what it may do.
+- The JSON.
 - Edits and decisions that arrive at once, and recovery from crashes and disk faults.
 
 One test sends generated edits, approvals and crashes to the server, and compares each reply with a plain airport that rechecks everything. Another runs the largest model through the built program.

@@ -329,6 +329,21 @@ test "a lead's rejection or its author's withdrawal ends a held edit" {
   })
 }
 
+test "no colleague but a lead ends someone's held edit, or changes the team" {
+  with_server(() => {
+    Airport { lea, ada, .. } = open_airport()
+    colleague = hire(lea, "col", each("architect", "planner", "tower_team"))
+    held = submit(ada, raise_hangar(30))
+    path = "/edits/{held.text_at("id")}"
+    expect approve(colleague, held).status() == 403
+    expect colleague.post("{path}/reject", "").status() == 403
+    expect colleague.post("{path}/withdraw", "").status() == 403
+    expect appoint(colleague, "col", "lead").status() == 403
+    expect colleague.delete("/team/ada").status() == 403
+    expect colleague.get(path).text_at("status") == "held"
+  })
+}
+
 test "an approval that races with a lowered tower never takes it in unseen" {
   with_server(() => {
     Airport { lea, ada, tom, .. } = open_airport()

@@ -113,6 +113,7 @@ pub State is saved_state.Stored {
       }
 
       proved require names_the_caller(before, after, tx.user_id)
+      proved require keeps_to_roles(before, after, tx.user_id)
     }
   }
 }

@@ -46,3 +46,28 @@ spec fn names_the_caller(before: State, after: State, user_id: Text) -> Bool {
     }
   }
 }
+
+// An edit is sent by a lead, or by the team that owns its kind of item. It then stays as it is,
+// unless a lead approves or rejects it, or its author withdraws it.
+spec fn keeps_to_roles(before: State, after: State, user_id: Text) -> Bool {
+  caller = before.team.row(user_id)
+  every id: Text {
+    match (before.edits.row(id), after.edits.row(id)) {
+      (was, none) => was is none
+      (none, some(now)) => caller?.role == :lead or caller?.role == owner_of(now.change)
+      (some(was), some(now)) => now == was or match now.status {
+        :approved | :rejected => caller?.role == :lead
+        :withdrawn => caller?.name == was.author
+        :applied | :held => false
+      }
+    }
+  }
+}
+
+spec fn owner_of(change: Change) -> Role {
+  match change {
+    :building(_) => :architect
+    :point(_) => :planner
+    :tower(_) => :tower_team
+  }
+}
