@@ -199,6 +199,15 @@ test "a removal that forgets its `from` isn't reported as done" {
   })
 }
 
+test "an edit whose `to` is misspelled isn't taken for a removal" {
+  with_server(() => {
+    Airport { ada, .. } = open_airport()
+    misspelled = json.encode(raise_hangar(21)).replace(`"to"`, `"too"`)
+    expect ada.post("/edits", misspelled).status() == 400
+    expect ada.get("/model").int_at("buildings.hangar.height") == 20
+  })
+}
+
 test "hidden points are listed with whoever hid them, and outlast a crash" {
   with_server(() => {
     Airport { ada, pat, .. } = open_airport()
@@ -389,6 +398,18 @@ test "whatever fails, acknowledged work is kept, and a retry doesn't repeat it" 
 
     expect approve(lead, held).status() == 200 and submit(architect, shed).status() == 201
     expect lea.get("/edits").int_at("edits.size") == 5
+  })
+}
+
+test "someone who has left the team can't see a review again by repeating their edit" {
+  with_server(() => {
+    Airport { lea, ada, .. } = open_airport()
+    architect = ada.with_header("idempotency-key", "a")
+    expect submit(architect, raise_hangar(30)).contains("threshold")
+    expect lea.delete("/team/ada").status() == 204
+
+    repeated = submit(architect, raise_hangar(30))
+    expect repeated.status() == 409 and not repeated.contains("threshold")
   })
 }
 
