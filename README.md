@@ -74,7 +74,7 @@ Holding and approving:
 
 Merging:
 - A building, a tower or a point is saved with both designers' changes to every field, and none that neither made. No other item is touched. That also holds for a held edit and the work done while it waited.
-- An edit is refused as a `conflict` only if both gave a field different values, or one added or removed the item. The refusals for a missing tower, a tower in use and too many items are also given only when they're true.
+- An edit is refused as a `conflict` only if both gave a field different values, or one added or removed the item. The refusals for a missing tower, a tower in use and too many items are also given only when they're true, and no item is added beyond the limit for its kind.
 
 Who did what:
 - The model changes only as an edit is applied or approved. That edit's record has the change that was made, and the points that it hid further.
@@ -92,7 +92,7 @@ At every save, only a lead changes the team, and the team keeps a lead. Separate
 
 ### Only tested
 
-- That an edit is refused for `too_many_obstructions` just when it would go over that limit, and that the limits on items are enforced.
+- That an edit is refused for `too_many_obstructions` just when it would go over that limit. The proofs would let any edit be refused for that reason.
 - That the checks at each save never turn away a fair edit or approval.
 - The order of the lists, and that nothing is in one twice.
 - That only the team can look, and that no role is refused what it may do.

@@ -65,3 +65,25 @@ test "an edit is refused if it would leave more than 25,000 obstructions" {
   model.make("tom", set_tower(tower(50), tower(61)))
   expect model.obstructions.size() == 0
 }
+
+test "a tower's move may swap 25,000 obstructions for as many others" {
+  var model = Model()
+  model.make("tom", set_tower(none, tower(50)))
+
+  // Points are retraced by name, so all the new obstructions are found before any old one clears.
+  for i in 0..250 {
+    model.make("pat", set_point("a{i}", none, point(0)))
+    model.make("pat", set_point("z{i}", none, point(1000)))
+  }
+
+  for i in 0..100 {
+    model.make("ada", set_building("b{i}", none, block(500, 30)))
+  }
+
+  expect model.clearances().count(each => each.0.starts_with("z")) == 25_000
+
+  moved = items.Tower { ..tower(50), position: point(1000).position }
+  model.make("tom", set_tower(tower(50), moved))
+  expect model.clearances().count(each => each.0.starts_with("a")) == 25_000
+  expect model.obstructions.size() == 25_000
+}

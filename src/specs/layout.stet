@@ -42,22 +42,28 @@ spec fn is_saved<T: Equal + Copy + Owned>(
   }
 }
 
-// The only grounds on which a layout refuses a change. The limits are README.md's, written out so
-// that a slip in the code's constants is caught.
+// The only grounds on which a layout refuses a change.
 pub spec fn Layout.has_grounds(self, wanted: Change, refusal: Refusal) -> Bool {
   match (wanted, refusal) {
     (:building(asked), :conflict) =>
       asked.conflicts(@buildings.row(asked.name)?.item, items.buildings_clash)
     (:tower(asked), :conflict) => asked.conflicts(@towers.row(asked.name)?.item, items.towers_clash)
     (:point(asked), :conflict) => asked.conflicts(@points.row(asked.name)?.item, items.points_clash)
-    (:building(asked), :too_many_items) => lacks_room(@buildings, asked, 2_000)
-    (:tower(asked), :too_many_items) => lacks_room(@towers, asked, 100)
-    (:point(asked), :too_many_items) => lacks_room(@points, asked, 5_000)
+    (_, :too_many_items) => @is_too_full_for(wanted)
     (:tower(asked), :tower_in_use) => asked.to is none and any point: Text {
       @points.row(point) is some(row) and row.item.tower == asked.name
     }
     (:point(asked), :unknown_tower) => asked.to is some(point) and @towers.row(point.tower) is none
     else => false
+  }
+}
+
+// The limits are README.md's, written out so that a slip in the code's constants is caught.
+pub spec fn Layout.is_too_full_for(self, change: Change) -> Bool {
+  match change {
+    :building(asked) => lacks_room(@buildings, asked, 2_000)
+    :tower(asked) => lacks_room(@towers, asked, 100)
+    :point(asked) => lacks_room(@points, asked, 5_000)
   }
 }
 
