@@ -69,7 +69,7 @@ Holding and approving:
 - No route hides a required point further, except as a lead approves a held edit. That's judged against the model as it stands, so a lowered tower and a raised building are checked together in either order.
 - An edit that fits the model is held if it hides a required point further, and otherwise goes in. One that's held or refused leaves the model as it was.
 - After an edit that wasn't held, raising an eye by any amount still sees a required point past every building that it would have before.
-- A review lists just the points that the edit hides further, each as it will be listed afterward. An approval makes the change that its review shows, and no other. The current review's code is always accepted.
+- A review lists just the points that the edit hides further, each as it will be listed afterward. An approval makes the change that its review shows, and no other. A held edit that still fits the model always has a review, and the current review's code is always accepted.
 - Different reviews are hashed from different texts, so their codes differ unless SHA-256 collides.
 
 Merging:

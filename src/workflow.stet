@@ -106,7 +106,16 @@ pub fn submit(edit state: State, change: Change, stamp: Stamp, now: Moment) -> R
 }
 
 // A review is never stored, since any later edit could put it out of date.
-pub fn review(state: State, id: Str) -> Review { review_of(try_again(state, id)) }
+pub fn review(state: State, id: Str) -> Review {
+  // A held edit that still fits the model can be reviewed, and so approved.
+  claim if state.edits.row(id) is some(held)
+      and held.status is :held
+      and state.model.with_change(held.change, held.stamp(id)) returns _ {
+    succeeds
+  }
+
+  review_of(try_again(state, id))
+}
 
 pub fn approve(edit state: State, id: Str, review_code: Str, decision: Decision) {
   claim if succeeds { review(old state, id).code() == review_code }
