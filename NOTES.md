@@ -3,8 +3,11 @@
 ## Open questions for the owner
 - **What is an "observation point"?** Here it's a spot on a runway or a taxiway that a tower watches. Planners move those, and the tower team moves towers and sets their eye height.
 - **With several towers, which has to see a point?** Here each point names one. A spot that two towers have to see is entered as two points.
-- **Should it take the lead to drop a requirement?** Here a planner may remove a point or make it optional at once, since that hides nothing. A building can then hide that spot without being held.
+- **Should it take the lead to drop a requirement?** Here a planner may remove a point or make it optional at once, since that hides nothing. A building can then hide that spot without being held, and one edit can both make a point optional and move it to a hidden spot. The alternative is to hold every edit that drops a requirement.
 - **Are boxes along the site's grid enough?** Here they can't be rotated, and are solid from the roof down. An angled building is entered as several boxes that cover it, and nothing is seen under a bridge. Terrain and the earth's curve are left out.
+- **Is a point that lies on a roof hidden?** Here it is, from any height, so a taxiway's points have to be at least 1 mm above its deck. The alternative is to count such a point as seen from above.
+- **How much history is kept, and may a designer be rationed?** Here every edit stays in memory for good, with the names of the points that it hid. That's up to 0.5 MB for one that hides 5,000 optional points, so about 800 of those fill a server with 512 MB. Edits then get 507 until it's given more memory. The alternatives are a daily quota, dropping old records, or keeping them on disk.
+- **Are 25,000 obstructions enough?** Here an edit that would leave more is refused, so the lead never sees it, and its author isn't told the eye height needed. Optional points count too. A higher limit would mean slower edits, and reviews of over 10 MB.
 
 ## Rules that must always hold
 1. Nobody hides a required point without the lead designer's approval.
@@ -27,8 +30,9 @@
 - A held edit isn't part of the model, so later edits aren't checked against it. It's checked against them whenever it's shown or approved. It stays held until someone decides, even if it would no longer hide anything, or its author has left.
 - `caused_by` is the edit that first put that building in that point's way, and names its author, not its approver. The latest edits of the building, the tower and the point are shown beside it.
 - A footprint or a position is merged as one field. A removal conflicts with any change that its author hadn't seen. An edit whose `from` and `to` are the same gets 400.
+- Removing an item that isn't there gets 201 and changes nothing, since a colleague may have just removed it. So does a removal whose name is misspelled. The reply's `change` then has no `from`.
 - A tower can't be removed while it watches a point.
 - An edit that would go over one of the model's limits gets 409, and isn't held.
 - Anyone can make an account, but it shows nothing until a lead gives it a role. Accounts can't be renamed or deleted, and passwords can't be changed.
 - Signing up with an @ in the name gets 400, since the service can't confirm whose email address that is.
-- The last lead can't step down. A lost lead is replaced by starting the server with a new `LEAD_NAME` and `LEAD_PASSWORD`.
+- The last lead can't step down. A lost lead is replaced by starting the server with a new `LEAD_NAME` and `LEAD_PASSWORD`. If any account already has that name, the server logs a warning and adds no lead.

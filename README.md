@@ -47,13 +47,13 @@ api /hidden
 | `POST /edits/:id/reject` | a lead | Ends a held edit |
 | `POST /edits/:id/withdraw` | its author | Ends a held edit |
 
-Architects edit a `building`, planners a `point`, the tower team a `tower`, and leads any of them. An edit has the item as you last saw it in `from`, and as you want it in `to`. Leave out `from` to add an item, or `to` to remove one. If a colleague has changed other fields meanwhile, both changes are kept. If they've given the same field another value, you get 409 `conflict`. To retry a write safely, send an `idempotency-key` header.
+Architects edit a `building`, planners a `point`, the tower team a `tower`, and leads any of them. An edit has the item as you last saw it in `from`, and as you want it in `to`. Leave out `from` to add an item, or `to` to remove one. If a colleague has changed other fields meanwhile, both changes are kept. If they've given the same field another value, you get 409 `conflict`. To retry a write safely, send an `idempotency-key` header. If the first reply was too large to keep, the retry gets 409 `already_done`, and you'll find the edit in `GET /edits`.
 
-The model has room for 2,000 buildings, 100 towers, 5,000 points and 25,000 obstructions (one building in the way of one point). With all of that in use, a change to a tower takes about 0.6 s.
+The model has room for 2,000 buildings, 100 towers, 5,000 points and 25,000 obstructions (one building in the way of one point). With all of that in use, a change to a tower takes about 0.6 s, and other writes wait for it.
 
 ## What's proved, and what's tested
 
-An edit hides a point *further* if it puts a building in its way, or if the point stays hidden and is made required, is moved, or has its eye further below what a blocker needs.
+An edit hides a point *further* if it puts a building in its way, or if the point stays hidden and is made required, is moved, or has its eye further below what a blocker needs. A point counts as *required* if it is once the edit has been made.
 
 ### Proved
 
