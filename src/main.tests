@@ -4,11 +4,11 @@ import tasks
 import server/access_test { Customer }
 import server/request_search
 import server/scenarios { Reply, TestClient, anonymous, as_user, kill, start }
-import ./items { Change }
+import ./items { Change, Point }
 import ./layout { Stamp }
 import ./plain { Outcome, PlainAirport, Tweak }
 import ./samples { block, Few, point, set_building, set_point, set_tower, tower }
-import ./geometry
+import ./geometry { Building, Footprint }
 
 with scenarios
 
@@ -120,16 +120,21 @@ fn submit(designer: TestClient, change: Change) -> Reply {
 
 data Airport { lea: TestClient, ada: TestClient, pat: TestClient, tom: TestClient }
 
-// An eye at 50 sees the threshold over a hangar of 20, and would down to 41.
-fn open_airport() -> Airport {
+fn hire_team() -> Airport {
   lea = log_in("lea")
   ada = hire(lea, "ada", "architect")
   pat = hire(lea, "pat", "planner")
   tom = hire(lea, "tom", "tower_team")
-  expect submit(tom, set_tower(none, tower(50))).status() == 201
-  expect submit(pat, set_point("threshold", none, point(1000))).status() == 201
-  expect submit(ada, set_building("hangar", none, block(500, 20))).status() == 201
   Airport { lea, ada, pat, tom }
+}
+
+// An eye at 50 sees the threshold over a hangar of 20, and would down to 41.
+fn open_airport() -> Airport {
+  airport = hire_team()
+  expect submit(airport.tom, set_tower(none, tower(50))).status() == 201
+  expect submit(airport.pat, set_point("threshold", none, point(1000))).status() == 201
+  expect submit(airport.ada, set_building("hangar", none, block(500, 20))).status() == 201
+  airport
 }
 
 fn raise_hangar(height: geometry.Height) -> Change {
@@ -211,7 +216,7 @@ test "an edit whose `to` is misspelled isn't taken for a removal" {
 test "hidden points are listed with whoever hid them, and outlast a crash" {
   with_server(() => {
     Airport { ada, pat, .. } = open_airport()
-    _ = submit(pat, set_point("apron", none, items.Point { ..point(300), required: false }))
+    _ = submit(pat, set_point("apron", none, Point { ..point(300), required: false }))
     expect pat.get("/hidden").body == `{"hidden":[]}`
     expect submit(ada, set_building("shed", none, block(200, 20))).status() == 201
 
@@ -413,6 +418,44 @@ test "someone who has left the team can't see a review again by repeating their 
   })
 }
 
+fn threshold() -> Point { point(1_000_000) }
+
+fn make_optional() -> Change {
+  set_point("threshold", threshold(), Point { ..threshold(), required: false })
+}
+
+fn hangar() -> Building {
+  footprint = Footprint { west: 400_000, east: 500_000, south: -50_000, north: 50_000 }
+  Building { footprint, height: 30_000 }
+}
+
+fn add_hangar() -> Change { set_building("hangar", none, hangar()) }
+
+// A full-size airport with no buildings. Its eye is at 50 m, and the hangar would hide its
+// threshold.
+fn open_airfield() -> Airport {
+  airport = hire_team()
+  expect submit(airport.tom, set_tower(none, tower(50_000))).status() == 201
+  expect submit(airport.pat, set_point("threshold", none, threshold())).status() == 201
+  airport
+}
+
+test "making a point optional is held, and meanwhile other edits are held on its account" {
+  with_server(() => {
+    Airport { ada, pat, .. } = open_airfield()
+    release = submit(pat, make_optional())
+    expect release.status() == 202
+    expect release.json_at("would_release") == `["threshold"]`
+    expect release.json_at("would_hide") == "[]"
+    expect pat.get("/model").json_at("points.threshold.required") == "true"
+
+    held = submit(ada, add_hangar())
+    expect held.status() == 202 and held.json_at("would_release") == "[]"
+    expect held.text_at("would_hide.0.point") == "threshold"
+    expect held.int_at("would_hide.0.eye_height_needed") == 60_001
+  })
+}
+
 type Action =
   | send(tweak: Tweak, is_first: Bool, is_by_lead: Bool, is_out_of_date: Bool)
   | decide(which: Few, looks_again: Bool)
@@ -482,9 +525,9 @@ fn Mirror.decide(edit self, lead: TestClient, index: Size, looks_again: Bool) {
 }
 
 data ModelReply is Json {
-  buildings: Map<Text, geometry.Building>,
+  buildings: Map<Text, Building>,
   towers: Map<Text, items.Tower>,
-  points: Map<Text, items.Point>,
+  points: Map<Text, Point>,
 }
 
 test "the server agrees with a plain airport on what's held, what's hidden and who hid it" (
@@ -536,7 +579,7 @@ fn set_up_team(name: Str) -> Customer {
   _ = submit(architect, set_building("{name}-shed", none, block(200, 5)))
   _ = submit(lead, set_tower(none, tower(50)))
   _ = submit(lead, set_point("{name}-point", none, point(1000)))
-  _ = submit(lead, set_point("{name}-apron", none, items.Point { ..point(210), required: false }))
+  _ = submit(lead, set_point("{name}-apron", none, Point { ..point(210), required: false }))
   _ = submit(architect, set_building("{name}-shed", block(200, 5), block(200, 6)))
   held = List.filled_by(4, i => submit(architect, set_building("{name}-{i}", none, block(500, 30))))
   _ = approve(lead, held[0])
