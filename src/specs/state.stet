@@ -34,6 +34,22 @@ spec fn hides_only_with_approval(before: State, after: State, user_id: Text) -> 
   }
 }
 
+// A required point stays in the model, and stays required, unless a lead approves a held edit of
+// that very point.
+spec fn releases_only_with_approval(before: State, after: State, user_id: Text) -> Bool {
+  every point: Text {
+    if trial.releases(before.model.layout, after.model.layout, point) {
+      before.team.row(user_id)?.role == :lead and any id: Text {
+        before.edits.row(id)?.status == :held
+          and after.edits.row(id) is some(record)
+          and record.status is :approved
+          and record.change is :point(delta)
+          and delta.name == point
+      }
+    }
+  }
+}
+
 // An edit's author is whoever sent it, for good. Its decision names whoever made that.
 spec fn names_the_caller(before: State, after: State, user_id: Text) -> Bool {
   caller = before.team.row(user_id)?.name

@@ -22,6 +22,11 @@ pub spec fn requires(layout: Layout, point: Text) -> Bool {
   layout.points.row(point)?.item.required == true
 }
 
+// The point was required, and is now optional or gone.
+pub spec fn releases(before: Layout, after: Layout, point: Text) -> Bool {
+  requires(before, point) and not requires(after, point)
+}
+
 pub spec fn needs_lead(before: Layout, after: Layout) -> Bool {
   any point: Text, building: Text {
     requires(after, point) and hides_further(before, after, point, building)
