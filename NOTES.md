@@ -3,7 +3,6 @@
 ## Open questions for the owner
 - **What is an "observation point"?** Here it's a spot on a runway or a taxiway that a tower watches. Planners move those, and the tower team moves towers and sets their eye height.
 - **With several towers, which has to see a point?** Here each point names one. A spot that two towers have to see is entered as two points.
-- **Should it take the lead to drop a requirement?** Here a planner may remove a point or make it optional at once, since that hides nothing. A building can then hide that spot without being held, and one edit can both make a point optional and move it to a hidden spot. The alternative is to hold every edit that drops a requirement.
 - **Are boxes along the site's grid enough?** Here they can't be rotated, and are solid from the roof down. An angled building is entered as several boxes that cover it, and nothing is seen under a bridge. Terrain and the earth's curve are left out.
 - **Is a point that lies on a roof hidden?** Here it is, from any height, so a taxiway's points have to be at least 1 mm above its deck. The alternative is to count such a point as seen from above.
 - **How much history is kept, and may a designer be rationed?** Here every edit stays in memory for good, with the names of the points that it hid. That's up to 0.5 MB for one that hides 5,000 optional points, so about 800 of those fill a server with 512 MB. Edits then get 507 until it's given more memory. The alternatives are a daily quota, dropping old records, or keeping them on disk.
@@ -17,6 +16,7 @@
 5. The eye height that we're told will clear a point does clear it, and nothing lower does.
 6. The lead never approves something other than what they were shown.
 7. Nobody's edit is lost, whether to a colleague's edit or to a crash.
+8. No required point is made optional or removed without the lead's approval, and the review that they approve names it.
 
 ## Other rules that a user would notice
 - A line of sight that only grazes a roof, a wall or a corner is blocked. A tower blocks nothing unless it's also entered as a building.
@@ -24,10 +24,12 @@
 - Positions are within 100 km of the origin on each axis, and heights are from -1 km to 10 km. An item's name is 1 to 64 of a-z, 0-9, - and _.
 - A lead's own edits are held like anyone's, and they may approve them.
 - Adding or moving a required point to a hidden spot is held, and so is making a hidden point required.
+- An edit that releases a point is held whether the point is seen or already hidden. Until it's approved the point stays required, and other edits are held on its account.
+- Moving a required point to a spot that's seen, giving it to a tower that sees it, and removing an optional point go in at once.
 - After an approval, an edit is held again if it adds a blocker to that point, moves it to another hidden spot, or leaves the eye further below what a blocker needs.
 - Once a point is approved as in a building or on its surface, no eye height or change to that building can be worse for it, so none is held on that account.
 - A held edit's `would_hide`, and an edit's `hid`, also list the optional points that it hides or hides further.
-- A held edit isn't part of the model, so later edits aren't checked against it. It's checked against them whenever it's shown or approved. It stays held until someone decides, even if it would no longer hide anything, or its author has left.
+- A held edit isn't part of the model, so later edits aren't checked against it. It's checked against them whenever it's shown or approved. It stays held until someone decides, even if it would no longer hide or release anything, or its author has left.
 - `caused_by` is the edit that first put that building in that point's way, and names its author, not its approver. The latest edits of the building, the tower and the point are shown beside it.
 - A footprint or a position is merged as one field. A removal conflicts with any change that its author hadn't seen. An edit whose `from` and `to` are the same gets 400.
 - Removing an item that isn't there gets 201 and changes nothing, since a colleague may have just removed it. So does a removal whose name is misspelled. The reply's `change` then has no `from`.

@@ -2,7 +2,7 @@
 
 An HTTP service where airport designers edit one model of buildings, towers and runway points, and learn whose changes hide which parts of the runways.
 
-Each edit is merged with the others' work, and the lines of sight that it affects are traced again. An edit that would hide a required point is held for the lead designer, with every building in the way and the eye height that would clear them.
+Each edit is merged with the others' work, and the lines of sight that it affects are traced again. An edit that would hide a required point is held for the lead designer, with every building in the way and the eye height that would clear them. So is an edit that would *release* a required point, by making it optional or removing it.
 
 ## Running it
 
@@ -42,7 +42,7 @@ api /hidden
 | `GET /hidden` | any role | Lists the hidden points, with their blockers, the eye height needed, and who made the edits involved |
 | `POST /edits` | see below | Applies an edit (201), or holds it (202) |
 | `GET /edits` | any role | Lists edits, newest first. Takes `status` (`applied`, `held`, `approved`, `rejected` or `withdrawn`), `limit`, and the last page's `next` as `from` |
-| `GET /edits/:id` | any role | Shows an edit. A held one has what it `would_hide` now and a `review_code`, or a `refusal` if it no longer fits the model |
+| `GET /edits/:id` | any role | Shows an edit. A held one has what it `would_hide` now, the names of the points that it `would_release` and a `review_code`, or a `refusal` if it no longer fits the model |
 | `POST /edits/:id/approve` | a lead | Takes the `review_code`. If the review has changed since, it gets 409 `stale_review` |
 | `POST /edits/:id/reject` | a lead | Ends a held edit |
 | `POST /edits/:id/withdraw` | its author | Ends a held edit |
@@ -67,9 +67,10 @@ Lines of sight:
 
 Holding and approving:
 - No route hides a required point further, except as a lead approves a held edit. That's judged against the model as it stands, so a lowered tower and a raised building are checked together in either order.
-- An edit that fits the model is held if it hides a required point further, and otherwise goes in. One that's held or refused leaves the model as it was.
+- No route makes a required point optional or removes it, except as a lead approves a held edit of that point.
+- An edit that fits the model is held if it hides a required point further or releases one, and otherwise goes in. One that's held or refused leaves the model as it was.
 - After an edit that wasn't held, raising an eye by any amount still sees a required point past every building that it would have before.
-- A review lists just the points that the edit hides further, each as it will be listed afterward. An approval makes the change that its review shows, and no other. A held edit that still fits the model always has a review, and the current review's code is always accepted.
+- A review lists just the points that the edit hides further, each as it will be listed afterward, and names just the points that it releases. An approval makes the change that its review shows, and no other. A held edit that still fits the model always has a review, and the current review's code is always accepted.
 - Different reviews are hashed from different texts, so their codes differ unless SHA-256 collides.
 
 Merging:

@@ -33,6 +33,7 @@ data EditReply is Json {
   change: Change,
   hid: List<Text>,
   would_hide: List<HiddenPoint>? = none,
+  would_release: List<Text>? = none,
   review_code: Text? = none,
   refusal: Refusal? = none,  // why a held edit couldn't go into the model as it stands
 }
@@ -49,6 +50,7 @@ fn EditReply.with_review(self, review: Review) -> EditReply {
     ..self,
     change: review.change,
     would_hide: review.would_hide,
+    would_release: review.would_release(),
     review_code: review.code(),
   }
 }

@@ -8,7 +8,7 @@ import ./items { Change, Point }
 import ./layout { Stamp }
 import ./plain { Outcome, PlainAirport, Tweak }
 import ./samples { block, Few, point, set_building, set_point, set_tower, tower }
-import ./geometry { Building, Footprint }
+import ./geometry { Building, Footprint, Position }
 
 with scenarios
 
@@ -456,6 +456,126 @@ test "making a point optional is held, and meanwhile other edits are held on its
   })
 }
 
+// The edit that `shown` describes, as it is now.
+fn look_again(designer: TestClient, shown: Reply) -> Reply {
+  designer.get("/edits/{shown.text_at("id")}")
+}
+
+fn reject(lead: TestClient, shown: Reply) -> Reply {
+  lead.post("/edits/{shown.text_at("id")}/reject", "")
+}
+
+test "an approved release spoils the reviews that counted on the point, and frees it for removal" {
+  with_server(() => {
+    Airport { lea, ada, pat, .. } = open_airfield()
+    (release, held) = (submit(pat, make_optional()), submit(ada, add_hangar()))
+    expect approve(lea, release).status() == 200
+    expect pat.get("/model").json_at("points.threshold.required") == "false"
+
+    stale = approve(lea, held)
+    expect stale.status() == 409 and stale.text_at("error") == "stale_review"
+
+    optional = Point { ..threshold(), required: false }
+    expect submit(pat, set_point("threshold", optional, none)).status() == 201
+  })
+}
+
+test "a point can't be made optional as it's moved out of sight, but can be moved within sight" {
+  with_server(() => {
+    Airport { ada, pat, .. } = open_airfield()
+    footprint = Footprint { ..hangar().footprint, south: 200_000, north: 300_000 }
+    shed = Building { footprint, height: 30_000 }
+    expect submit(ada, set_building("shed", none, shed)).status() == 201
+
+    behind_shed = Position { x: 1_000_000, y: 500_000 }
+    optional = Point { ..threshold(), position: behind_shed, required: false }
+    held = submit(pat, set_point("threshold", threshold(), optional))
+    expect held.status() == 202 and held.json_at("would_release") == `["threshold"]`
+    expect held.text_at("would_hide.0.point") == "threshold"
+    expect held.json_at("would_hide.0.required") == "false"
+    expect held.text_at("would_hide.0.blocked_by.0.building") == "shed"
+    expect held.int_at("would_hide.0.eye_height_needed") == 60_001
+    expect pat.post("/edits/{held.text_at("id")}/withdraw", "").status() == 200
+
+    seen = Point { ..threshold(), position: Position { x: 1_000_000, y: 100_000 } }
+    expect submit(pat, set_point("threshold", threshold(), seen)).status() == 201
+  })
+}
+
+test "a required point goes at once to another tower that sees it" {
+  with_server(() => {
+    Airport { pat, tom, .. } = open_airfield()
+    expect submit(tom, set_tower(none, tower(20_000), "ramp")).status() == 201
+
+    handed_over = Point { ..threshold(), tower: "ramp" }
+    expect submit(pat, set_point("threshold", threshold(), handed_over)).status() == 201
+  })
+}
+
+test "a release is judged by the model as it stands, and not by what `from` says" {
+  with_server(() => {
+    Airport { pat, .. } = open_airfield()
+    optional = Point { ..threshold(), required: false }
+    expect submit(pat, set_point("threshold", optional, none)).text_at("error") == "conflict"
+    expect submit(pat, set_point("threshold", none, optional)).text_at("error") == "conflict"
+
+    raised = Point { ..optional, height: 1 }
+    expect submit(pat, set_point("threshold", optional, raised)).status() == 201
+    expect pat.get("/model").json_at("points.threshold.required") == "true"
+  })
+}
+
+test "a second release of one point stays held after the first, with nothing left to release" {
+  with_server(() => {
+    Airport { lea, pat, .. } = open_airfield()
+    pia = hire(lea, "pia", "planner")
+    (first, second) = (submit(pat, make_optional()), submit(pia, make_optional()))
+    expect first.status() == 202 and second.status() == 202
+    expect approve(lea, first).status() == 200
+
+    current = look_again(lea, second)
+    expect current.text_at("status") == "held" and current.json_at("would_release") == "[]"
+
+    stale = approve(lea, second)
+    expect stale.status() == 409 and stale.text_at("error") == "stale_review"
+  })
+}
+
+fn remove_threshold() -> Change { set_point("threshold", threshold(), none) }
+
+test "removing a required point is held even if it's already hidden" {
+  with_server(() => {
+    Airport { lea, ada, pat, .. } = open_airfield()
+    expect approve(lea, submit(ada, add_hangar())).status() == 200
+
+    held = submit(pat, remove_threshold())
+    expect held.status() == 202 and held.json_at("would_release") == `["threshold"]`
+    expect held.json_at("would_hide") == "[]"
+    expect reject(lea, held).status() == 200
+
+    listed = pat.get("/hidden")
+    expect listed.text_at("hidden.0.point") == "threshold"
+    expect listed.json_at("hidden.0.required") == "true"
+  })
+}
+
+test "a removal that races with making its point required never takes a required point" {
+  with_server(() => {
+    Airport { lea, pat, .. } = open_airfield()
+    optional = Point { ..threshold(), required: false }
+    expect submit(pat, set_point("exit", none, optional)).status() == 201
+
+    edits = [
+      (pat, set_point("exit", optional, none)),
+      (lea, set_point("exit", optional, threshold())),
+    ]
+    statuses =
+      simulate(only: [], () => tasks.map_index(2, i => submit(edits[i].0, edits[i].1).status()))
+    expect statuses == [201, 409] or statuses == [409, 201]
+    expect lea.get("/model").contains("exit") == (statuses[1] == 201)
+  })
+}
+
 type Action =
   | send(tweak: Tweak, is_first: Bool, is_by_lead: Bool, is_out_of_date: Bool)
   | decide(which: Few, looks_again: Bool)
@@ -476,6 +596,7 @@ fn Mirror.airport(self, edits_ago: Size = 0) -> PlainAirport {
 fn expect_review(reply: Reply, expected: Outcome) {
   expect reply.json_at("change") == json.encode(expected.change)
   expect reply.json_at("would_hide") == json.encode(expected.would_hide)
+  expect reply.json_at("would_release") == json.encode(expected.would_release)
 }
 
 fn Mirror.accept(edit self, reply: Reply, expected: Outcome) {
@@ -492,7 +613,7 @@ fn Mirror.send(edit self, designer: TestClient, author: Text, change: Change) {
     return
   }
 
-  if expected.would_hide.any(each => each.required) {
+  if expected.would_hide.any(each => each.required) or not expected.would_release.is_empty() {
     expect reply.status() == 202
     expect_review(reply, expected)
     @waiting.push(Waiting { stamp, change: expected.change, shown: reply, expected })
@@ -515,7 +636,9 @@ fn Mirror.decide(edit self, lead: TestClient, index: Size, looks_again: Bool) {
   }
 
   reply = approve(lead, held.shown)
-  if (expected.change, expected.would_hide) == (held.expected.change, held.expected.would_hide) {
+  if expected.change == held.expected.change
+      and expected.would_hide == held.expected.would_hide
+      and expected.would_release == held.expected.would_release {
     expect reply.status() == 200
     @accept(reply, expected)
   } else {

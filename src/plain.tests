@@ -15,7 +15,12 @@ pub data PlainAirport {
   hidden: List<HiddenPoint> = [],
 }
 
-pub data Outcome { airport: PlainAirport, change: Change, would_hide: List<HiddenPoint> }
+pub data Outcome {
+  airport: PlainAirport,
+  change: Change,
+  would_hide: List<HiddenPoint>,
+  would_release: List<Text>,
+}
 
 fn pick<T: Equal + Copy>(from: T, to: T, current: T) -> T {
   if to == from { return current }
@@ -74,7 +79,12 @@ pub fn PlainAirport.try_edit(self, wanted: Change, stamp: Stamp) -> Outcome {
 
   next.hidden = next.points.keys().sorted().filter_map(name => next.recheck(name, stamp))
   would_hide = next.hidden.filter(now => @is_worse(now, next.points[now.point]))
-  Outcome { airport: next, change, would_hide }
+  would_release = @required_points().filter(name => not next.required_points().has(name))
+  Outcome { airport: next, change, would_hide, would_release }
+}
+
+fn PlainAirport.required_points(self) -> List<Text> {
+  @points.keys().filter(name => @points[name].required)
 }
 
 // `@hidden` is still the list from before the edit `stamp`, so it has the causes to keep.

@@ -1,4 +1,4 @@
-// Trying a change on a copy of the model, to see what it would hide.
+// Trying a change on a copy of the model, to see what it would hide or release.
 import ./geometry { Clearance, Height, Sightline }
 import ./items { Change }
 import ./layout { Layout, Stamp }
@@ -31,6 +31,10 @@ pub fn run(before: Model, wanted: Change, stamp: Stamp) -> Trial {
     }
   }
 
+  claim if succeeds {
+    lists_released(released_by(result.change), before, result.model)
+  }
+
   claim if succeeds and before.is_current() {
     result.needs_approval() == needs_lead(before.layout, result.model.layout)
   }
@@ -39,12 +43,19 @@ pub fn run(before: Model, wanted: Change, stamp: Stamp) -> Trial {
   keys = worsened(before, after)
   prove every key in keys {
     if before.is_current() and after.layout.is_required(key.0) {
-      needs_lead(before.layout, after.layout)
+      hides_required_further(before.layout, after.layout)
     }
   } by {
     prove keys.has((key.0, key.1))
   }
 
+  prove if before.is_current() {
+    keys.any(((point, _)) => after.layout.is_required(point))
+      == hides_required_further(before.layout, after.layout)
+  }
+
+  prove lists_released(released_by(change), before, after)
+  prove every point in released_by(change) { releases(before.layout, after.layout, point) }
   Trial { model: after, change, worsened: keys }
 }
 
@@ -71,7 +82,15 @@ fn worsened(before: Model, after: Model) -> List<(Text, Text)> {
 }
 
 pub fn Trial.needs_approval(self) -> Bool {
-  @worsened.any(((point, _)) => @model.layout.is_required(point))
+  not released_by(@change).is_empty()
+    or @worsened.any(((point, _)) => @model.layout.is_required(point))
+}
+
+// The required points that a change makes optional or removes. It has to be a merged change, since
+// only then is `from` the item as it stands.
+pub fn released_by(merged: Change) -> List<Text> {
+  :point(delta) = merged else return []
+  if delta.from?.required == true and delta.to?.required != true { [delta.name] } else { [] }
 }
 
 // The view that one obstruction takes away.

@@ -1,5 +1,5 @@
-// The life of an edit. It goes into the model at once, unless it would hide a required point. Then
-// it's held until a lead approves or rejects it, or its author withdraws it.
+// The life of an edit. It goes into the model at once, unless it would hide or release a required
+// point. Then it's held until a lead approves or rejects it, or its author withdraws it.
 import codec
 import json { Json }
 import sha256
@@ -14,6 +14,9 @@ part specs/workflow, proofs/workflow
 
 // What a held edit would do to the model as it stands.
 pub data Review is Json { change: Change, would_hide: List<HiddenPoint> }
+
+// This follows from `change` alone, so the review's code covers it.
+pub fn Review.would_release(self) -> List<Text> { trial.released_by(@change) }
 
 // An approval quotes this, to say what the lead saw. Edits elsewhere in the model don't change it.
 pub fn Review.code(self) -> Text { codec.hex(sha256.sha256(json.encode(self))) }

@@ -26,7 +26,8 @@ spec fn records_every_change(before: State, after: State) -> Bool {
 // An edit that hides a required point further goes in only if it was held, and a lead approves it.
 spec fn hides_only_with_approval(before: State, after: State, user_id: Text) -> Bool {
   every id: Text {
-    if enters(before, after, id) and trial.needs_lead(before.model.layout, after.model.layout) {
+    if enters(before, after, id)
+        and trial.hides_required_further(before.model.layout, after.model.layout) {
       before.edits.row(id)?.status == :held
         and after.edits.row(id)?.status == :approved
         and before.team.row(user_id)?.role == :lead

@@ -27,9 +27,20 @@ pub spec fn releases(before: Layout, after: Layout, point: Text) -> Bool {
   requires(before, point) and not requires(after, point)
 }
 
-pub spec fn needs_lead(before: Layout, after: Layout) -> Bool {
+pub spec fn hides_required_further(before: Layout, after: Layout) -> Bool {
   any point: Text, building: Text {
     requires(after, point) and hides_further(before, after, point, building)
+  }
+}
+
+pub spec fn needs_lead(before: Layout, after: Layout) -> Bool {
+  hides_required_further(before, after) or any point: Text { releases(before, after, point) }
+}
+
+// These are all the points that are released, and no others.
+pub spec fn lists_released(points: [Text], before: Model, after: Model) -> Bool {
+  every point: Text {
+    points.has(point) == releases(before.layout, after.layout, point)
   }
 }
 
@@ -45,8 +56,9 @@ pub spec fn lists_hidden_further(points: [Text], before: Model, after: Model) ->
 }
 
 // The harm that the rule is there to prevent, in the tower team's terms. Raise the eye by the same
-// amount, or by nothing, before and after a change that needs no lead. If a building is then in the
-// way of a required point, it was already in the way of that very spot, which was already required.
+// amount, or by nothing, before and after a change that hides no required point further. If a
+// building is then in the way of a required point, it was already in the way of that very spot,
+// which was already required.
 pub proof fn no_view_is_lost(
   before: Layout,
   after: Layout,
@@ -55,7 +67,7 @@ pub proof fn no_view_is_lost(
   old_eye: Height,
   eye: Height,
 ) {
-  require requires(after, point) and not needs_lead(before, after)
+  require requires(after, point) and not hides_required_further(before, after)
   claim if line_to(after, point) is some(now)
       and after.buildings.row(building) is some(box)
       and eye >= now.eye_height

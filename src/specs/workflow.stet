@@ -3,7 +3,9 @@ part of workflow
 
 // The change that's shown is all that differs between the two layouts, and the points are right.
 pub spec fn Review.describes(self, before: Model, after: Model, stamp: Stamp) -> Bool {
-  after.layout.follows(before.layout, @change, stamp) and @lists(before, after)
+  after.layout.follows(before.layout, @change, stamp)
+    and @lists(before, after)
+    and trial.lists_released(@would_release(), before, after)
 }
 
 // It shows just the points that are hidden further, each as it would be listed afterward.
