@@ -89,7 +89,7 @@ The proofs stop at the values that the handlers take and return. That a handler 
 
 An approval has to quote the code of the edit's current review.
 
-At every save, only a lead changes the team, and the team keeps a lead. Separate code also compares the rows before and after. Each changed item has to match an edit's record, and a required point that's hidden further has to be listed by the approval of the only edit that goes in.
+At every save, only a lead changes the team, and the team keeps a lead. Separate code also compares the rows before and after. Each changed item has to match an edit's record, and a required point that's hidden further has to be listed by the approval of the only edit that goes in. A point is released only by an approved edit that goes in alone.
 
 ### Only tested
 

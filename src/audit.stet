@@ -75,6 +75,13 @@ fn eye_height(layout: Layout, point: Point) -> Height {
   layout.tower(point.tower)?.eye_height else panic("a point has no tower")
 }
 
+// Whether every required point is still there, and still required.
+pub fn keeps_requirements(before: Layout, after: Layout) -> Bool {
+  after.points.all_changes(before.points, (_, was, now) => {
+    was?.item.required != true or now?.item.required == true
+  })
+}
+
 // Whether each item that differs was changed just as one of these edits says, and has its stamp.
 pub fn is_explained(before: Layout, after: Layout, edits: [(Stamp, Change)]) -> Bool {
   explains_rows(edits, before.buildings, after.buildings, delta => :building(delta))

@@ -100,6 +100,12 @@ pub State is saved_state.Stored {
       hidden.is_empty() or is_approved(hidden, entering),
     )
 
+    tx.guard_rule(
+      "only its approval lets an edit release a required point",
+      audit.keeps_requirements(before.model.layout, model.layout)
+        or (entering is [(_, record)] and record.status is :approved),
+    )
+
     is_final = edits.all_old_rows(before.edits, record => record.status is :held)
     kept_final = tx.keeps_rule("an edit's record is final unless it's held", is_final)
     proved require kept_final

@@ -88,7 +88,7 @@ test "an edit that eases an obstruction, or hides only an optional point, needs 
     set_tower(tower(50), tower(51)),
     set_point("apron", apron(), Point { ..apron(), height: -1 }),
     set_point("exit", point(600), Point { ..point(600), surface: "Taxiway A" }),
-    set_point("exit", point(600), none),
+    set_point("apron", apron(), none),
   )
 
   expect is_allowed("ada", state => enter(edit state, "new", change, :applied))
@@ -104,6 +104,23 @@ test "an approval has to list every point that it hides, and covers no other edi
     enter(edit state, "waiting", raise_hangar(), :approved, hid)
     enter(edit state, "waiting too", set_tower(tower(50), tower(49)), :approved, hid)
   }) == needs_approval
+}
+
+test "only its own approval releases a required point, whether that's seen or hidden" {
+  change = each(
+    set_point("threshold", point(1000), Point { ..point(1000), required: false }),
+    set_point("threshold", point(1000), none),
+    set_point("exit", point(600), apron()),
+    set_point("exit", point(600), none),
+  )
+
+  rule = "only its approval lets an edit release a required point"
+  expect is_allowed("lea", state => enter(edit state, "waiting", change, :approved))
+  expect broken_rule("lea", state => enter(edit state, "new", change, :applied)) == rule
+  expect broken_rule("lea", state => {
+    enter(edit state, "waiting", set_tower(tower(50), tower(51)), :approved)
+    enter(edit state, "new", change, :applied)
+  }) == rule
 }
 
 const needs_record = "the layout changes only as an edit's record says"
