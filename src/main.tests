@@ -576,6 +576,47 @@ test "a removal that races with making its point required never takes a required
   })
 }
 
+fn is_unknown_item(reply: Reply) -> Bool {
+  reply.status() == 409 and reply.text_at("error") == "unknown_item"
+}
+
+test "a removal has to name an item that's there, unless it's a retry" {
+  with_server(() => {
+    Airport { lea, ada, pat, .. } = open_airfield()
+    expect approve(lea, submit(ada, add_hangar())).status() == 200
+    expect reject(lea, submit(pat, remove_threshold())).status() == 200
+
+    history = ada.get("/edits").body
+    expect is_unknown_item(submit(ada, set_building("hanger", hangar(), none)))
+    expect ada.get("/edits").body == history
+
+    removal = set_building("hangar", hangar(), none)
+    architect = ada.with_header("idempotency-key", "a")
+    (first, retry) = (submit(architect, removal), submit(architect, removal))
+    expect first.status() == 201 and retry.status() == 201 and retry.body == first.body
+    expect is_unknown_item(submit(ada, removal))
+  })
+}
+
+test "anyone's removal of a required point is held, and can't be approved once the point is gone" {
+  with_server(() => {
+    Airport { lea, pat, .. } = open_airfield()
+    (first, second) = (submit(pat, remove_threshold()), submit(lea, remove_threshold()))
+    for held in [first, second] {
+      expect held.status() == 202 and held.json_at("would_release") == `["threshold"]`
+    }
+
+    kill()
+    start([])
+    expect approve(lea, first).status() == 200
+    expect lea.get("/model").json_at("points") == "\{}"
+
+    expect is_unknown_item(approve(lea, second))
+    expect look_again(lea, second).text_at("refusal") == "unknown_item"
+    expect reject(lea, second).status() == 200
+  })
+}
+
 type Action =
   | send(tweak: Tweak, is_first: Bool, is_by_lead: Bool, is_out_of_date: Bool)
   | decide(which: Few, looks_again: Bool)
