@@ -85,6 +85,11 @@ pub fn submit(edit state: State, change: Change, stamp: Stamp, now: Moment) -> R
       and record.status == if result is none { Status.applied } else { Status.held }
   }
 
+  // A removal that goes in has removed the item that its author named.
+  claim if succeeds and result is none and not change.is_empty() {
+    state.model.layout.honors_removal((old state).model.layout, change)
+  }
+
   // The review of a held edit shows what it would have done.
   claim if (old state).model.is_current()
       and (old state).model.with_change(change, stamp) returns (after, made) {

@@ -42,6 +42,23 @@ spec fn is_saved<T: Equal + Copy + Owned>(
   }
 }
 
+// If the change is a removal, its item was in `before`, and isn't in this layout.
+pub spec fn Layout.honors_removal(self, before: Layout, change: Change) -> Bool {
+  match change {
+    :building(delta) => delta.to is not none or is_removed(before.buildings, @buildings, delta.name)
+    :tower(delta) => delta.to is not none or is_removed(before.towers, @towers, delta.name)
+    :point(delta) => delta.to is not none or is_removed(before.points, @points, delta.name)
+  }
+}
+
+spec fn is_removed<T: Copy + Owned>(
+  was: store.Table<Text, Stamped<T>>,
+  now: store.Table<Text, Stamped<T>>,
+  name: Text,
+) -> Bool {
+  was.row(name) is not none and now.row(name) is none
+}
+
 // The only grounds on which a layout refuses a change.
 pub spec fn Layout.has_grounds(self, wanted: Change, refusal: Refusal) -> Bool {
   match (wanted, refusal) {

@@ -23,6 +23,15 @@ spec fn records_every_change(before: State, after: State) -> Bool {
   are_true and (identical(after.model, before.model) or any id: Text { enters(before, after, id) })
 }
 
+// A removal is recorded as applied or approved only as its item leaves the model.
+spec fn removals_are_real(before: State, after: State) -> Bool {
+  every id: Text {
+    if enters(before, after, id) and after.edits.row(id) is some(record) {
+      after.model.layout.honors_removal(before.model.layout, record.change)
+    }
+  }
+}
+
 // An edit that hides a required point further goes in only if it was held, and a lead approves it.
 spec fn hides_only_with_approval(before: State, after: State, user_id: Text) -> Bool {
   every id: Text {
