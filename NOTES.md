@@ -17,6 +17,7 @@
 6. The lead never approves something other than what they were shown.
 7. Nobody's edit is lost, whether to a colleague's edit or to a crash.
 8. No required point is made optional or removed without the lead's approval, and the review that they approve names it.
+9. When I'm told that my removal went in, the item was there and now it's gone.
 
 ## Other rules that a user would notice
 - A line of sight that only grazes a roof, a wall or a corner is blocked. A tower blocks nothing unless it's also entered as a building.
@@ -32,7 +33,8 @@
 - A held edit isn't part of the model, so later edits aren't checked against it. It's checked against them whenever it's shown or approved. It stays held until someone decides, even if it would no longer hide or release anything, or its author has left.
 - `caused_by` is the edit that first put that building in that point's way, and names its author, not its approver. The latest edits of the building, the tower and the point are shown beside it.
 - A footprint or a position is merged as one field. A removal conflicts with any change that its author hadn't seen. An edit whose `from` and `to` are the same gets 400.
-- Removing an item that isn't there gets 201 and changes nothing, since a colleague may have just removed it. So does a removal whose name is misspelled. The reply's `change` then has no `from`.
+- Removing an item that isn't in the model gets 409 `unknown_item` and leaves no record, even if a colleague has just removed it. A held removal whose item has gone shows that as its `refusal`, and can't be approved. Changing an item that isn't there gets `conflict`.
+- An old record whose `change` has neither `from` nor `to` is of a removal that removed nothing. It stays as it is.
 - A tower can't be removed while it watches a point.
 - An edit that would go over one of the model's limits gets 409, and isn't held.
 - Anyone can make an account, but it shows nothing until a lead gives it a role. Accounts can't be renamed or deleted, and passwords can't be changed.

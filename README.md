@@ -75,7 +75,8 @@ Holding and approving:
 
 Merging:
 - A building, a tower or a point is saved with both designers' changes to every field, and none that neither made. No other item is touched. That also holds for a held edit and the work done while it waited.
-- An edit is refused as a `conflict` only if both gave a field different values, or one added or removed the item. The refusals for a missing tower, a tower in use and too many items are also given only when they're true, and no item is added beyond the limit for its kind.
+- A removal is applied or approved only if its item was in the model, and the item is then gone.
+- An edit is refused as a `conflict` only if both gave a field different values, or one added or removed the item. The refusals for a missing item, a missing tower, a tower in use and too many items are also given only when they're true, and no item is added beyond the limit for its kind.
 
 Who did what:
 - The model changes only as an edit is applied or approved. That edit's record has the change that was made, and the points that it hid further.

@@ -143,6 +143,7 @@ fn decision_on(state: State, tx: Tx, id: Str) -> Decision {
 fn explain(refusal: Refusal) -> error.Error {
   reason: error.Sentence = match refusal {
     :conflict => "The item is no longer as `from` has it, and the changes can't be merged."
+    :unknown_item => "The item to remove isn't in the model."
     :unknown_tower => "The point's tower isn't in the model."
     :tower_in_use => "The tower still watches some points."
     :too_many_items => "The model has no room for another item of this kind."

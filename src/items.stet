@@ -39,9 +39,10 @@ pub fn Change.is_empty(self) -> Bool {
 }
 
 // Why a change can't be made. In a `conflict`, someone else has given the same field another value,
-// or has added or removed the item.
+// or has added or removed the item. `unknown_item` is for a removal whose item isn't there.
 pub type Refusal =
   | conflict
+  | unknown_item
   | unknown_tower
   | tower_in_use
   | too_many_items
@@ -71,6 +72,7 @@ pub fn Delta.rebased<T: Equal + Copy>(
     else => merge(@from, @to, current)
   }
 
+  if current is none and to is none { fail Refusal.unknown_item }
   Delta { name: @name, from: current, to }
 }
 

@@ -27,6 +27,11 @@ test "a removal conflicts with a change, whichever is first" {
   expect merged(tower(0, 50), tower(0, 60), none) fails :conflict
 }
 
+test "no change is merged into a removal of nothing" {
+  expect merged(tower(0, 50), none, none) fails :unknown_item
+  expect merged(tower(0, 50), tower(0, 50), none) fails :unknown_item
+}
+
 test "either designer can change every field of a point" (from: Point, to: Point) {
   expect merge_point(from, to, from) == to and merge_point(from, from, to) == to
 }

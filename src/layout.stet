@@ -51,6 +51,7 @@ pub fn Layout.apply(edit self, change: Change, stamp: Stamp) -> Change {
     (old self).merges(change, result) and @follows(old self, result, stamp)
   }
 
+  claim if succeeds { @honors_removal(old self, result) }
   claim if succeeds { not (old self).is_too_full_for(result) }
   claim if succeeds and (old self).has_every_tower() { @has_every_tower() }
   claim if (old self).has_every_tower() {

@@ -617,6 +617,38 @@ test "anyone's removal of a required point is held, and can't be approved once t
   })
 }
 
+test "removing any kind of item that isn't there is `unknown_item`, and changing it is `conflict`" {
+  with_server(() => {
+    Airport { lea, .. } = open_airport()
+
+    // Each name belongs to an item of another kind.
+    for (change, refusal) in [
+      (set_building("main", block(500, 20), none), "unknown_item"),
+      (set_tower(tower(50), none, "threshold"), "unknown_item"),
+      (set_point("hangar", point(1000), none), "unknown_item"),
+      (set_building("main", block(500, 20), block(500, 21)), "conflict"),
+      (set_tower(tower(50), tower(51), "threshold"), "conflict"),
+      (set_point("hangar", point(1000), point(900)), "conflict"),
+    ] {
+      reply = submit(lea, change)
+      expect reply.status() == 409 and reply.text_at("error") == refusal
+    }
+
+    expect lea.get("/edits").int_at("edits.size") == 3
+  })
+}
+
+test "of two removals of one item that arrive at once, exactly one goes in" {
+  with_server(() => {
+    Airport { lea, ada, .. } = open_airport()
+    (designers, removal) = ([lea, ada], set_building("hangar", block(500, 20), none))
+    replies = simulate(only: [], () => tasks.map_index(2, i => submit(designers[i], removal)))
+    expect replies.count(reply => reply.status() == 201) == 1
+    expect replies.count(is_unknown_item) == 1
+    expect lea.get("/edits").int_at("edits.size") == 4
+  })
+}
+
 type Action =
   | send(tweak: Tweak, is_first: Bool, is_by_lead: Bool, is_out_of_date: Bool)
   | decide(which: Few, looks_again: Bool)

@@ -36,6 +36,7 @@ pub fn Model.with_change(self, change: Change, stamp: Stamp) -> (Model, Change) 
     @layout.merges(change, result.1) and result.0.layout.follows(@layout, result.1, stamp)
   }
 
+  claim if succeeds { result.0.layout.honors_removal(@layout, result.1) }
   claim if succeeds and @is_current() { result.0.blames_fairly(self, stamp) }
   claim if @is_current() {
     if fails refusal {

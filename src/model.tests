@@ -27,7 +27,8 @@ test "after any edits, the obstructions are those of a complete recheck" (steps:
   var model = Model()
   model.make("tom", set_tower(none, tower(50)))
   for step in steps {
-    model.make("ada", step.change(model.layout)) catch :unknown_tower | :tower_in_use {}
+    model.make("ada", step.change(model.layout)) catch :unknown_item | :unknown_tower
+      | :tower_in_use {}
 
     var rechecked = List<(Text, Text, Clearance)>()
     for (point_name, stored) in model.layout.points.all().to_list() {

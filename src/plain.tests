@@ -36,6 +36,7 @@ fn put<T: Equal + Copy + Owned>(
   pick_fields: fn(T, T, T) -> T fails Refusal,
 ) -> Delta<T> {
   current: T? = copy rows.get(wanted.name)
+  if wanted.to is none and current is none { fail Refusal.unknown_item }
   merged: T? = if (wanted.from, wanted.to, current) is (some(from), some(to), some(now)) {
     pick_fields(from, to, now)
   } else {

@@ -66,6 +66,9 @@ pub spec fn Layout.has_grounds(self, wanted: Change, refusal: Refusal) -> Bool {
       asked.conflicts(@buildings.row(asked.name)?.item, items.buildings_clash)
     (:tower(asked), :conflict) => asked.conflicts(@towers.row(asked.name)?.item, items.towers_clash)
     (:point(asked), :conflict) => asked.conflicts(@points.row(asked.name)?.item, items.points_clash)
+    (:building(asked), :unknown_item) => lacks_item(@buildings, asked)
+    (:tower(asked), :unknown_item) => lacks_item(@towers, asked)
+    (:point(asked), :unknown_item) => lacks_item(@points, asked)
     (_, :too_many_items) => @is_too_full_for(wanted)
     (:tower(asked), :tower_in_use) => asked.to is none and any point: Text {
       @points.row(point) is some(row) and row.item.tower == asked.name
@@ -73,6 +76,14 @@ pub spec fn Layout.has_grounds(self, wanted: Change, refusal: Refusal) -> Bool {
     (:point(asked), :unknown_tower) => asked.to is some(point) and @towers.row(point.tower) is none
     else => false
   }
+}
+
+// The item isn't there, and the change asks for no new version of it.
+spec fn lacks_item<T: Equal + Copy + Owned>(
+  rows: store.Table<Text, Stamped<T>>,
+  asked: Delta<T>,
+) -> Bool {
+  rows.row(asked.name) is none and (asked.to is none or asked.to == asked.from)
 }
 
 // The limits are README.md's, written out so that a slip in the code's constants is caught.
