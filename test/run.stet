@@ -18,6 +18,7 @@ data Edit is Json {
   status: Text,
   review_code: Text = "",
   would_hide: List<HiddenPoint> = [],
+  would_release: List<Text> = [],
 }
 
 // Starts the server, and waits until it says that it's ready.
@@ -56,20 +57,32 @@ fn set_roof(api: web.Client, number: Int, from: Height?, to: Height) -> Edit {
   submit(api, :building(Delta { name, from: from.map(building), to: building(to) }))
 }
 
-fn add_point(api: web.Client, number: Int) -> Edit {
-  point = Point {
+fn point(number: Int) -> Point {
+  Point {
     surface: "r".repeat(80),
     position: Position { x: 1_000_000, y: number * 300 },
     height: 0,
     tower: longest_name(0),
     required: true,
   }
+}
 
-  submit(api, :point(Delta { name: longest_name(number), to: point }))
+fn add_point(api: web.Client, number: Int) -> Edit {
+  submit(api, :point(Delta { name: longest_name(number), to: point(number) }))
 }
 
 fn submit(api: web.Client, change: Change) -> Edit {
   api.post_json<Edit>("/edits", json.encode(change))
+}
+
+fn is_refused(api: web.Client, change: Change) -> Bool {
+  request = web.Request { method: "POST", body: :json(json.encode(change)) }
+  api.send("/edits", request).status() == 409
+}
+
+fn approve(api: web.Client, held: Edit) -> Edit {
+  approval = json.object().put("review_code", held.review_code).finish()
+  api.post_json<Edit>("/edits/{held.id}/approve", approval)
 }
 
 fn verify(what: Str, is_right: fn() -> Bool fails error.Error) {
@@ -92,9 +105,7 @@ fn main() {
   for i in 0..5_000 { _ = add_point(api, i) }
   verify("the model is shown", () => api.get("/model").status == 200)
   verify("ten million obstructions are refused", () => {
-    change = Change.tower(Delta { name: longest_name(0), from: tower(50_000), to: tower(0) })
-    request = web.Request { method: "POST", body: :json(json.encode(change)) }
-    api.send("/edits", request).status() == 409
+    is_refused(api, :tower(Delta { name: longest_name(0), from: tower(50_000), to: tower(0) }))
   })
 
   held = set_eye(api, 50_000, 40_000)
@@ -104,10 +115,7 @@ fn main() {
   })
 
   verify("it's reviewed", () => api.get_json<Edit>("/edits/{held.id}") == held)
-  verify("it's approved", () => {
-    approval = json.object().put("review_code", held.review_code).finish()
-    api.post_json<Edit>("/edits/{held.id}/approve", approval).status == "approved"
-  })
+  verify("it's approved", () => approve(api, held).status == "approved")
 
   verify("a harmless edit still goes in", () => {
     set_roof(api, 9, 10_000, 11_000).status == "applied"
@@ -121,6 +129,14 @@ fn main() {
     "the hidden points outlast a kill",
     () => api.get_json<Hidden>("/hidden").hidden == held.would_hide,
   )
+
+  removal = Change.point(Delta { name: longest_name(0), from: point(0) })
+  verify("a required point is removed with approval", () => {
+    release = submit(api, removal)
+    release.would_release == [longest_name(0)] and approve(api, release).status == "approved"
+  })
+
+  verify("it can't be removed again", () => is_refused(api, removal))
   verify("the needed height clears them", () => {
     _ = set_eye(api, 40_000, 40_001)
     api.get_json<Hidden>("/hidden").hidden.is_empty()
