@@ -1,12 +1,7 @@
 # Notes
 
 ## Open questions for the owner
-- **What is an "observation point"?** Here it's a spot on a runway or a taxiway that a tower watches. Planners move those, and the tower team moves towers and sets their eye height.
-- **With several towers, which has to see a point?** Here each point names one. A spot that two towers have to see is entered as two points.
-- **Are boxes along the site's grid enough?** Here they can't be rotated, and are solid from the roof down. An angled building is entered as several boxes that cover it, and nothing is seen under a bridge. Terrain and the earth's curve are left out.
-- **Is a point that lies on a roof hidden?** Here it is, from any height, so a taxiway's points have to be at least 1 mm above its deck. The alternative is to count such a point as seen from above.
-- **How much history is kept, and may a designer be rationed?** Here every edit stays in memory for good, with the names of the points that it hid. That's up to 0.5 MB for one that hides 5,000 optional points, so about 800 of those fill a server with 512 MB. Edits then get 507 until it's given more memory. The alternatives are a daily quota, dropping old records, or keeping them on disk.
-- **Are 25,000 obstructions enough?** Here an edit that would leave more is refused, so the lead never sees it, and its author isn't told the eye height needed. Optional points count too. A higher limit would mean slower edits, and reviews of over 10 MB.
+None.
 
 ## Rules that must always hold
 1. Nobody hides a required point without the lead designer's approval.
@@ -20,6 +15,9 @@
 9. When I'm told that my removal went in, the item was there and now it's gone.
 
 ## Other rules that a user would notice
+- A point is a spot on a runway or a taxiway, and names one tower. A spot that two towers have to see is entered as two points.
+- Buildings are boxes along the site's grid, and are solid from the roof down. An angled building is entered as several boxes that cover it. Terrain and the earth's curve are left out.
+- A point that lies on a roof is hidden from any height, so a taxiway's points have to be at least 1 mm above its deck.
 - A line of sight that only grazes a roof, a wall or a corner is blocked. A tower blocks nothing unless it's also entered as a building.
 - `eye_height_needed` is null if the point is in a building or on its surface, since no height would do. It may be higher than a tower can be set.
 - Positions are within 100 km of the origin on each axis, and heights are from -1 km to 10 km. An item's name is 1 to 64 of a-z, 0-9, - and _.
@@ -28,7 +26,7 @@
 - An edit that releases a point is held whether the point is seen or already hidden. Until it's approved the point stays required, and other edits are held on its account.
 - Moving a required point to a spot that's seen, giving it to a tower that sees it, and removing an optional point go in at once.
 - After an approval, an edit is held again if it adds a blocker to that point, moves it to another hidden spot, or leaves the eye further below what a blocker needs.
-- Once a point is approved as in a building or on its surface, no eye height or change to that building can be worse for it, so none is held on that account.
+- Once a point is approved as in a building or on its roof or walls, no eye height or change to that building can be worse for it, so none is held on that account.
 - A held edit's `would_hide`, and an edit's `hid`, also list the optional points that it hides or hides further.
 - A held edit isn't part of the model, so later edits aren't checked against it. It's checked against them whenever it's shown or approved. It stays held until someone decides, even if it would no longer hide or release anything, or its author has left.
 - `caused_by` is the edit that first put that building in that point's way, and names its author, not its approver. The latest edits of the building, the tower and the point are shown beside it.
@@ -36,7 +34,8 @@
 - Removing an item that isn't in the model gets 409 `unknown_item` and leaves no record, even if a colleague has just removed it. A held removal whose item has gone shows that as its `refusal`, and can't be approved. Changing an item that isn't there gets `conflict`.
 - An old record whose `change` has neither `from` nor `to` is of a removal that removed nothing. It stays as it is.
 - A tower can't be removed while it watches a point.
-- An edit that would go over one of the model's limits gets 409, and isn't held.
+- An edit that would go over one of the model's limits gets 409, and isn't held. That includes the limit of 25,000 obstructions, which counts those of optional points too.
+- Every edit is kept for good, with no quota, since the lead chooses who has a role.
 - Anyone can make an account, but it shows nothing until a lead gives it a role. Accounts can't be renamed or deleted, and passwords can't be changed.
 - Signing up with an @ in the name gets 400, since the service can't confirm whose email address that is.
 - The last lead can't step down. A lost lead is replaced by starting the server with a new `LEAD_NAME` and `LEAD_PASSWORD`. If any account already has that name, the server logs a warning and adds no lead.
