@@ -84,6 +84,7 @@ pub proof fn no_view_is_lost(
   prove not hides_further(before, after, point, building)
 
   if line_to(before, point) is some(was) and before.buildings.row(building) is some(box) {
+    // The old eye was blocked if it fell short of what the building needed then.
     geometry.clearance_is_exact(was, box.item, old_eye)
   }
 }
