@@ -55,7 +55,7 @@ The model has room for 2,000 buildings, 100 towers, 5,000 points and 25,000 obst
 
 Every edit is kept for good, in memory as well as on disk. An ordinary one takes a few hundred bytes. One that goes in also keeps the name of each point that it hid, which is up to 0.5 MB if it hid all 5,000. About 800 of those fill a server that has 512 MB.
 
-The server's limit is `STET_MEMORY`, or else all that its container or machine has. It logs a warning once half of that is in use. At three quarters, edits start to get 507 and save nothing. Reads go on, and nothing that was saved is lost.
+The server's limit is `STET_MEMORY`, or else all that its container or machine has. It logs a warning once half of that is in use. At three quarters, edits start to get 507 and save nothing. Nothing that was saved is lost, and reads go on, though a very large one may get 507 too.
 
 On a 507, restart the server with more memory, as in `STET_MEMORY=2G tmp/main`, and send the edit again. A restart alone frees no history. A full disk also gives 507, so if the log doesn't say that memory is full, make room on the disk that holds `DATA`.
 
