@@ -3,6 +3,7 @@ import ./geometry { Building, Coordinate, Footprint, Height, Position }
 import ./items { Change, Delta, Name, Point, Tower }
 import ./layout { Layout, Stamp }
 import ./model { Model }
+import ./shadows { End, Line }
 
 pub fn tower(eye_height: Height) -> Tower {
   Tower { position: Position { x: 0, y: 0 }, eye_height }
@@ -22,6 +23,31 @@ pub fn point(x: Coordinate) -> Point {
 pub fn block(east: Coordinate, height: Height) -> Building {
   Building { footprint: Footprint { west: east - 50, east, south: -50, north: 50 }, height }
 }
+
+pub fn box(
+  west: Coordinate,
+  east: Coordinate,
+  south: Coordinate,
+  north: Coordinate,
+  height: Height,
+) -> Building {
+  Building { footprint: Footprint { west, east, south, north }, height }
+}
+
+pub type Place = (Coordinate, Coordinate, Height)
+
+pub fn line(start: Place, end: Place) -> Line {
+  Line {
+    start: End { x: start.0, y: start.1, height: start.2 },
+    end: End { x: end.0, y: end.1, height: end.2 },
+  }
+}
+
+// That of a full-size runway, to the tower's north.
+pub fn centreline() -> Line { line((-1_500_000, 800_000, 0), (1_500_000, 800_000, 0)) }
+
+// At its usual height, this hides 53 m of the centreline from an eye at 45 m.
+pub fn core(height: Height = 44_000) -> Building { box(6000, 19_000, 200_000, 210_000, height) }
 
 pub fn set_tower(from: Tower?, to: Tower?, name: Name = "main") -> Change {
   :tower(Delta { name, from, to })
