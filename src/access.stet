@@ -4,12 +4,20 @@ import error
 import ./items { Change }
 import ./state { Designer, Role, State }
 
-pub type Action = look | edit_buildings | edit_points | edit_towers | decide | manage_team
+pub type Action =
+  | look
+  | edit_buildings
+  | edit_points
+  | edit_stretches
+  | edit_towers
+  | decide
+  | manage_team
 
 table may(role: Role, action: Action) -> Bool {
   :lead       | _               => true
   :architect  | :edit_buildings => true
   :planner    | :edit_points    => true
+  :planner    | :edit_stretches => true
   :tower_team | :edit_towers    => true
   _           | :look           => true
   _           | _               => false
@@ -19,6 +27,7 @@ pub fn action_for(change: Change) -> Action {
   match change {
     :building(_) => :edit_buildings
     :point(_) => :edit_points
+    :stretch(_) => :edit_stretches
     :tower(_) => :edit_towers
   }
 }

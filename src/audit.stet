@@ -87,6 +87,7 @@ pub fn is_explained(before: Layout, after: Layout, edits: [(Stamp, Change)]) -> 
   explains_rows(edits, before.buildings, after.buildings, delta => :building(delta))
     and explains_rows(edits, before.towers, after.towers, delta => :tower(delta))
     and explains_rows(edits, before.points, after.points, delta => :point(delta))
+    and explains_rows(edits, before.stretches, after.stretches, delta => :stretch(delta))
 }
 
 fn explains_rows<T: Equal + Copy + Owned>(

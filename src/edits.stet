@@ -144,8 +144,8 @@ fn explain(refusal: Refusal) -> error.Error {
   reason: error.Sentence = match refusal {
     :conflict => "The item is no longer as `from` has it, and the changes can't be merged."
     :unknown_item => "The item to remove isn't in the model."
-    :unknown_tower => "The point's tower isn't in the model."
-    :tower_in_use => "The tower still watches some points."
+    :unknown_tower => "The point's or stretch's tower isn't in the model."
+    :tower_in_use => "The tower still watches some points or stretches."
     :too_many_items => "The model has no room for another item of this kind."
     :too_many_obstructions => "That would leave more obstructions than the model has room for."
     :not_held => "The edit isn't waiting for a decision."

@@ -1,6 +1,7 @@
 // The things that designers edit, and how one designer's change is merged with the others' work.
 import json { Json }
 import ./geometry { Building, Height, Position }
+import ./shadows { Line }
 
 part specs/items
 
@@ -23,11 +24,19 @@ pub data Point is Json {
   required: Bool,
 }
 
+// A centreline or an edge, all of whose spots are watched.
+pub data Stretch is Json { surface: Surface, line: Line, tower: Name, required: Bool }
+
 // An item as its editor last saw it, and as they want it. None means that it doesn't exist.
 pub data Delta<T> { name: Name, from: T? = none, to: T? = none }
 pub Delta<T: Json> is Json
 
-pub type Change = building(Delta<Building>) | tower(Delta<Tower>) | point(Delta<Point>)
+pub type Change =
+  | building(Delta<Building>)
+  | tower(Delta<Tower>)
+  | point(Delta<Point>)
+  | stretch(Delta<Stretch>)
+
 pub Change is Json { tag = :member("kind") }
 
 pub fn Change.is_empty(self) -> Bool {
@@ -35,6 +44,7 @@ pub fn Change.is_empty(self) -> Bool {
     :building(delta) => delta.from == delta.to
     :tower(delta) => delta.from == delta.to
     :point(delta) => delta.from == delta.to
+    :stretch(delta) => delta.from == delta.to
   }
 }
 
@@ -76,7 +86,7 @@ pub fn Delta.rebased<T: Equal + Copy>(
   Delta { name: @name, from: current, to }
 }
 
-// A footprint or a position is merged whole, since a mix of two would be one that nobody drew.
+// A footprint, a position or a line is merged whole, since a mix of two is one that nobody drew.
 pub fn merge_building(from: Building, to: Building, current: Building) -> Building {
   claim fails == buildings_clash(from, to, current)
   claim if succeeds { building_keeps_both(from, to, current, result) }
@@ -105,6 +115,18 @@ pub fn merge_point(from: Point, to: Point, current: Point) -> Point {
     surface: merge(from.surface, to.surface, current.surface),
     position: merge(from.position, to.position, current.position),
     height: merge(from.height, to.height, current.height),
+    tower: merge(from.tower, to.tower, current.tower),
+    required: merge(from.required, to.required, current.required),
+  }
+}
+
+pub fn merge_stretch(from: Stretch, to: Stretch, current: Stretch) -> Stretch {
+  claim fails == stretches_clash(from, to, current)
+  claim if succeeds { stretch_keeps_both(from, to, current, result) }
+
+  Stretch {
+    surface: merge(from.surface, to.surface, current.surface),
+    line: merge(from.line, to.line, current.line),
     tower: merge(from.tower, to.tower, current.tower),
     required: merge(from.required, to.required, current.required),
   }

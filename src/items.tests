@@ -1,3 +1,5 @@
+import ./samples { line, stretch }
+
 fn tower(x: geometry.Coordinate, eye_height: Height) -> Tower {
   Tower { position: Position { x, y: 0 }, eye_height }
 }
@@ -38,4 +40,14 @@ test "either designer can change every field of a point" (from: Point, to: Point
 
 test "either designer can change every field of a building" (from: Building, to: Building) {
   expect merge_building(from, to, from) == to and merge_building(from, from, to) == to
+}
+
+test "either designer can change every field of a stretch" (from: Stretch, to: Stretch) {
+  expect merge_stretch(from, to, from) == to and merge_stretch(from, from, to) == to
+}
+
+test "a line is merged as one field, so changes to its two ends conflict" {
+  from = stretch(line((0, 0, 0), (900, 0, 0)))
+  (to, current) = (stretch(line((5, 0, 0), (900, 0, 0))), stretch(line((0, 0, 0), (800, 0, 0))))
+  expect merge_stretch(from, to, current) fails :conflict
 }

@@ -1,14 +1,15 @@
-// The airport's buildings, towers and points, each with the edit that last changed it.
+// The airport's buildings, towers, points and stretches, each with the edit that last changed it.
 import json { Json }
 import server/store
 import ./geometry { Building, Sightline }
-import ./items { Change, Delta, Point, Refusal, Tower }
+import ./items { Change, Delta, Point, Refusal, Stretch, Tower }
 
 part specs/layout
 
 pub const max_buildings = 2_000
 pub const max_towers = 100
 pub const max_points = 5_000
+pub const max_stretches = 500
 
 // An edit's id, and the name of the designer who made it.
 pub data Stamp is Json { edit_id: Text, author: Text }
@@ -20,6 +21,7 @@ pub type Layout {
   pub readonly buildings: store.Table<Text, Stamped<Building>> = store.Table(),
   pub readonly towers: store.Table<Text, Stamped<Tower>> = store.Table(),
   pub readonly points: store.Table<Text, Stamped<Point>> = store.Table(),
+  pub readonly stretches: store.Table<Text, Stamped<Stretch>> = store.Table(),
 }
 
 pub Layout is store.Tables
@@ -29,6 +31,7 @@ pub fn Layout.new() -> Layout { Layout {} }
 pub fn Layout.building(self, name: Str) -> Building? { @buildings.get(name)?.item }
 pub fn Layout.tower(self, name: Str) -> Tower? { @towers.get(name)?.item }
 pub fn Layout.point(self, name: Str) -> Point? { @points.get(name)?.item }
+pub fn Layout.stretch(self, name: Str) -> Stretch? { @stretches.get(name)?.item }
 
 pub fn Layout.is_required(self, point_name: Str) -> Bool { @point(point_name)?.required == true }
 
@@ -66,7 +69,7 @@ pub fn Layout.apply(edit self, change: Change, stamp: Stamp) -> Change {
     }
     :tower(wanted) => {
       made = wanted.rebased(@tower(wanted.name), items.merge_tower)
-      if made.to is none and not @watched_by(made.name).is_empty() { fail Refusal.tower_in_use }
+      if made.to is none and @is_watching(made.name) { fail Refusal.tower_in_use }
       save(edit @towers, made, stamp, max_towers)
       :tower(made)
     }
@@ -75,6 +78,12 @@ pub fn Layout.apply(edit self, change: Change, stamp: Stamp) -> Change {
       if made.to is some(point) and not @towers.has(point.tower) { fail Refusal.unknown_tower }
       save(edit @points, made, stamp, max_points)
       :point(made)
+    }
+    :stretch(wanted) => {
+      made = wanted.rebased(@stretch(wanted.name), items.merge_stretch)
+      if made.to is some(stretch) and not @towers.has(stretch.tower) { fail Refusal.unknown_tower }
+      save(edit @stretches, made, stamp, max_stretches)
+      :stretch(made)
     }
   }
 }
@@ -94,4 +103,12 @@ fn save<T: Equal + Copy + Owned>(
 // The names of the points that a tower watches.
 pub fn Layout.watched_by(self, tower: Str) -> List<Text> {
   @points.all().keys().filter(name => @point(name) is some(point) and point.tower == tower)
+}
+
+pub fn Layout.stretches_watched_by(self, tower: Str) -> List<Text> {
+  @stretches.all().keys().filter(name => @stretch(name) is some(each) and each.tower == tower)
+}
+
+fn Layout.is_watching(self, tower: Str) -> Bool {
+  not @watched_by(tower).is_empty() or not @stretches_watched_by(tower).is_empty()
 }

@@ -1,4 +1,4 @@
-import ./samples { by, point, set_point, set_tower, tower }
+import ./samples { by, centreline, point, set_point, set_stretch, set_tower, stretch, tower }
 
 test "a point's tower has to exist for as long as the point does" {
   var layout = Layout()
@@ -29,4 +29,15 @@ test "a full table takes no new item, but its items can still be changed" {
 
   _ = layout.apply(set_tower(tower(50), tower(60), "t0"), by("tom"))
   expect layout.towers.get("t0")?.item == tower(60)
+}
+
+test "there's room for 500 stretches" {
+  var layout = Layout()
+  runway = stretch(centreline())
+  _ = layout.apply(set_tower(none, tower(50)), by("tom"))
+  for i in 0..500 {
+    _ = layout.apply(set_stretch("s{i}", none, runway), by("pat"))
+  }
+
+  expect layout.apply(set_stretch("more", none, runway), by("pat")) fails Refusal.too_many_items
 }

@@ -4,10 +4,12 @@ import tasks
 import server/access_test { Customer }
 import server/request_search
 import server/scenarios { Reply, TestClient, anonymous, as_user, kill, start }
-import ./items { Change, Point }
+import ./items { Change, Point, Stretch }
 import ./layout { Stamp }
 import ./plain { Outcome, PlainAirport, Tweak }
-import ./samples { block, Few, point, set_building, set_point, set_tower, tower }
+import ./samples {
+  block, centreline, Few, point, set_building, set_point, set_stretch, set_tower, stretch, tower,
+}
 import ./geometry { Building, Footprint, Position }
 
 with scenarios
@@ -649,6 +651,55 @@ test "of two removals of one item that arrive at once, exactly one goes in" {
   })
 }
 
+fn runway() -> Stretch { stretch(centreline()) }
+
+// A full-size airport with no buildings or points. Its eye is at 45 m, and watches the runway.
+fn open_runway() -> Airport {
+  airport = hire_team()
+  expect submit(airport.tom, set_tower(none, tower(45_000))).status() == 201
+  expect submit(airport.pat, set_stretch("runway", none, runway())).status() == 201
+  airport
+}
+
+test "a stretch is part of the model, and may share its name with a point" {
+  with_server(() => {
+    Airport { pat, .. } = open_runway()
+    expect submit(pat, set_point("runway", none, threshold())).status() == 201
+
+    ends =
+      `{"start":{"x":-1500000,"y":800000,"height":0},"end":{"x":1500000,"y":800000,"height":0}}`
+    shown = pat.get("/model")
+    expect shown.json_at("stretches.runway")
+      == `{"surface":"Runway 09","line":` + ends + `,"tower":"main","required":true}`
+    expect shown.json_at("points.runway") == json.encode(threshold())
+  })
+}
+
+test "a stretch is refused from another team, or if its ends have the same x and y" {
+  with_server(() => {
+    Airport { lea, ada, pat, tom } = open_runway()
+    edge = set_stretch("edge", none, stretch(samples.line((5, 5, 0), (777, 5, 900))))
+    for other in [ada, tom] { expect submit(other, edge).status() == 403 }
+    expect pat.post("/edits", json.encode(edge).replace("777", "5")).status() == 400
+    expect submit(lea, edge).status() == 201
+  })
+}
+
+test "the refusals for points apply to stretches" {
+  with_server(() => {
+    Airport { lea, .. } = open_runway()
+    for (change, refusal) in [
+      (set_stretch("edge", none, Stretch { ..runway(), tower: "ramp" }), "unknown_tower"),
+      (set_tower(tower(45_000), none), "tower_in_use"),
+      (set_stretch("edge", runway(), none), "unknown_item"),
+      (set_stretch("runway", none, Stretch { ..runway(), required: false }), "conflict"),
+    ] {
+      reply = submit(lea, change)
+      expect reply.status() == 409 and reply.text_at("error") == refusal
+    }
+  })
+}
+
 type Action =
   | send(tweak: Tweak, is_first: Bool, is_by_lead: Bool, is_out_of_date: Bool)
   | decide(which: Few, looks_again: Bool)
@@ -746,7 +797,7 @@ test "the server agrees with a plain airport on what's held, what's hidden and w
           match change {
             _ if is_by_lead => mirror.send(lea, "lea", change)
             :building(_) => mirror.send(ada, "ada", change)
-            :point(_) => mirror.send(pat, "pat", change)
+            :point(_) | :stretch(_) => mirror.send(pat, "pat", change)
             :tower(_) => mirror.send(tom, "tom", change)
           }
         }

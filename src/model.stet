@@ -63,6 +63,7 @@ fn affected(layout: Layout, change: Change) -> (List<Text>, List<Text>) {
     :building(building) => (layout.points.all().keys(), [building.name])
     :tower(tower) => (layout.watched_by(tower.name), layout.buildings.all().keys())
     :point(point) => ([point.name], layout.buildings.all().keys())
+    :stretch(_) => ([], [])
   }
 }
 

@@ -3,7 +3,7 @@
 // one box.
 import ./geometry { Building, Position, Sightline }
 import ./hidden { Blocker, HiddenPoint }
-import ./items { Change, Delta, Name, Point, Refusal, Tower }
+import ./items { Change, Delta, Name, Point, Refusal, Stretch, Tower }
 import ./layout { Stamp }
 import ./samples { block, Few, Level, point, set_building, set_point, set_tower, tower }
 
@@ -11,6 +11,7 @@ pub data PlainAirport {
   buildings: Map<Text, Building> = Map(),
   towers: Map<Text, Tower> = Map(),
   points: Map<Text, Point> = Map(),
+  stretches: Map<Text, Stretch> = Map(),
   changed_by: Map<Text, Stamp> = Map(),  // The tests give no two items the same name.
   hidden: List<HiddenPoint> = [],
 }
@@ -72,9 +73,18 @@ pub fn PlainAirport.try_edit(self, wanted: Change, stamp: Stamp) -> Outcome {
         required: pick(a.required, b.required, c.required),
       })
     )
+    :stretch(delta) => :stretch(
+      put(edit next.stretches, edit next.changed_by, delta, stamp, (a, b, c) => Stretch {
+        surface: pick(a.surface, b.surface, c.surface),
+        line: pick(a.line, b.line, c.line),
+        tower: pick(a.tower, b.tower, c.tower),
+        required: pick(a.required, b.required, c.required),
+      })
+    )
   }
 
-  if next.points.any((_, each) => not next.towers.has(each.tower)) {
+  if next.points.any((_, each) => not next.towers.has(each.tower))
+      or next.stretches.any((_, each) => not next.towers.has(each.tower)) {
     fail if wanted is :tower(_) { Refusal.tower_in_use } else { Refusal.unknown_tower }
   }
 

@@ -1,6 +1,6 @@
 // A small airport for tests, along one line. The tower is at 0, and the runway is to its east.
 import ./geometry { Building, Coordinate, Footprint, Height, Position }
-import ./items { Change, Delta, Name, Point, Tower }
+import ./items { Change, Delta, Name, Point, Stretch, Tower }
 import ./layout { Layout, Stamp }
 import ./model { Model }
 import ./shadows { End, Line }
@@ -46,6 +46,10 @@ pub fn line(start: Place, end: Place) -> Line {
 // That of a full-size runway, to the tower's north.
 pub fn centreline() -> Line { line((-1_500_000, 800_000, 0), (1_500_000, 800_000, 0)) }
 
+pub fn stretch(watched: Line, required: Bool = true) -> Stretch {
+  Stretch { surface: "Runway 09", line: watched, tower: "main", required }
+}
+
 // At its usual height, this hides 53 m of the centreline from an eye at 45 m.
 pub fn core(height: Height = 44_000) -> Building { box(6000, 19_000, 200_000, 210_000, height) }
 
@@ -55,6 +59,10 @@ pub fn set_tower(from: Tower?, to: Tower?, name: Name = "main") -> Change {
 
 pub fn set_point(name: Name, from: Point?, to: Point?) -> Change {
   :point(Delta { name, from, to })
+}
+
+pub fn set_stretch(name: Name, from: Stretch?, to: Stretch?) -> Change {
+  :stretch(Delta { name, from, to })
 }
 
 pub fn set_building(name: Name, from: Building?, to: Building?) -> Change {

@@ -6,7 +6,7 @@ import server/verbs { Verbs }
 import ./access
 import ./geometry { Building }
 import ./hidden { HiddenPoint }
-import ./items { Point, Tower }
+import ./items { Point, Stretch, Tower }
 import ./layout { Stamped }
 import ./state { database }
 
@@ -20,6 +20,7 @@ data ModelReply is Json {
   buildings: Map<Text, Building>,
   towers: Map<Text, Tower>,
   points: Map<Text, Point>,
+  stretches: Map<Text, Stretch>,
 }
 
 fn show_model(caller: SignedIn<Text>, request: Request) -> ModelReply {
@@ -30,6 +31,7 @@ fn show_model(caller: SignedIn<Text>, request: Request) -> ModelReply {
       buildings: by_name(layout.buildings),
       towers: by_name(layout.towers),
       points: by_name(layout.points),
+      stretches: by_name(layout.stretches),
     }
   })
 }

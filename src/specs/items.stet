@@ -86,3 +86,23 @@ pub spec fn point_keeps_both(from: Point, to: Point, current: Point, merged: Poi
     and keeps_both(from.tower, to.tower, current.tower, tower)
     and keeps_both(from.required, to.required, current.required, required)
 }
+
+pub spec fn stretches_clash(from: Stretch, to: Stretch, current: Stretch) -> Bool {
+  clashes(from.surface, to.surface, current.surface)
+    or clashes(from.line, to.line, current.line)
+    or clashes(from.tower, to.tower, current.tower)
+    or clashes(from.required, to.required, current.required)
+}
+
+pub spec fn stretch_keeps_both(
+  from: Stretch,
+  to: Stretch,
+  current: Stretch,
+  merged: Stretch,
+) -> Bool {
+  Stretch { surface, line, tower, required } = merged
+  keeps_both(from.surface, to.surface, current.surface, surface)
+    and keeps_both(from.line, to.line, current.line, line)
+    and keeps_both(from.tower, to.tower, current.tower, tower)
+    and keeps_both(from.required, to.required, current.required, required)
+}

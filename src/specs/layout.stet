@@ -10,6 +10,8 @@ pub spec fn Layout.merges(self, wanted: Change, made: Change) -> Bool {
       and delta.is_merge_of(asked, @towers.row(asked.name)?.item, items.tower_keeps_both)
     :point(asked) => made is :point(delta)
       and delta.is_merge_of(asked, @points.row(asked.name)?.item, items.point_keeps_both)
+    :stretch(asked) => made is :stretch(delta)
+      and delta.is_merge_of(asked, @stretches.row(asked.name)?.item, items.stretch_keeps_both)
   }
 }
 
@@ -22,6 +24,8 @@ pub spec fn Layout.follows(self, before: Layout, made: Change, stamp: Stamp) -> 
       and identical(self, Layout { ..before, towers: @towers })
     :point(delta) => is_saved(before.points, @points, delta, stamp)
       and identical(self, Layout { ..before, points: @points })
+    :stretch(delta) => is_saved(before.stretches, @stretches, delta, stamp)
+      and identical(self, Layout { ..before, stretches: @stretches })
   }
 }
 
@@ -48,6 +52,7 @@ pub spec fn Layout.honors_removal(self, before: Layout, change: Change) -> Bool 
     :building(delta) => delta.to is not none or is_removed(before.buildings, @buildings, delta.name)
     :tower(delta) => delta.to is not none or is_removed(before.towers, @towers, delta.name)
     :point(delta) => delta.to is not none or is_removed(before.points, @points, delta.name)
+    :stretch(delta) => delta.to is not none or is_removed(before.stretches, @stretches, delta.name)
   }
 }
 
@@ -66,15 +71,25 @@ pub spec fn Layout.has_grounds(self, wanted: Change, refusal: Refusal) -> Bool {
       asked.conflicts(@buildings.row(asked.name)?.item, items.buildings_clash)
     (:tower(asked), :conflict) => asked.conflicts(@towers.row(asked.name)?.item, items.towers_clash)
     (:point(asked), :conflict) => asked.conflicts(@points.row(asked.name)?.item, items.points_clash)
+    (:stretch(asked), :conflict) =>
+      asked.conflicts(@stretches.row(asked.name)?.item, items.stretches_clash)
     (:building(asked), :unknown_item) => lacks_item(@buildings, asked)
     (:tower(asked), :unknown_item) => lacks_item(@towers, asked)
     (:point(asked), :unknown_item) => lacks_item(@points, asked)
+    (:stretch(asked), :unknown_item) => lacks_item(@stretches, asked)
     (_, :too_many_items) => @is_too_full_for(wanted)
-    (:tower(asked), :tower_in_use) => asked.to is none and any point: Text {
-      @points.row(point) is some(row) and row.item.tower == asked.name
-    }
+    (:tower(asked), :tower_in_use) => asked.to is none and @uses_tower(asked.name)
     (:point(asked), :unknown_tower) => asked.to is some(point) and @towers.row(point.tower) is none
+    (:stretch(asked), :unknown_tower) =>
+      asked.to is some(stretch) and @towers.row(stretch.tower) is none
     else => false
+  }
+}
+
+spec fn Layout.uses_tower(self, tower: Text) -> Bool {
+  any name: Text {
+    (@points.row(name) is some(point) and point.item.tower == tower)
+      or (@stretches.row(name) is some(stretch) and stretch.item.tower == tower)
   }
 }
 
@@ -92,6 +107,7 @@ pub spec fn Layout.is_too_full_for(self, change: Change) -> Bool {
     :building(asked) => lacks_room(@buildings, asked, 2_000)
     :tower(asked) => lacks_room(@towers, asked, 100)
     :point(asked) => lacks_room(@points, asked, 5_000)
+    :stretch(asked) => lacks_room(@stretches, asked, 500)
   }
 }
 
@@ -103,9 +119,13 @@ spec fn lacks_room<T: Copy + Owned>(
   asked.to is not none and rows.row(asked.name) is none and rows.size() >= limit
 }
 
-// Every point's tower exists. A point with none would have no sightline, and so never be hidden.
+// Every point and stretch has its tower. Otherwise it would have no sightline, and never be hidden.
 pub spec fn Layout.has_every_tower(self) -> Bool {
-  every point: Text {
+  for_points = every point: Text {
     if @points.row(point) is some(row) { @towers.row(row.item.tower) is not none }
+  }
+
+  for_points and every stretch: Text {
+    if @stretches.row(stretch) is some(row) { @towers.row(row.item.tower) is not none }
   }
 }

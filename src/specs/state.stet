@@ -93,7 +93,7 @@ spec fn keeps_to_roles(before: State, after: State, user_id: Text) -> Bool {
 spec fn owner_of(change: Change) -> Role {
   match change {
     :building(_) => :architect
-    :point(_) => :planner
+    :point(_) | :stretch(_) => :planner
     :tower(_) => :tower_team
   }
 }
