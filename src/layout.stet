@@ -3,6 +3,7 @@ import json { Json }
 import server/store
 import ./geometry { Building, Sightline }
 import ./items { Change, Delta, Point, Refusal, Stretch, Tower }
+import ./shadows { Fan }
 
 part specs/layout
 
@@ -45,6 +46,13 @@ pub fn Layout.sightline(self, point_name: Str) -> Sightline? {
     target: point.position,
     target_height: point.height,
   }
+}
+
+// The lines to all of a stretch's spots from the eye in its tower.
+pub fn Layout.fan(self, stretch_name: Str) -> Fan? {
+  stretch = try @stretch(stretch_name)
+  tower = try @tower(stretch.tower)
+  Fan { eye: tower.position, eye_height: tower.eye_height, line: stretch.line }
 }
 
 // Merges a change with what others have done since its author looked. Returns the change as it was

@@ -4,10 +4,11 @@ import server/store
 import ./geometry { Building, Clearance, Sightline }
 import ./items { Change, Refusal }
 import ./layout { Layout, Stamp }
+import ./shadows { Fan, Shadow }
 
 part specs/model, proofs/model
 
-pub const max_obstructions = 25_000
+pub const max_obstructions = 25_000  // of points and stretches together
 
 // A building that's in the way of a point. `cause` is the edit that put it in the way.
 pub data Obstruction { clearance: Clearance, cause: Stamp }
@@ -15,9 +16,16 @@ pub data Obstruction { clearance: Clearance, cause: Stamp }
 // By the point's name, and then the building's.
 pub type Obstructions = store.Table<(Text, Text), Obstruction>
 
+// A building that hides some of a stretch. `cause` is the edit since which it has hidden any.
+pub data StretchObstruction { shadow: Shadow, cause: Stamp }
+
+// By the stretch's name, and then the building's.
+pub type StretchObstructions = store.Table<(Text, Text), StretchObstruction>
+
 pub type Model {
   pub readonly layout: Layout = Layout(),
   pub readonly obstructions: Obstructions = store.Table(),
+  pub readonly stretch_obstructions: StretchObstructions = store.Table(),
 }
 
 pub Model is store.Tables
@@ -45,30 +53,44 @@ pub fn Model.with_change(self, change: Change, stamp: Stamp) -> (Model, Change) 
   }
 
   var layout = copy @layout, obstructions = copy @obstructions
+  var stretch_obstructions = copy @stretch_obstructions
   made = layout.apply(change, stamp)
-  (points, buildings) = affected(layout, made)
+  (points, stretches, buildings) = affected(layout, made)
   prove every point: Text, building: Text {
     (points.has(point) and buildings.has(building))
       or rechecked(layout, point, building) == rechecked(@layout, point, building)
   }
 
   retrace(edit obstructions, @layout, layout, points, buildings, stamp)
-  if obstructions.size() > max_obstructions { fail Refusal.too_many_obstructions }
-  (Model { layout, obstructions }, made)
+  retrace_stretches(edit stretch_obstructions, @layout, layout, stretches, buildings, stamp)
+  if obstructions.size() + stretch_obstructions.size() > max_obstructions {
+    fail Refusal.too_many_obstructions
+  }
+
+  (Model { layout, obstructions, stretch_obstructions }, made)
 }
 
-// The points whose sightlines a change can affect, and the buildings to trace them against.
-fn affected(layout: Layout, change: Change) -> (List<Text>, List<Text>) {
+// The points and the stretches that a change can affect, and the buildings to trace them against.
+fn affected(layout: Layout, change: Change) -> (List<Text>, List<Text>, List<Text>) {
   match change {
-    :building(building) => (layout.points.all().keys(), [building.name])
-    :tower(tower) => (layout.watched_by(tower.name), layout.buildings.all().keys())
-    :point(point) => ([point.name], layout.buildings.all().keys())
-    :stretch(_) => ([], [])
+    :building(building) =>
+      (layout.points.all().keys(), layout.stretches.all().keys(), [building.name])
+    :tower(tower) => (
+      layout.watched_by(tower.name),
+      layout.stretches_watched_by(tower.name),
+      layout.buildings.all().keys(),
+    )
+    :point(point) => ([point.name], [], layout.buildings.all().keys())
+    :stretch(stretch) => ([], [stretch.name], layout.buildings.all().keys())
   }
 }
 
 // A building before and after a change.
 data Versions { name: Text, was: Building?, now: Building? }
+
+fn versions(before: Layout, after: Layout, buildings: [Text]) -> List<Versions> {
+  buildings.map(name => Versions { name, was: before.building(name), now: after.building(name) })
+}
 
 fn retrace(
   edit obstructions: Obstructions,
@@ -82,8 +104,7 @@ fn retrace(
     is_retraced(old obstructions, obstructions, before, after, points, buildings, stamp)
   }
 
-  boxes =
-    buildings.map(name => Versions { name, was: before.building(name), now: after.building(name) })
+  boxes = versions(before, after, buildings)
   prove names(boxes) == buildings
   for done, point in points {
     invariant is_retraced(
@@ -146,3 +167,45 @@ fn retrace_point(
 fn trace_line(line: Sightline?, building: Building?) -> Clearance? {
   geometry.obstruction(try line, try building)
 }
+
+fn retrace_stretches(
+  edit obstructions: StretchObstructions,
+  before: Layout,
+  after: Layout,
+  stretches: [Text],
+  buildings: [Text],
+  stamp: Stamp,
+) {
+  if stretches.is_empty() { return }  // so that a point's edit doesn't look up every building again
+
+  boxes = versions(before, after, buildings)
+  for stretch in stretches {
+    retrace_stretch(edit obstructions, before, after, stretch, boxes, stamp)
+    if obstructions.size() > 2 * max_obstructions { fail Refusal.too_many_obstructions }
+  }
+}
+
+fn retrace_stretch(
+  edit obstructions: StretchObstructions,
+  before: Layout,
+  after: Layout,
+  stretch: Text,
+  boxes: [Versions],
+  stamp: Stamp,
+) {
+  (was, now) = (before.fan(stretch), after.fan(stretch))
+  for box in boxes {
+    found = trace_fan(now, box.now)
+    if found == trace_fan(was, box.was) { continue }
+
+    key: (Text, Text) = (stretch, box.name)
+    if found is some(shadow) {
+      cause = obstructions.get(key)?.cause else stamp
+      obstructions.put(key, StretchObstruction { shadow, cause })
+    } else {
+      obstructions.remove(key)
+    }
+  }
+}
+
+fn trace_fan(fan: Fan?, building: Building?) -> Shadow? { shadows.shadow(try fan, try building) }

@@ -1,4 +1,6 @@
-import ./samples { block, by, point, set_building, set_point, set_tower, Step, tower }
+import ./samples {
+  block, by, crossway, point, set_building, set_point, set_stretch, set_tower, Step, tower,
+}
 
 fn Model.make(edit self, author: Str, change: Change) { self = @with_change(change, by(author)).0 }
 
@@ -87,4 +89,51 @@ test "a tower's move may swap 25,000 obstructions for as many others" {
   model.make("tom", set_tower(tower(50), moved))
   expect model.clearances().count(each => each.0.starts_with("a")) == 25_000
   expect model.obstructions.size() == 25_000
+}
+
+test "a building's cause stays the same for as long as it hides any of a stretch" {
+  var model = Model()
+  key: (Text, Text) = ("s", "hangar")
+  model.make("tom", set_tower(none, tower(50)))
+  model.make("pat", set_stretch("s", none, crossway(1000)))
+  model.make("ada", set_building("hangar", none, block(500, 30)))
+  model.make("tom", set_tower(tower(50), tower(60)))
+  expect model.stretch_obstructions.get(key)?.shadow
+    == Shadow { spots: shadows.Part { first: 100, last: 300 }, clearance: :at(61) }
+
+  model.make("pat", set_stretch("s", crossway(1000), crossway(900)))
+  expect model.stretch_obstructions.get(key)?.cause == by("ada")
+
+  model.make("tom", set_tower(tower(60), tower(90)))
+  expect model.stretch_obstructions.size() == 0
+
+  model.make("tia", set_tower(tower(90), tower(60)))
+  expect model.stretch_obstructions.get(key)?.cause == by("tia")
+
+  model.make("pat", set_stretch("s", crossway(900), none))
+  expect model.stretch_obstructions.size() == 0
+}
+
+test "points and stretches share the 25,000 obstructions" {
+  var model = Model()
+  model.make("tom", set_tower(none, tower(50)))
+  for i in 0..125 {
+    model.make("pat", set_point("p{i}", none, point(1000)))
+    model.make("pat", set_stretch("p{i}", none, crossway(1000)))
+  }
+
+  for i in 0..100 {
+    model.make("ada", set_building("b{i}", none, block(500, 30)))
+  }
+
+  expect model.obstructions.size() == 12_500 and model.stretch_obstructions.size() == 12_500
+
+  // Only the shed is in the way of these.
+  model.make("ada", set_building("shed", none, block(-500, 30)))
+  for change in [
+    set_point("more", none, point(-1000)),
+    set_stretch("more", none, crossway(-1000)),
+  ] {
+    expect model.make("pat", change) fails :too_many_obstructions
+  }
 }

@@ -50,6 +50,11 @@ pub fn stretch(watched: Line, required: Bool = true) -> Stretch {
   Stretch { surface: "Runway 09", line: watched, tower: "main", required }
 }
 
+// At right angles to the small airport's line. Its spot 200 is where `point(x)` is.
+pub fn crossway(x: Coordinate, required: Bool = true) -> Stretch {
+  stretch(line((x, -200, 0), (x, 200, 0)), required)
+}
+
 // At its usual height, this hides 53 m of the centreline from an eye at 45 m.
 pub fn core(height: Height = 44_000) -> Building { box(6000, 19_000, 200_000, 210_000, height) }
 
