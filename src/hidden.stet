@@ -53,10 +53,11 @@ pub fn describe_all(model: Model, obstructions: [(Text, Text)]) -> List<HiddenPo
     every each in result { each.is_accurate(model) }
   }
 
-  points_of(obstructions).map(point => describe(model, point))
+  targets_of(obstructions).map(point => describe(model, point))
 }
 
-pub fn points_of(obstructions: [(Text, Text)]) -> List<Text> {
+// The names of the points, or of the stretches, that these obstructions hide.
+pub fn targets_of(obstructions: [(Text, Text)]) -> List<Text> {
   claim every key in obstructions { result.has(key.0) }
   claim every point in result { obstructions.any(key => key.0 == point) }
 

@@ -8,7 +8,8 @@ import ./items { Change, Point, Stretch }
 import ./layout { Stamp }
 import ./plain { Outcome, PlainAirport, Tweak }
 import ./samples {
-  block, centreline, Few, point, set_building, set_point, set_stretch, set_tower, stretch, tower,
+  block, box, centreline, Few, line, point, set_building, set_point, set_stretch, set_tower,
+  stretch, tower,
 }
 import ./geometry { Building, Footprint, Position }
 
@@ -219,7 +220,7 @@ test "hidden points are listed with whoever hid them, and outlast a crash" {
   with_server(() => {
     Airport { ada, pat, .. } = open_airport()
     _ = submit(pat, set_point("apron", none, Point { ..point(300), required: false }))
-    expect pat.get("/hidden").body == `{"hidden":[]}`
+    expect pat.get("/hidden").body == `{"hidden":[],"hidden_stretches":[]}`
     expect submit(ada, set_building("shed", none, block(200, 20))).status() == 201
 
     kill()
@@ -678,7 +679,7 @@ test "a stretch is part of the model, and may share its name with a point" {
 test "a stretch is refused from another team, or if its ends have the same x and y" {
   with_server(() => {
     Airport { lea, ada, pat, tom } = open_runway()
-    edge = set_stretch("edge", none, stretch(samples.line((5, 5, 0), (777, 5, 900))))
+    edge = set_stretch("edge", none, stretch(line((5, 5, 0), (777, 5, 900))))
     for other in [ada, tom] { expect submit(other, edge).status() == 403 }
     expect pat.post("/edits", json.encode(edge).replace("777", "5")).status() == 400
     expect submit(lea, edge).status() == 201
@@ -697,6 +698,36 @@ test "the refusals for points apply to stretches" {
       reply = submit(lea, change)
       expect reply.status() == 409 and reply.text_at("error") == refusal
     }
+  })
+}
+
+fn parts(runs: [(Int, Int)]) -> Text {
+  "[{runs.map(((first, last)) => json.object().put("first", first).put("last", last).finish()).join(",")}]"
+}
+
+test "optional stretches go in though they're hidden, and are listed by name" {
+  with_server(() => {
+    Airport { ada, pat, .. } = open_runway()
+    shed = box(100_000, 140_000, -220_000, -200_000, 30_000)
+    expect submit(ada, set_building("shed", none, shed)).status() == 201
+
+    taxiway = stretch(line((0, -300_000, 0), (500_000, -800_000, 5000)), required: false)
+    added = submit(pat, set_stretch("taxiway", none, taxiway))
+    expect added.status() == 201
+
+    lane = stretch(line((0, -210_000, 0), (300_000, -210_000, 0)), required: false)
+    expect submit(pat, set_stretch("lane", none, lane)).status() == 201
+
+    listed = pat.get("/hidden")
+    expect listed.int_at("hidden_stretches.size") == 2 and listed.json_at("hidden") == "[]"
+    expect listed.text_at("hidden_stretches.0.stretch") == "lane"
+    expect listed.json_at("hidden_stretches.0.parts") == parts([(100_000, 147_000)])
+    expect listed.json_at("hidden_stretches.0.eye_height_needed") == "null"
+    expect listed.json_at("hidden_stretches.0.blocked_by.0.eye_height_needed") == "null"
+    expect listed.text_at("hidden_stretches.1.stretch") == "taxiway"
+    expect listed.int_at("hidden_stretches.1.length") == 707_107
+    expect listed.json_at("hidden_stretches.1.parts") == parts([(353_554, 443_997)])
+    expect listed.int_at("hidden_stretches.1.eye_height_needed") == 48_334
   })
 }
 

@@ -6,6 +6,7 @@ import server/verbs { Verbs }
 import ./access
 import ./geometry { Building }
 import ./hidden { HiddenPoint }
+import ./hidden_stretches { HiddenStretch }
 import ./items { Point, Stretch, Tower }
 import ./layout { Stamped }
 import ./state { database }
@@ -40,11 +41,14 @@ fn by_name<T: Copy + Owned>(rows: store.Table<Text, Stamped<T>>) -> Map<Text, T>
   Map.of(rows.all().to_list(), ((name, row)) => (name, row.item))
 }
 
-data HiddenReply is Json { hidden: List<HiddenPoint> }
+data HiddenReply is Json { hidden: List<HiddenPoint>, hidden_stretches: List<HiddenStretch> }
 
 fn show_hidden(caller: SignedIn<Text>, request: Request) -> HiddenReply {
   database.read(request, state => {
     access.permit(state, caller.id, :look)
-    HiddenReply { hidden: hidden.list(state.model) }
+    HiddenReply {
+      hidden: hidden.list(state.model),
+      hidden_stretches: hidden_stretches.list(state.model),
+    }
   })
 }

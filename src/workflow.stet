@@ -48,7 +48,7 @@ fn points_hidden(tried: Trial) -> List<Text> {
     points_are_listed(before, tried, result)
   }
 
-  hidden.points_of(tried.worsened)
+  hidden.targets_of(tried.worsened)
 }
 
 // Records a new edit, and applies or holds it. Returns its review if it's held.

@@ -1,0 +1,99 @@
+// What designers are told about a stretch that has a hidden spot: which parts are hidden, what's in
+// the way, whose edits led to that, and how high the eye would have to be.
+import json { Json }
+import ./hidden
+import ./layout { Stamp }
+import ./model { Model }
+import ./shadows { Distance, Line, Part }
+
+// Here and in StretchBlocker, `eye_height_needed` is none if no height up to 10 km would be enough.
+pub data HiddenStretch {
+  stretch: Text,
+  surface: Text,
+  line: Line,
+  length: Distance,
+  required: Bool,
+  stretch_changed_by: Stamp,
+  tower: Text,
+  tower_changed_by: Stamp,
+  eye_height: Int,
+  parts: List<Part>,
+  eye_height_needed: Int?,
+  blocked_by: List<StretchBlocker>,
+}
+
+pub HiddenStretch is Json { writes_null = true }
+
+pub data StretchBlocker {
+  building: Text,
+  building_changed_by: Stamp,
+  caused_by: Stamp,
+  first: Distance,
+  last: Distance,
+  eye_height_needed: Int?,
+}
+
+pub StretchBlocker is Json { writes_null = true }
+
+// Every stretch that has a hidden spot, in order of name.
+pub fn list(model: Model) -> List<HiddenStretch> {
+  describe_all(model, model.stretch_obstructions.all().keys())
+}
+
+// Describes each stretch that one of these obstructions hides, with all that's in its way.
+pub fn describe_all(model: Model, obstructions: [(Text, Text)]) -> List<HiddenStretch> {
+  hidden.targets_of(obstructions).map(stretch => describe(model, stretch))
+}
+
+fn describe(model: Model, name: Text) -> HiddenStretch {
+  stretch = model.layout.stretches.get(name) else panic("a hidden stretch isn't in the layout")
+  tower = model.layout.towers.get(stretch.item.tower) else panic("a stretch has no tower")
+  blocked_by = model.stretch_obstructions.all().under(name).keys().map(key => blocker(model, key))
+  HiddenStretch {
+    stretch: name,
+    surface: stretch.item.surface,
+    line: stretch.item.line,
+    length: stretch.item.line.length(),
+    required: stretch.item.required,
+    stretch_changed_by: stretch.last_change,
+    tower: stretch.item.tower,
+    tower_changed_by: tower.last_change,
+    eye_height: tower.item.eye_height,
+    parts: parts_hidden_by(blocked_by),
+    eye_height_needed: height_to_clear(blocked_by),
+    blocked_by,
+  }
+}
+
+fn blocker(model: Model, key: (Text, Text)) -> StretchBlocker {
+  obstruction = model.stretch_obstructions.get(key) else panic("a listed obstruction is missing")
+  building = model.layout.buildings.get(key.1) else panic("a blocker isn't in the layout")
+  StretchBlocker {
+    building: key.1,
+    building_changed_by: building.last_change,
+    caused_by: obstruction.cause,
+    first: obstruction.shadow.spots.first,
+    last: obstruction.shadow.spots.last,
+    eye_height_needed: obstruction.shadow.clearance.height(),
+  }
+}
+
+// Joins the blockers' runs wherever they overlap or adjoin.
+fn parts_hidden_by(blockers: [StretchBlocker]) -> List<Part> {
+  var parts = List<Part>()
+  for each in blockers.sorted_by(blocker => blocker.first) {
+    if parts.last() is some(latest) and each.first <= latest.last + 1 {
+      parts[parts.size - 1].last = max(latest.last, each.last)
+    } else {
+      parts.push(Part { first: each.first, last: each.last })
+    }
+  }
+
+  parts
+}
+
+// Raising an eye never hides a spot, so the highest of these is enough.
+fn height_to_clear(blockers: [StretchBlocker]) -> Int? {
+  if blockers.any(each => each.eye_height_needed is none) { return none }
+  blockers.filter_map(each => each.eye_height_needed).max()
+}
