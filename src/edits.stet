@@ -6,13 +6,14 @@ import server/saved_state { Tx }
 import server/verbs { Verbs }
 import ./access
 import ./hidden { HiddenPoint }
+import ./hidden_stretches { HiddenStretch }
 import ./items { Change, Refusal }
 import ./layout { Stamp }
 import ./state { database, Decision, Edit, State, Status }
 import ./workflow { Review }
 
 pub fn add_routes(edit router: http.Router<Text>) {
-  // A change to a tower may trace every point against every building.
+  // A change to a tower may trace every point and stretch against every building.
   router.with(http.Options { cpu: 5s }, group => {
     group.write("POST /edits", submit)
     group.read("GET /edits/:id", show)
@@ -32,15 +33,17 @@ data EditReply is Json {
   decision: Decision?,
   change: Change,
   hid: List<Text>,
+  hid_stretches: List<Text>,
   would_hide: List<HiddenPoint>? = none,
+  would_hide_stretches: List<HiddenStretch>? = none,
   would_release: List<Text>? = none,
   review_code: Text? = none,
   refusal: Refusal? = none,  // why a held edit couldn't go into the model as it stands
 }
 
 fn reply_for(id: Str, record: Edit) -> EditReply {
-  Edit { author, submitted_at, status, decision, change, hid } = record
-  EditReply { id, author, submitted_at, status, decision, change, hid }
+  Edit { author, submitted_at, status, decision, change, hid, hid_stretches } = record
+  EditReply { id, author, submitted_at, status, decision, change, hid, hid_stretches }
 }
 
 fn find(state: State, id: Str) -> EditReply { reply_for(id, error.found(state.edits.get(id))) }
@@ -50,6 +53,7 @@ fn EditReply.with_review(self, review: Review) -> EditReply {
     ..self,
     change: review.change,
     would_hide: review.would_hide,
+    would_hide_stretches: review.would_hide_stretches,
     would_release: review.would_release(),
     review_code: review.code(),
   }

@@ -35,6 +35,7 @@ pub fn Layout.point(self, name: Str) -> Point? { @points.get(name)?.item }
 pub fn Layout.stretch(self, name: Str) -> Stretch? { @stretches.get(name)?.item }
 
 pub fn Layout.is_required(self, point_name: Str) -> Bool { @point(point_name)?.required == true }
+pub fn Layout.is_stretch_required(self, name: Str) -> Bool { @stretch(name)?.required == true }
 
 // The line to a point from the eye in its tower.
 pub fn Layout.sightline(self, point_name: Str) -> Sightline? {

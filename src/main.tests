@@ -8,7 +8,7 @@ import ./items { Change, Point, Stretch }
 import ./layout { Stamp }
 import ./plain { Outcome, PlainAirport, Tweak }
 import ./samples {
-  block, box, centreline, Few, line, point, set_building, set_point, set_stretch, set_tower,
+  block, box, centreline, core, Few, line, point, set_building, set_point, set_stretch, set_tower,
   stretch, tower,
 }
 import ./geometry { Building, Footprint, Position }
@@ -713,7 +713,8 @@ test "optional stretches go in though they're hidden, and are listed by name" {
 
     taxiway = stretch(line((0, -300_000, 0), (500_000, -800_000, 5000)), required: false)
     added = submit(pat, set_stretch("taxiway", none, taxiway))
-    expect added.status() == 201
+    expect added.status() == 201 and added.json_at("hid_stretches") == `["taxiway"]`
+    expect submit(pat, set_stretch("taxiway", taxiway, stretch(taxiway.line))).status() == 202
 
     lane = stretch(line((0, -210_000, 0), (300_000, -210_000, 0)), required: false)
     expect submit(pat, set_stretch("lane", none, lane)).status() == 201
@@ -728,6 +729,137 @@ test "optional stretches go in though they're hidden, and are listed by name" {
     expect listed.int_at("hidden_stretches.1.length") == 707_107
     expect listed.json_at("hidden_stretches.1.parts") == parts([(353_554, 443_997)])
     expect listed.int_at("hidden_stretches.1.eye_height_needed") == 48_334
+  })
+}
+
+fn add_core() -> Change { set_building("core", none, core()) }
+
+// Whether the list has just the runway, with these parts and this need.
+fn lists_runway(reply: Reply, list: Str, runs: [(Int, Int)], needed: Int) -> Bool {
+  reply.int_at("{list}.size") == 1
+    and reply.text_at("{list}.0.stretch") == "runway"
+    and reply.json_at("{list}.0.parts") == parts(runs)
+    and reply.int_at("{list}.0.eye_height_needed") == needed
+}
+
+const behind_core: (Int, Int) = (1_522_858, 1_576_000)
+
+test "a core that hides 53 m of runway is held, and once approved is listed as it was reviewed" {
+  with_server(() => {
+    Airport { lea, ada, .. } = open_runway()
+    held = submit(ada, add_core())
+    expect held.status() == 202 and held.json_at("would_hide") == "[]"
+    expect held.json_at("hid_stretches") == "[]"
+    expect held.int_at("would_hide_stretches.0.length") == 3_000_000
+    expect lists_runway(held, "would_hide_stretches", [behind_core], 59_662)
+
+    approved = approve(lea, held)
+    expect approved.status() == 200 and approved.json_at("hid") == "[]"
+    expect approved.json_at("hid_stretches") == `["runway"]`
+
+    kill()
+    start([])
+    listed = lea.get("/hidden")
+    expect listed.json_at("hidden_stretches") == held.json_at("would_hide_stretches")
+    expect listed.json_at("hidden_stretches.0.blocked_by.0.caused_by")
+      == json.encode(Stamp { edit_id: held.text_at("id"), author: "ada" })
+  })
+}
+
+// The first hidden stretch's blockers, each with its first and last spots and the height it needs.
+fn blockers(listed: Reply) -> List<(Text, Int, Int, Int)> {
+  List.filled_by(listed.int_at("hidden_stretches.0.blocked_by.size"), i => {
+    at = "hidden_stretches.0.blocked_by.{i}"
+    (
+      listed.text_at("{at}.building"),
+      listed.int_at("{at}.first"),
+      listed.int_at("{at}.last"),
+      listed.int_at("{at}.eye_height_needed"),
+    )
+  })
+}
+
+test "shadows that overlap make one part, and the height that's needed is the lowest that clears" {
+  with_server(() => {
+    Airport { lea, ada, tom, .. } = open_runway()
+    for change in [
+      add_core(),
+      set_building("annex", none, box(30_000, 60_000, 400_000, 420_000, 30_000)),
+      set_building("hangar", none, box(-300_000, -150_000, 400_000, 480_000, 25_000)),
+    ] {
+      expect approve(lea, submit(ada, change)).status() == 200
+    }
+
+    listed = lea.get("/hidden")
+    runs = [(900_000, 1_250_000), (1_522_858, 1_620_000)]
+    expect lists_runway(listed, "hidden_stretches", runs, 63_158)
+    expect blockers(listed) == [
+      ("annex", 1_557_143, 1_620_000, 63_158),
+      ("core", 1_522_858, 1_576_000, 59_662),
+      ("hangar", 900_000, 1_250_000, 62_501),
+    ]
+
+    expect submit(tom, set_tower(tower(45_000), tower(63_157))).status() == 201
+    expect blockers(lea.get("/hidden")) == [("annex", 1_557_143, 1_614_287, 63_158)]
+    expect submit(tom, set_tower(tower(63_157), tower(63_158))).status() == 201
+    expect lea.get("/hidden").json_at("hidden_stretches") == "[]"
+  })
+}
+
+test "an approved shadow may shrink, but not deepen or move" {
+  with_server(() => {
+    Airport { lea, ada, tom, .. } = open_runway()
+    approved = approve(lea, submit(ada, add_core()))
+    lowered = submit(tom, set_tower(tower(45_000), tower(44_999)))
+    expect lowered.status() == 202
+    expect lists_runway(lowered, "would_hide_stretches", [behind_core], 59_662)
+
+    moved = submit(ada, set_building("core", core(), box(7000, 20_000, 200_000, 210_000, 44_000)))
+    expect moved.status() == 202
+    expect lists_runway(moved, "would_hide_stretches", [(1_526_667, 1_580_000)], 59_662)
+
+    slim = submit(ada, set_building("core", core(), box(6000, 18_000, 200_000, 210_000, 44_000)))
+    expect slim.status() == 201 and slim.json_at("hid_stretches") == "[]"
+
+    listed = lea.get("/hidden")
+    expect lists_runway(listed, "hidden_stretches", [(1_522_858, 1_572_000)], 59_662)
+    expect listed.text_at("hidden_stretches.0.blocked_by.0.caused_by.edit_id")
+      == approved.text_at("id")
+
+    stale = approve(lea, lowered)
+    expect stale.status() == 409 and stale.text_at("error") == "stale_review"
+  })
+}
+
+// Adds a low core, and returns two edits that hide the runway only together.
+fn raised_core_and_lowered_eye(airport: Airport) -> [(TestClient, Change); 2] {
+  expect submit(airport.ada, set_building("core", none, core(30_000))).status() == 201
+  [
+    (airport.ada, set_building("core", core(30_000), core(33_000))),
+    (airport.tom, set_tower(tower(45_000), tower(44_000))),
+  ]
+}
+
+test "a raised core and a lowered eye are checked together against a stretch, in either order" {
+  with_server(() => {
+    edits = raised_core_and_lowered_eye(open_runway())
+    (first, second) = each((edits[0], edits[1]), (edits[1], edits[0]))
+    expect submit(first.0, first.1).status() == 201
+
+    held = submit(second.0, second.1)
+    expect held.status() == 202
+    expect lists_runway(held, "would_hide_stretches", [behind_core], 44_746)
+  })
+}
+
+test "of a raised core and a lowered eye that arrive at once, exactly one is held" {
+  with_server(() => {
+    airport = open_runway()
+    edits = raised_core_and_lowered_eye(airport)
+    statuses =
+      simulate(only: [], () => tasks.map_index(2, i => submit(edits[i].0, edits[i].1).status()))
+    expect statuses.has(201) and statuses.has(202)
+    expect airport.lea.get("/hidden").json_at("hidden_stretches") == "[]"
   })
 }
 
@@ -857,6 +989,7 @@ fn set_up_team(name: Str) -> Customer {
   _ = submit(architect, set_building("{name}-shed", none, block(200, 5)))
   _ = submit(lead, set_tower(none, tower(50)))
   _ = submit(lead, set_point("{name}-point", none, point(1000)))
+  _ = submit(lead, set_stretch("{name}-stretch", none, samples.crossway(1000)))
   _ = submit(lead, set_point("{name}-apron", none, Point { ..point(210), required: false }))
   _ = submit(architect, set_building("{name}-shed", block(200, 5), block(200, 6)))
   held = List.filled_by(4, i => submit(architect, set_building("{name}-{i}", none, block(500, 30))))

@@ -25,6 +25,7 @@ pub data Edit {
   status: Status,
   decision: Decision? = none,
   hid: List<Text> = [],  // the points that it hid, or hid further, as it went into the model
+  hid_stretches: List<Text> = [],
 }
 
 pub fn Edit.stamp(self, id: Str) -> Stamp { Stamp { edit_id: id, author: @author } }

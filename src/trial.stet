@@ -3,13 +3,15 @@ import ./geometry { Clearance, Height, Sightline }
 import ./items { Change }
 import ./layout { Layout, Stamp }
 import ./model { line_to, Model, rechecked }
+import ./shadows { Fan, Shadow }
 
 part specs/trial
 
 pub data Trial {
-  model: Model,                  // as the change would leave it
-  change: Change,                // as it was merged
-  worsened: List<(Text, Text)>,  // the keys of the obstructions that it adds or makes worse
+  model: Model,                            // as the change would leave it
+  change: Change,                          // as it was merged
+  worsened: List<(Text, Text)>,            // the obstructions that it adds or makes worse
+  worsened_stretches: List<(Text, Text)>,  // the same for the stretches' obstructions
 }
 
 pub fn run(before: Model, wanted: Change, stamp: Stamp) -> Trial {
@@ -56,7 +58,12 @@ pub fn run(before: Model, wanted: Change, stamp: Stamp) -> Trial {
 
   prove lists_released(released_by(change), before, after)
   prove every point in released_by(change) { releases(before.layout, after.layout, point) }
-  Trial { model: after, change, worsened: keys }
+  Trial {
+    model: after,
+    change,
+    worsened: keys,
+    worsened_stretches: worsened_stretches(before, after),
+  }
 }
 
 fn worsened(before: Model, after: Model) -> List<(Text, Text)> {
@@ -81,9 +88,15 @@ fn worsened(before: Model, after: Model) -> List<(Text, Text)> {
   keys.filter(key => is_worse(loss(before, key), loss(after, key)))
 }
 
+fn worsened_stretches(before: Model, after: Model) -> List<(Text, Text)> {
+  keys = after.stretch_obstructions.all().keys()
+  keys.filter(key => is_stretch_worse(stretch_loss(before, key), stretch_loss(after, key)))
+}
+
 pub fn Trial.needs_approval(self) -> Bool {
   not released_by(@change).is_empty()
     or @worsened.any(((point, _)) => @model.layout.is_required(point))
+    or @worsened_stretches.any(((stretch, _)) => @model.layout.is_stretch_required(stretch))
 }
 
 // The required points that a change makes optional or removes. It has to be a merged change, since
@@ -114,10 +127,37 @@ fn is_worse(before: Loss?, after: Loss?) -> Bool {
     return true
   }
 
-  match (was.clearance, now.clearance) {
-    (:at(was_needed), :at(needed)) =>
-      i128(needed) - now.line.eye_height > i128(was_needed) - was.line.eye_height
+  is_further_below(was.clearance, was.line.eye_height, now.clearance, now.line.eye_height)
+}
+
+fn is_further_below(was: Clearance, old_eye: Height, now: Clearance, eye: Height) -> Bool {
+  match (was, now) {
+    (:at(was_needed), :at(needed)) => i128(needed) - eye > i128(was_needed) - old_eye
     (:at(_), :impossible) => true
     (:impossible, _) => false
   }
+}
+
+// The view of a stretch that one building takes away.
+data StretchLoss { required: Bool, fan: Fan, shadow: Shadow }
+
+fn stretch_loss(model: Model, key: (Text, Text)) -> StretchLoss? {
+  StretchLoss {
+    shadow: try model.stretch_obstructions.get(key)?.shadow,
+    required: model.layout.is_stretch_required(key.0),
+    fan: try model.layout.fan(key.0),
+  }
+}
+
+// An approval covers one building hiding one run of spots, by so much.
+fn is_stretch_worse(before: StretchLoss?, after: StretchLoss?) -> Bool {
+  now = after else return false
+  was = before else return true
+  (now.required and not was.required)
+    or now.fan.line != was.fan.line
+    or now.shadow.spots.first < was.shadow.spots.first
+    or now.shadow.spots.last > was.shadow.spots.last
+    or is_further_below(
+      was.shadow.clearance, was.fan.eye_height, now.shadow.clearance, now.fan.eye_height,
+    )
 }

@@ -1,6 +1,7 @@
 import ./items { Point }
 import ./samples {
-  block, by, edited, point, set_building, set_point, set_tower, small_airport, tower,
+  block, box, by, crossway, edited, point, set_building, set_point, set_stretch, set_tower,
+  small_airport, tower,
 }
 
 fn is_held(model: Model, change: Change) -> Bool { run(model, change, by("ada")).needs_approval() }
@@ -47,4 +48,50 @@ test "an approved obstruction doesn't hold up edits that ease it or leave it alo
     ..point(1000),
     surface: "Runway 10",
   }))
+}
+
+// There's no point, and the hangar hides some of a required stretch.
+fn with_hidden_stretch(hangar: geometry.Building) -> Model {
+  var model = edited(Model(), "tom", set_tower(none, tower(50)))
+  model = edited(model, "pat", set_stretch("edge", none, crossway(1000)))
+  edited(model, "ada", set_building("hangar", none, hangar))
+}
+
+test "an approved shadow can't gain a spot at either end, even as it loses more at the other" {
+  model = with_hidden_stretch(block(500, 30))
+  for (south, north, is_further) in [
+    (-51, 0, true),
+    (0, 51, true),
+    (-50, 0, false),
+    (0, 50, false),
+  ] {
+    narrower = box(450, 500, south, north, 30)
+    expect is_held(model, set_building("hangar", block(500, 30), narrower)) == is_further
+  }
+}
+
+test "a building is held for spots that another already hides" {
+  model = with_hidden_stretch(block(500, 30))
+  expect is_held(model, set_building("annex", none, box(450, 500, -5, 5, 26)))
+}
+
+test "once no height clears a stretch, only another hidden spot is held" {
+  on_top = block(1000, 30)
+  expect is_held(
+    with_hidden_stretch(block(500, 30)),
+    set_building("hangar", block(500, 30), on_top),
+  )
+
+  model = with_hidden_stretch(on_top)
+  expect not is_held(model, set_tower(tower(50), tower(49)))
+  expect not is_held(model, set_building("hangar", on_top, block(1000, 31)))
+  expect not is_held(model, set_building("hangar", on_top, box(450, 500, -5, 5, 90)))
+  expect is_held(model, set_building("hangar", on_top, block(500, 30)))
+}
+
+test "a new line hides a stretch further, even if it has the same hidden spots and needs less" {
+  (was, now) = (crossway(1000, required: false), crossway(1001, required: false))
+  model = edited(with_approved_hangar(), "pat", set_stretch("edge", none, was))
+  tried = run(model, set_stretch("edge", was, now), by("pat"))
+  expect tried.worsened_stretches == [("edge", "hangar")] and not tried.needs_approval()
 }

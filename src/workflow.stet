@@ -1,9 +1,10 @@
 // The life of an edit. It goes into the model at once, unless it would hide or release a required
-// point. Then it's held until a lead approves or rejects it, or its author withdraws it.
+// point or stretch. Then it's held until a lead approves or rejects it, or its author withdraws it.
 import codec
 import json { Json }
 import sha256
 import ./hidden { HiddenPoint }
+import ./hidden_stretches { HiddenStretch }
 import ./items { Change, Refusal }
 import ./layout { Stamp }
 import ./model { Model }
@@ -13,7 +14,14 @@ import ./trial { lists_hidden_further, Trial }
 part specs/workflow, proofs/workflow
 
 // What a held edit would do to the model as it stands.
-pub data Review is Json { change: Change, would_hide: List<HiddenPoint> }
+pub data Review {
+  change: Change,
+  would_hide: List<HiddenPoint>,
+  would_hide_stretches: List<HiddenStretch> = [],
+}
+
+// An empty list of stretches isn't hashed, so a code from before there were stretches still works.
+pub Review is Json { omits_defaults = true }
 
 // This follows from `change` alone, so the review's code covers it.
 pub fn Review.would_release(self) -> List<Text> { trial.released_by(@change) }
@@ -38,7 +46,11 @@ fn review_of(tried: Trial) -> Review {
     points_are_listed(before, tried, result.would_hide.map(each => each.point))
   }
 
-  Review { change: tried.change, would_hide: hidden.describe_all(tried.model, tried.worsened) }
+  Review {
+    change: tried.change,
+    would_hide: hidden.describe_all(tried.model, tried.worsened),
+    would_hide_stretches: hidden_stretches.describe_all(tried.model, tried.worsened_stretches),
+  }
 }
 
 fn points_hidden(tried: Trial) -> List<Text> {
@@ -50,6 +62,8 @@ fn points_hidden(tried: Trial) -> List<Text> {
 
   hidden.targets_of(tried.worsened)
 }
+
+fn stretches_hidden(tried: Trial) -> List<Text> { hidden.targets_of(tried.worsened_stretches) }
 
 // Records a new edit, and applies or holds it. Returns its review if it's held.
 pub fn submit(edit state: State, change: Change, stamp: Stamp, now: Moment) -> Review? {
@@ -107,8 +121,8 @@ pub fn submit(edit state: State, change: Change, stamp: Stamp, now: Moment) -> R
     return review_of(tried)
   }
 
-  hid = points_hidden(tried)
-  state.edits.insert(stamp.edit_id, Edit { ..record, status: :applied, hid })
+  (hid, hid_stretches) = (points_hidden(tried), stretches_hidden(tried))
+  state.edits.insert(stamp.edit_id, Edit { ..record, status: :applied, hid, hid_stretches })
   state.model = tried.model
   none
 }
@@ -143,13 +157,14 @@ pub fn approve(edit state: State, id: Str, review_code: Str, decision: Decision)
   tried = try_again(state, id)
   if review_of(tried).code() != review_code { fail Refusal.stale_review }
 
-  hid = points_hidden(tried)
+  (hid, hid_stretches) = (points_hidden(tried), stretches_hidden(tried))
   state.edits.put(id, Edit {
     ..held_edit(state, id),
     change: tried.change,
     status: :approved,
     decision,
     hid,
+    hid_stretches,
   })
 
   state.model = tried.model
