@@ -981,15 +981,24 @@ test "the server agrees with a plain airport on what's held, what's hidden and w
   })
 }
 
+// The access test can't make up a stretch, and only copies the set-up's first edit. For that to be
+// a stretch, its tower has to be there already.
+fn with_tower(scene: fn()) {
+  with_server(() => {
+    _ = submit(log_in("lea"), set_tower(none, tower(50)))
+    scene()
+  })
+}
+
 // The next two tests find each route by themselves. If one of them can't make a request work, send
 // that route one here.
 fn set_up_team(name: Str) -> Customer {
   (lead, outsider) = (log_in("lea"), sign_up(name))
   architect = hire(lead, "{name}_architect", "architect")
+  _ = submit(lead, set_stretch("{name}-stretch", none, samples.crossway(-1000)))
   _ = submit(architect, set_building("{name}-shed", none, block(200, 5)))
   _ = submit(lead, set_tower(none, tower(50)))
   _ = submit(lead, set_point("{name}-point", none, point(1000)))
-  _ = submit(lead, set_stretch("{name}-stretch", none, samples.crossway(1000)))
   _ = submit(lead, set_point("{name}-apron", none, Point { ..point(210), required: false }))
   _ = submit(architect, set_building("{name}-shed", block(200, 5), block(200, 6)))
   held = List.filled_by(4, i => submit(architect, set_building("{name}-{i}", none, block(500, 30))))
@@ -1009,9 +1018,9 @@ fn set_up_team(name: Str) -> Customer {
 
 test "each route refuses those whose role doesn't allow it" {
   set_time_limit(5m)
-  access_test.run(with_server, set_up_team, [:shared("/*")])
+  access_test.run(with_tower, set_up_team, [:shared("/*")])
 }
 
 test "no sequence of requests breaks a rule" (seed: request_search.Seed) {
-  request_search.run(with_server, seed, set_up_team)
+  request_search.run(with_tower, seed, set_up_team)
 }
