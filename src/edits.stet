@@ -37,6 +37,7 @@ data EditReply is Json {
   would_hide: List<HiddenPoint>? = none,
   would_hide_stretches: List<HiddenStretch>? = none,
   would_release: List<Text>? = none,
+  would_release_stretches: List<Text>? = none,
   review_code: Text? = none,
   refusal: Refusal? = none,  // why a held edit couldn't go into the model as it stands
 }
@@ -55,6 +56,7 @@ fn EditReply.with_review(self, review: Review) -> EditReply {
     would_hide: review.would_hide,
     would_hide_stretches: review.would_hide_stretches,
     would_release: review.would_release(),
+    would_release_stretches: review.would_release_stretches(),
     review_code: review.code(),
   }
 }

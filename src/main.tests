@@ -749,7 +749,7 @@ test "a core that hides 53 m of runway is held, and once approved is listed as i
     Airport { lea, ada, .. } = open_runway()
     held = submit(ada, add_core())
     expect held.status() == 202 and held.json_at("would_hide") == "[]"
-    expect held.json_at("hid_stretches") == "[]"
+    expect held.json_at("hid_stretches") == "[]" and held.json_at("would_release_stretches") == "[]"
     expect held.int_at("would_hide_stretches.0.length") == 3_000_000
     expect lists_runway(held, "would_hide_stretches", [behind_core], 59_662)
 
@@ -860,6 +860,51 @@ test "of a raised core and a lowered eye that arrive at once, exactly one is hel
       simulate(only: [], () => tasks.map_index(2, i => submit(edits[i].0, edits[i].1).status()))
     expect statuses.has(201) and statuses.has(202)
     expect airport.lea.get("/hidden").json_at("hidden_stretches") == "[]"
+  })
+}
+
+fn runway_to(x: geometry.Coordinate) -> Stretch {
+  stretch(line((-1_500_000, 800_000, 0), (x, 800_000, 0)))
+}
+
+test "a required stretch is released by another line, by being made optional, or by its removal" {
+  with_server(() => {
+    Airport { pat, .. } = open_runway()
+    optional = Stretch { ..runway(), required: false }
+    for to in [some(runway_to(1_400_000)), some(runway_to(1_600_000)), some(optional), none] {
+      held = submit(pat, set_stretch("runway", runway(), to))
+      expect held.status() == 202 and held.json_at("would_release_stretches") == `["runway"]`
+      expect held.json_at("would_release") == "[]" and held.json_at("would_hide_stretches") == "[]"
+    }
+
+    expect pat.get("/model").json_at("stretches.runway") == json.encode(runway())
+  })
+}
+
+test "a held shortening is merged with a new surface that went in while it waited" {
+  with_server(() => {
+    Airport { lea, pat, .. } = open_runway()
+    held = submit(pat, set_stretch("runway", runway(), runway_to(1_400_000)))
+    renamed = Stretch { ..runway(), surface: "Runway 10" }
+    expect submit(pat, set_stretch("runway", runway(), renamed)).status() == 201
+    expect approve(lea, held).text_at("error") == "stale_review"
+    expect approve(lea, look_again(lea, held)).status() == 200
+    expect pat.get("/model").json_at("stretches.runway")
+      == json.encode(Stretch { ..runway_to(1_400_000), surface: "Runway 10" })
+  })
+}
+
+test "a stretch's release is judged by the model as it stands, and not by what `from` says" {
+  with_server(() => {
+    Airport { pat, .. } = open_runway()
+    (from, to) =
+      (stretch(centreline(), required: false), stretch(runway_to(0).line, required: false))
+    expect submit(pat, set_stretch("runway", from, to)).json_at("would_release_stretches")
+      == `["runway"]`
+
+    expect submit(pat, set_stretch("edge", none, from)).status() == 201
+    expect submit(pat, set_stretch("edge", from, to)).status() == 201
+    expect submit(pat, set_stretch("edge", to, none)).status() == 201
   })
 }
 

@@ -95,6 +95,7 @@ fn worsened_stretches(before: Model, after: Model) -> List<(Text, Text)> {
 
 pub fn Trial.needs_approval(self) -> Bool {
   not released_by(@change).is_empty()
+    or not stretches_released_by(@change).is_empty()
     or @worsened.any(((point, _)) => @model.layout.is_required(point))
     or @worsened_stretches.any(((stretch, _)) => @model.layout.is_stretch_required(stretch))
 }
@@ -104,6 +105,13 @@ pub fn Trial.needs_approval(self) -> Bool {
 pub fn released_by(merged: Change) -> List<Text> {
   :point(delta) = merged else return []
   if delta.from?.required == true and delta.to?.required != true { [delta.name] } else { [] }
+}
+
+// The same for stretches. Any other line releases one too, since it could drop part of a runway.
+pub fn stretches_released_by(merged: Change) -> List<Text> {
+  :stretch(delta) = merged else return []
+  is_kept = delta.to?.required == true and delta.to?.line == delta.from?.line
+  if delta.from?.required == true and not is_kept { [delta.name] } else { [] }
 }
 
 // The view that one obstruction takes away.

@@ -23,8 +23,9 @@ pub data Review {
 // An empty list of stretches isn't hashed, so a code from before there were stretches still works.
 pub Review is Json { omits_defaults = true }
 
-// This follows from `change` alone, so the review's code covers it.
+// These follow from `change` alone, so the review's code covers them.
 pub fn Review.would_release(self) -> List<Text> { trial.released_by(@change) }
+pub fn Review.would_release_stretches(self) -> List<Text> { trial.stretches_released_by(@change) }
 
 // An approval quotes this, to say what the lead saw. Edits elsewhere in the model don't change it.
 pub fn Review.code(self) -> Text { codec.hex(sha256.sha256(json.encode(self))) }
