@@ -2,7 +2,7 @@
 // the rows before and after. It doesn't use trial.stet's code, so that it catches a slip there.
 import server/store
 import ./geometry { Clearance, Height }
-import ./items { Change, Delta, Name, Point }
+import ./items { Change, Delta, Name }
 import ./layout { Layout, Stamp, Stamped }
 import ./model { Model }
 import ./trial { hides_further, requires }
@@ -44,7 +44,7 @@ fn is_hidden_further(before: Model, after: Model, name: Text) -> Bool {
   was = before.layout.point(name) else return true
   if not was.required or was.position != now.position or was.height != now.height { return true }
 
-  lowered_by = eye_height(before.layout, was) - eye_height(after.layout, now)
+  lowered_by = eye_height(before.layout, was.tower) - eye_height(after.layout, now.tower)
   spec are_current = before.is_current() and after.is_current()
   prove every building: Text {
     if are_current {
@@ -64,21 +64,72 @@ fn is_hidden_further(before: Model, after: Model, name: Text) -> Bool {
 }
 
 fn is_deeper(before: Model, after: Model, key: (Text, Text), eye_lowered_by: Int) -> Bool {
-  match (before.obstructions.get(key)?.clearance, after.obstructions.get(key)?.clearance) {
+  (was, now) = (before.obstructions.get(key), after.obstructions.get(key))
+  needs_more(was?.clearance, now?.clearance, eye_lowered_by)
+}
+
+fn needs_more(was: Clearance?, now: Clearance?, eye_lowered_by: Int) -> Bool {
+  match (was, now) {
     (_, none) | (some(:impossible), _) => false
     (none, _) | (_, some(:impossible)) => true
     (some(:at(was_needed)), some(:at(needed))) => i128(needed) + eye_lowered_by > was_needed
   }
 }
 
-fn eye_height(layout: Layout, point: Point) -> Height {
-  layout.tower(point.tower)?.eye_height else panic("a point has no tower")
+fn eye_height(layout: Layout, tower: Str) -> Height {
+  layout.tower(tower)?.eye_height else panic("a point or a stretch has no tower")
+}
+
+// The same for required stretches, which are also hidden further if a blocker hides another spot.
+pub fn stretches_hidden_further(before: Model, after: Model) -> List<Text> {
+  var suspects = Set<Text>()
+  _ = after.stretch_obstructions.all_changes(before.stretch_obstructions, ((stretch, _), _, _) => {
+    suspects.add(stretch)
+    true
+  })
+
+  _ = after.layout.stretches.all_changes(before.layout.stretches, (stretch, _, _) => {
+    suspects.add(stretch)
+    true
+  })
+
+  if not after.layout.towers.all_changes(before.layout.towers, (_, _, _) => false) {
+    suspects.extend(after.layout.stretches.all().keys())
+  }
+
+  suspects.keys().filter(stretch => is_stretch_hidden_further(before, after, stretch))
+}
+
+fn is_stretch_hidden_further(before: Model, after: Model, name: Text) -> Bool {
+  now = after.layout.stretch(name) else return false
+  keys = after.stretch_obstructions.all().under(name).keys()
+  if not now.required or keys.is_empty() { return false }
+
+  was = before.layout.stretch(name) else return true
+  if not was.required or was.line != now.line { return true }
+
+  lowered_by = eye_height(before.layout, was.tower) - eye_height(after.layout, now.tower)
+  keys.any(key => has_grown(before, after, key, lowered_by))
+}
+
+fn has_grown(before: Model, after: Model, key: (Text, Text), eye_lowered_by: Int) -> Bool {
+  now = after.stretch_obstructions.get(key)?.shadow else return false
+  was = before.stretch_obstructions.get(key)?.shadow else return true
+  is_within = was.spots.first <= now.spots.first and now.spots.last <= was.spots.last
+  not is_within or needs_more(was.clearance, now.clearance, eye_lowered_by)
 }
 
 // Whether every required point is still there, and still required.
 pub fn keeps_requirements(before: Layout, after: Layout) -> Bool {
   after.points.all_changes(before.points, (_, was, now) => {
     was?.item.required != true or now?.item.required == true
+  })
+}
+
+// Whether every required stretch is still there, still required, and on the same line.
+pub fn keeps_required_stretches(before: Layout, after: Layout) -> Bool {
+  after.stretches.all_changes(before.stretches, (_, was, now) => {
+    was?.item.required != true or (now?.item.required == true and now?.item.line == was?.item.line)
   })
 }
 

@@ -61,10 +61,10 @@ fn entering_edits(before: State, after: State) -> List<(Text, Edit)> {
   entering
 }
 
-// An approval covers the points that its record lists, and only if no other edit goes in with it.
-fn is_approved(points: [Text], entering: [(Text, Edit)]) -> Bool {
+// An approval covers the names that its record lists, and only if no other edit goes in with it.
+fn is_approved(names: [Text], entering: [(Text, Edit)], listed: fn(Edit) -> List<Text>) -> Bool {
   [(_, record)] = entering else return false
-  record.status is :approved and Set.of(record.hid).has_all(Set.of(points))
+  record.status is :approved and Set.of(listed(record)).has_all(Set.of(names))
 }
 
 pub State is saved_state.Stored {
@@ -98,13 +98,24 @@ pub State is saved_state.Stored {
     hidden = audit.hidden_further(before.model, model)
     tx.guard_rule(
       "only its approval lets an edit hide a required point",
-      hidden.is_empty() or is_approved(hidden, entering),
+      hidden.is_empty() or is_approved(hidden, entering, record => record.hid),
+    )
+
+    stretches = audit.stretches_hidden_further(before.model, model)
+    tx.guard_rule(
+      "only its approval lets an edit hide a required stretch",
+      stretches.is_empty() or is_approved(stretches, entering, record => record.hid_stretches),
+    )
+
+    is_one_approval = entering is [(_, record)] and record.status is :approved
+    tx.guard_rule(
+      "only its approval lets an edit release a required point",
+      audit.keeps_requirements(before.model.layout, model.layout) or is_one_approval,
     )
 
     tx.guard_rule(
-      "only its approval lets an edit release a required point",
-      audit.keeps_requirements(before.model.layout, model.layout)
-        or (entering is [(_, record)] and record.status is :approved),
+      "only its approval lets an edit release a required stretch",
+      audit.keeps_required_stretches(before.model.layout, model.layout) or is_one_approval,
     )
 
     is_final = edits.all_old_rows(before.edits, record => record.status is :held)

@@ -1,13 +1,22 @@
 // These tests break each rule in `State.rules` on purpose. The routes never do, so nothing else
 // would notice if a rule were weakened or removed.
-import ./items { Point }
-import ./samples { block, edited, point, set_building, set_point, set_tower, small_airport, tower }
+import ./items { Point, Stretch }
+import ./samples {
+  block, box, crossway, edited, point, set_building, set_point, set_stretch, set_tower,
+  small_airport, tower,
+}
+import ./geometry
 
 // Returns the rule that stops `user_id` from making this change, where Lea leads and Ada is an
-// architect. The hangar hides the optional apron and, with approval, the required exit.
+// architect. The hangar hides the optional apron and, with approval, the required exit. From the
+// ramp tower, the depot likewise hides some of the optional verge and the required edge.
 fn broken_rule(user_id: Str, make_change: fn(edit State)) -> Text? {
   var before = State { model: edited(small_airport(), "pat", set_point("apron", none, apron())) }
   before.model = edited(before.model, "pat", set_point("exit", none, point(600)))
+  before.model = edited(before.model, "tom", set_tower(none, tower(50), "ramp"))
+  before.model = edited(before.model, "ada", set_building("depot", none, depot()))
+  before.model = edited(before.model, "pat", set_stretch("edge", none, edge()))
+  before.model = edited(before.model, "pat", set_stretch("verge", none, verge()))
   record(edit before, "waiting", :held)
   record(edit before, "done", :rejected)
   appoint(edit before, "lea", :lead)
@@ -23,6 +32,10 @@ fn is_allowed(user_id: Str, make_change: fn(edit State)) -> Bool {
 }
 
 fn apron() -> Point { Point { ..point(600), required: false } }
+
+fn depot() -> geometry.Building { block(-450, 30) }
+fn edge(x: geometry.Coordinate = -1000) -> Stretch { Stretch { ..crossway(x), tower: "ramp" } }
+fn verge() -> Stretch { Stretch { ..edge(), required: false } }
 
 fn raise_hangar() -> Change { set_building("hangar", block(500, 20), block(500, 30)) }
 
@@ -56,8 +69,15 @@ test "only a lead approves an edit" {
 }
 
 // Puts Ada's change in the model, and records it under `id`.
-fn enter(edit state: State, id: Str, change: Change, status: Status, hid: List<Text> = []) {
-  entered = Edit { author: "ada", submitted_at: Moment.epoch(), change, status, hid }
+fn enter(
+  edit state: State,
+  id: Str,
+  change: Change,
+  status: Status,
+  hid: List<Text> = [],
+  hid_stretches: List<Text> = [],
+) {
+  entered = Edit { author: "ada", submitted_at: Moment.epoch(), change, status, hid, hid_stretches }
   state.model = state.model.with_change(change, entered.stamp(id)).0
   state.edits.put(id, entered)
 }
@@ -123,6 +143,46 @@ test "only its own approval releases a required point, whether that's seen or hi
   }) == rule
 }
 
+test "only an approval that lists a required stretch hides it further" {
+  (change, name) = each(
+    (set_building("shed", none, depot()), "edge"),
+    (set_building("depot", depot(), block(-450, 31)), "edge"),
+    (set_building("depot", depot(), box(-500, -450, -51, 0, 30)), "edge"),
+    (set_building("depot", depot(), box(-500, -450, 0, 51, 30)), "edge"),
+    (set_tower(tower(50), tower(49), "ramp"), "edge"),
+    (set_stretch("edge", edge(), edge(-1001)), "edge"),
+    (set_stretch("verge", verge(), edge()), "verge"),
+    (set_stretch("kerb", none, edge()), "kerb"),
+  )
+
+  rule = "only its approval lets an edit hide a required stretch"
+  expect broken_rule("ada", state => enter(edit state, "new", change, :applied, [], [name])) == rule
+  expect broken_rule("lea", state => enter(edit state, "waiting", change, :approved, [name]))
+    == rule
+  expect is_allowed("lea", state => enter(edit state, "waiting", change, :approved, [], [name]))
+}
+
+test "an edit that shrinks a shadow, or changes only an optional stretch, needs no approval" {
+  change = each(
+    set_building("depot", depot(), block(-450, 29)),
+    set_building("depot", depot(), box(-500, -450, -49, 49, 30)),
+    set_tower(tower(50), tower(51), "ramp"),
+    set_stretch("edge", edge(), Stretch { ..edge(), surface: "Taxiway A" }),
+    set_stretch("verge", verge(), Stretch { ..verge(), line: edge(-900).line }),
+    set_stretch("verge", verge(), none),
+  )
+
+  expect is_allowed("ada", state => enter(edit state, "new", change, :applied))
+}
+
+test "only its own approval releases a required stretch" {
+  versions: List<Stretch?> = [verge(), edge(-100), none]
+  change = set_stretch("edge", edge(), each(versions))
+  rule = "only its approval lets an edit release a required stretch"
+  expect is_allowed("lea", state => enter(edit state, "waiting", change, :approved))
+  expect broken_rule("lea", state => enter(edit state, "new", change, :applied)) == rule
+}
+
 const needs_record = "the layout changes only as an edit's record says"
 
 test "nothing slips into the layout beside an approval, or without a record" {
@@ -130,6 +190,7 @@ test "nothing slips into the layout beside an approval, or without a record" {
     set_building("shed", none, block(200, 1)),
     set_tower(tower(50), tower(49)),
     set_point("apron", apron(), none),
+    set_stretch("verge", verge(), none),
   )
 
   expect broken_rule("lea", state => { state.model = edited(state.model, "ada", change) })
