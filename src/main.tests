@@ -929,11 +929,15 @@ fn expect_review(reply: Reply, expected: Outcome) {
   expect reply.json_at("change") == json.encode(expected.change)
   expect reply.json_at("would_hide") == json.encode(expected.would_hide)
   expect reply.json_at("would_release") == json.encode(expected.would_release)
+  expect reply.json_at("would_hide_stretches") == json.encode(expected.would_hide_stretches)
+  expect reply.json_at("would_release_stretches") == json.encode(expected.would_release_stretches)
 }
 
 fn Mirror.accept(edit self, reply: Reply, expected: Outcome) {
   expect reply.json_at("change") == json.encode(expected.change)
   expect reply.json_at("hid") == json.encode(expected.would_hide.map(each => each.point))
+  expect reply.json_at("hid_stretches")
+    == json.encode(expected.would_hide_stretches.map(each => each.stretch))
   @history.push(expected.airport)
 }
 
@@ -945,7 +949,10 @@ fn Mirror.send(edit self, designer: TestClient, author: Text, change: Change) {
     return
   }
 
-  if expected.would_hide.any(each => each.required) or not expected.would_release.is_empty() {
+  if expected.would_hide.any(each => each.required)
+      or not expected.would_release.is_empty()
+      or expected.would_hide_stretches.any(each => each.required)
+      or not expected.would_release_stretches.is_empty() {
     expect reply.status() == 202
     expect_review(reply, expected)
     @waiting.push(Waiting { stamp, change: expected.change, shown: reply, expected })
@@ -970,7 +977,9 @@ fn Mirror.decide(edit self, lead: TestClient, index: Size, looks_again: Bool) {
   reply = approve(lead, held.shown)
   if expected.change == held.expected.change
       and expected.would_hide == held.expected.would_hide
-      and expected.would_release == held.expected.would_release {
+      and expected.would_release == held.expected.would_release
+      and expected.would_hide_stretches == held.expected.would_hide_stretches
+      and expected.would_release_stretches == held.expected.would_release_stretches {
     expect reply.status() == 200
     @accept(reply, expected)
   } else {
@@ -983,10 +992,12 @@ data ModelReply is Json {
   buildings: Map<Text, Building>,
   towers: Map<Text, items.Tower>,
   points: Map<Text, Point>,
+  stretches: Map<Text, Stretch>,
 }
 
 test "the server agrees with a plain airport on what's held, what's hidden and who hid it" (
   actions: Actions,
+  has_stretch: Bool,
 ) {
   with_server(() => {
     lea = log_in("lea")
@@ -995,6 +1006,10 @@ test "the server agrees with a plain airport on what's held, what's hidden and w
     var mirror = Mirror {}
     mirror.send(tom, "tom", set_tower(none, tower(50)))
     mirror.send(pat, "pat", set_point("threshold", none, point(1000)))
+    if has_stretch {
+      mirror.send(pat, "pat", set_stretch("edge", none, stretch(plain.slant(900))))
+    }
+
     mirror.send(ada, "ada", set_building("hangar", none, block(500, 20)))
     mirror.send(ada, "ada", raise_hangar(30))
     for action in actions {
@@ -1018,10 +1033,12 @@ test "the server agrees with a plain airport on what's held, what's hidden and w
         }
       }
 
-      PlainAirport { buildings, towers, points, hidden, .. } = mirror.airport()
+      PlainAirport { buildings, towers, points, stretches, hidden, hidden_stretches, .. } =
+        mirror.airport()
       expect json.decode<ModelReply>(ada.get("/model").body)
-        == ModelReply { buildings, towers, points }
+        == ModelReply { buildings, towers, points, stretches }
       expect ada.get("/hidden").json_at("hidden") == json.encode(hidden)
+      expect ada.get("/hidden").json_at("hidden_stretches") == json.encode(hidden_stretches)
     }
   })
 }

@@ -3,9 +3,13 @@
 // one box.
 import ./geometry { Building, Position, Sightline }
 import ./hidden { Blocker, HiddenPoint }
+import ./hidden_stretches { HiddenStretch, StretchBlocker }
 import ./items { Change, Delta, Name, Point, Refusal, Stretch, Tower }
 import ./layout { Stamp }
-import ./samples { block, Few, Level, point, set_building, set_point, set_tower, tower }
+import ./samples {
+  block, Few, Level, point, set_building, set_point, set_stretch, set_tower, stretch, tower,
+}
+import ./shadows { Distance, Fan, Line, Part }
 
 pub data PlainAirport {
   buildings: Map<Text, Building> = Map(),
@@ -14,6 +18,7 @@ pub data PlainAirport {
   stretches: Map<Text, Stretch> = Map(),
   changed_by: Map<Text, Stamp> = Map(),  // The tests give no two items the same name.
   hidden: List<HiddenPoint> = [],
+  hidden_stretches: List<HiddenStretch> = [],
 }
 
 pub data Outcome {
@@ -21,6 +26,8 @@ pub data Outcome {
   change: Change,
   would_hide: List<HiddenPoint>,
   would_release: List<Text>,
+  would_hide_stretches: List<HiddenStretch>,
+  would_release_stretches: List<Text>,
 }
 
 fn pick<T: Equal + Copy>(from: T, to: T, current: T) -> T {
@@ -91,7 +98,19 @@ pub fn PlainAirport.try_edit(self, wanted: Change, stamp: Stamp) -> Outcome {
   next.hidden = next.points.keys().sorted().filter_map(name => next.recheck(name, stamp))
   would_hide = next.hidden.filter(now => @is_worse(now, next.points[now.point]))
   would_release = @required_points().filter(name => not next.required_points().has(name))
-  Outcome { airport: next, change, would_hide, would_release }
+
+  next.hidden_stretches =
+    next.stretches.keys().sorted().filter_map(name => next.recheck_stretch(name, stamp))
+  Outcome {
+    airport: next,
+    change,
+    would_hide,
+    would_release,
+    would_hide_stretches: next.hidden_stretches.filter(now => @is_stretch_worse(now)),
+    would_release_stretches: @required_lines()
+      .filter(each => not next.required_lines().has(each))
+      .map(((name, _)) => name),
+  }
 }
 
 fn PlainAirport.required_points(self) -> List<Text> {
@@ -142,13 +161,124 @@ fn PlainAirport.is_worse(self, now: HiddenPoint, target: Point) -> Bool {
     or (target.position, target.height) != (was.position, @points[now.point].height)
     or now.blocked_by.any(each => {
       earlier = @blocker(now.point, each.building) else return true
-      shortfall(each, now.eye_height) > shortfall(earlier, was.eye_height)
+      shortfall(each.eye_height_needed, now.eye_height)
+        > shortfall(earlier.eye_height_needed, was.eye_height)
     })
 }
 
-fn shortfall(blocker: Blocker, eye_height: Int) -> Int {
-  blocker.eye_height_needed.map(needed => needed - eye_height) else Int.max_value()
+fn shortfall(eye_height_needed: Int?, eye_height: Int) -> Int {
+  eye_height_needed.map(needed => needed - eye_height) else Int.max_value()
 }
+
+fn PlainAirport.required_lines(self) -> List<(Text, Line)> {
+  @stretches.keys()
+    .filter(name => @stretches[name].required)
+    .map(name => (name, @stretches[name].line))
+}
+
+fn length_of(line: Line) -> Distance {
+  var length: Distance = 0
+  while length * length < (line.end.x - line.start.x).pow(2) + (line.end.y - line.start.y).pow(2) {
+    length += 1
+  }
+
+  length
+}
+
+// A hidden spot, and the lowest eye height that sees it, if any up to 10 km does.
+pub data HiddenSpot { at: Distance, needed: Int? }
+
+// Traces each spot as a point, in a world that's magnified until every spot is on its grid.
+pub fn trace_spots(fan: Fan, building: Building) -> List<HiddenSpot> {
+  (n, area, Line { start, end }) = (length_of(fan.line), building.footprint, fan.line)
+  large =
+    samples.box(area.west * n, area.east * n, area.south * n, area.north * n, building.height * n)
+  var spots = List<HiddenSpot>()
+  for at in 0..=n {
+    line = Sightline {
+      eye: Position { x: fan.eye.x * n, y: fan.eye.y * n },
+      eye_height: fan.eye_height * n,
+      target: Position { x: start.x * (n - at) + end.x * at, y: start.y * (n - at) + end.y * at },
+      target_height: start.height * (n - at) + end.height * at,
+    }
+
+    clearance = geometry.obstruction(line, large) else continue
+    needed: Int? = if clearance is :at(height) and height <= 10_000_000 * n {
+      height.ceil_div(n)
+    } else {
+      none
+    }
+
+    spots.push(HiddenSpot { at, needed })
+  }
+
+  spots
+}
+
+pub fn highest_need(spots: [HiddenSpot]) -> Int? {
+  spots.max_by(spot => spot.needed else Int.max_value())?.needed
+}
+
+pub fn runs_of(spots: [HiddenSpot]) -> List<Part> {
+  hidden = Set.of(spots.map(spot => Int(spot.at)))
+  firsts = hidden.keys().sorted().filter(at => not hidden.has(at - 1))
+  lasts = hidden.keys().sorted().filter(at => not hidden.has(at + 1))
+  List.filled_by(firsts.size, i => Part { first: firsts[i], last: lasts[i] })
+}
+
+fn PlainAirport.recheck_stretch(self, name: Text, stamp: Stamp) -> HiddenStretch? {
+  target = @stretches[name]
+  Tower { position, eye_height } = @towers[target.tower]
+  var all_spots = List<HiddenSpot>(), blocked_by = List<StretchBlocker>()
+  for building in @buildings.keys().sorted() {
+    spots = trace_spots(Fan { eye: position, eye_height, line: target.line }, @buildings[building])
+    if spots.is_empty() { continue }
+
+    all_spots.extend(spots)
+    blocked_by.push(StretchBlocker {
+      building,
+      building_changed_by: @changed_by[building],
+      caused_by: @stretch_blocker(name, building)?.caused_by else stamp,
+      first: spots[0].at,
+      last: spots[spots.size - 1].at,
+      eye_height_needed: highest_need(spots),
+    })
+  }
+
+  if blocked_by.is_empty() { return none }
+  HiddenStretch {
+    stretch: name,
+    surface: target.surface,
+    line: target.line,
+    length: length_of(target.line),
+    required: target.required,
+    stretch_changed_by: @changed_by[name],
+    tower: target.tower,
+    tower_changed_by: @changed_by[target.tower],
+    eye_height,
+    parts: runs_of(all_spots),
+    eye_height_needed: highest_need(all_spots),
+    blocked_by,
+  }
+}
+
+fn PlainAirport.stretch_blocker(self, name: Str, building: Str) -> StretchBlocker? {
+  listed = try @hidden_stretches.first_where(each => each.stretch == name)
+  try listed.blocked_by.first_where(each => each.building == building)
+}
+
+fn PlainAirport.is_stretch_worse(self, now: HiddenStretch) -> Bool {
+  was = @hidden_stretches.first_where(each => each.stretch == now.stretch) else return true
+  (now.required and not was.required) or now.line != was.line or now.blocked_by.any(each => {
+    earlier = @stretch_blocker(now.stretch, each.building) else return true
+    not (earlier.first <= each.first and each.last <= earlier.last)
+      or shortfall(each.eye_height_needed, now.eye_height)
+        > shortfall(earlier.eye_height_needed, was.eye_height)
+  })
+}
+
+// A line that rises as it runs north-east, so that its spots aren't on the grid.
+pub fn slant(x: geometry.Coordinate) -> Line { samples.line((x, -70, 0), (x + 30, 110, 3)) }
 
 // A generated edit. It sets one field, so that it can often be merged with another.
 pub type Tweak =
@@ -163,17 +293,22 @@ pub type Tweak =
   | remove_building
   | remove_tower
   | remove_point
+  | course(Level)
+  | stretch_tower
+  | stretch_requirement
+  | remove_stretch
 
 // The tweak to the first or second item of its kind, by someone who last saw this airport.
 pub fn PlainAirport.change_for(self, tweak: Tweak, is_first: Bool) -> Change {
-  (b, t, p): (Name, Name, Name) = if is_first {
-    ("hangar", "main", "threshold")
+  (b, t, p, s): (Name, Name, Name, Name) = if is_first {
+    ("hangar", "main", "threshold", "edge")
   } else {
-    ("shed", "ramp", "exit")
+    ("shed", "ramp", "exit", "verge")
   }
 
   (building, watcher, target) = (@buildings.get(b), @towers.get(t), @points.get(p))
   (box, eye, spot) = (building else block(500, 20), watcher else tower(50), target else point(1000))
+  (watched, edge) = (@stretches.get(s), @stretches.get(s) else stretch(slant(1000)))
   match tweak {
     :roof(level) => set_building(b, building, Building { ..box, height: 10 + level * 5 })
     :walls(level) => set_building(b, building, block(400 + level * 100, box.height))
@@ -191,5 +326,12 @@ pub fn PlainAirport.change_for(self, tweak: Tweak, is_first: Bool) -> Change {
     :remove_building => set_building(b, building, none)
     :remove_tower => set_tower(watcher, none, t)
     :remove_point => set_point(p, target, none)
+    :course(level) => set_stretch(s, watched, Stretch { ..edge, line: slant(500 + level * 100) })
+    :stretch_tower => set_stretch(s, watched, Stretch {
+      ..edge,
+      tower: if edge.tower == "main" { "ramp" } else { "main" },
+    })
+    :stretch_requirement => set_stretch(s, watched, Stretch { ..edge, required: not edge.required })
+    :remove_stretch => set_stretch(s, watched, none)
   }
 }

@@ -1,4 +1,5 @@
 import ./geometry { Sightline }
+import ./plain
 import ./samples { box, centreline, core, line }
 
 fn from_main(watched: Line, eye_height: Height = 45_000) -> Fan {
@@ -71,22 +72,6 @@ test "at any size, a line's ends are hidden just as points are" (fan: Fan, build
   }
 }
 
-// Traces each spot as a point, in a world that's magnified until every spot is on its grid.
-fn traced_spots(fan: Fan, building: Building) -> List<Int> {
-  (n, area, Line { start, end }) = (fan.line.length(), building.footprint, fan.line)
-  large = box(area.west * n, area.east * n, area.south * n, area.north * n, building.height * n)
-  List.filled_by(n + 1, d => Int(d)).filter(d => {
-    sight = Sightline {
-      eye: Position { x: fan.eye.x * n, y: fan.eye.y * n },
-      eye_height: fan.eye_height * n,
-      target: Position { x: start.x * (n - d) + end.x * d, y: start.y * (n - d) + end.y * d },
-      target_height: start.height * (n - d) + end.height * d,
-    }
-
-    geometry.obstruction(sight, large) is not none
-  })
-}
-
 type Small = Int where -6 <= it <= 6
 type Width = Int where 1 <= it <= 4
 
@@ -103,20 +88,10 @@ test "agrees with tracing every spot, wherever the building is" (
   for west in -7..=6 {
     for south in -7..=6 {
       building = box(west, west + size[0], south, south + size[1], roof)
-      traced = traced_spots(fan, building)
-      found = shadow(fan, building) else {
-        expect traced.is_empty()
-        continue
-      }
-
-      Part { first, last } = found.spots
-      expect first <= last and traced == List.filled_by(last - first + 1, i => first + i)
-      if found.clearance is :at(needed) {
-        expect traced_spots(Fan { ..fan, eye_height: needed }, building).is_empty()
-        expect not traced_spots(Fan { ..fan, eye_height: needed - 1 }, building).is_empty()
-      } else {
-        expect not traced_spots(Fan { ..fan, eye_height: 500_000 }, building).is_empty()
-      }
+      (found, traced) = (shadow(fan, building), plain.trace_spots(fan, building))
+      runs = plain.runs_of(traced)
+      expect runs.size <= 1 and found?.spots == runs.first()
+      expect found?.clearance.height() == plain.highest_need(traced)
     }
   }
 }
