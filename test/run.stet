@@ -6,12 +6,14 @@ import json { Json }
 import settings
 import web
 import /src/geometry { Building, Footprint, Height, Position }
-import /src/items { Change, Delta, Name, Point, Tower }
+import /src/items { Change, Delta, Name, Point, Stretch, Tower }
+import /src/shadows { End, Line, Part }
 
 data Session is Json { token: Text }
 data Blocker is Json { building: Text }
 data HiddenPoint is Json { point: Text, eye_height_needed: Int, blocked_by: List<Blocker> }
-data Hidden is Json { hidden: List<HiddenPoint> }
+data HiddenStretch is Json { parts: List<Part>, eye_height_needed: Int, blocked_by: List<Blocker> }
+data Hidden is Json { hidden: List<HiddenPoint>, hidden_stretches: List<HiddenStretch> }
 
 data Edit is Json {
   id: Text,
@@ -19,6 +21,7 @@ data Edit is Json {
   review_code: Text = "",
   would_hide: List<HiddenPoint> = [],
   would_release: List<Text> = [],
+  would_hide_stretches: List<HiddenStretch> = [],
 }
 
 // Starts the server, and waits until it says that it's ready.
@@ -71,6 +74,14 @@ fn add_point(api: web.Client, number: Int) -> Edit {
   submit(api, :point(Delta { name: longest_name(number), to: point(number) }))
 }
 
+// It's 4 km long, and a metre below the points, so that it's hidden before they are.
+fn add_stretch(api: web.Client, number: Int) -> Edit {
+  start = End { x: 1_000_000, y: -2_000_000, height: -1000 }
+  line = Line { start, end: End { ..start, y: 2_000_000 } }
+  stretch = Stretch { surface: "r".repeat(80), line, tower: longest_name(0), required: true }
+  submit(api, :stretch(Delta { name: longest_name(number), to: stretch }))
+}
+
 fn submit(api: web.Client, change: Change) -> Edit {
   api.post_json<Edit>("/edits", json.encode(change))
 }
@@ -89,6 +100,40 @@ fn verify(what: Str, is_right: fn() -> Bool fails error.Error) {
   started = Clock.monotonic()
   if not is_right() { panic("failed: {what}") }
   Console.print("{Clock.monotonic() - started}: {what}")
+}
+
+fn within_2s(send: fn() -> Edit fails error.Error) -> Edit {
+  started = Clock.monotonic()
+  reply = send()
+  if Clock.monotonic() - started > 2s { panic("an edit to the tower took over 2 s") }
+  reply
+}
+
+// Goes on from a full model that hides nothing, whose eye is at 40,001.
+fn verify_stretches(api: web.Client) {
+  _ = set_eye(api, 40_001, 50_000)
+  for i in 10..55 { _ = set_roof(api, i, 10_000, 20_000) }
+  for i in 0..500 { _ = add_stretch(api, i) }
+
+  held = within_2s(() => set_eye(api, 50_000, 41_000))
+  verify("a lowered tower is held for 25,000 obstructions of stretches", () => {
+    held.would_hide_stretches.count(each => {
+      each.parts == [Part { first: 200_000, last: 3_800_000 }]
+        and each.eye_height_needed == 41_001
+        and each.blocked_by.size == 50
+    }) == 500
+  })
+
+  verify("it's reviewed", () => api.get_json<Edit>("/edits/{held.id}") == held)
+  verify("it's approved", () => within_2s(() => approve(api, held)).status == "approved")
+  verify("the hidden stretches are listed", () => {
+    api.get_json<Hidden>("/hidden").hidden_stretches == held.would_hide_stretches
+  })
+
+  verify("the needed height clears them", () => {
+    _ = within_2s(() => set_eye(api, 41_000, 41_001))
+    api.get_json<Hidden>("/hidden").hidden_stretches.is_empty()
+  })
 }
 
 fn main() {
@@ -142,5 +187,6 @@ fn main() {
     api.get_json<Hidden>("/hidden").hidden.is_empty()
   })
 
+  verify_stretches(api)
   if exec.stop(server, :term, 10s) is not :exited(0) { panic("the server didn't stop cleanly") }
 }
