@@ -46,6 +46,7 @@ pub fn Model.with_change(self, change: Change, stamp: Stamp) -> (Model, Change) 
 
   claim if succeeds { result.0.layout.honors_removal(@layout, result.1) }
   claim if succeeds and @is_current() { result.0.blames_fairly(self, stamp) }
+  claim if succeeds and @is_current() { result.0.blames_fairly_for_stretches(self, stamp) }
   claim if @is_current() {
     if fails refusal {
       refusal is :too_many_obstructions or @layout.has_grounds(change, refusal)
@@ -59,6 +60,11 @@ pub fn Model.with_change(self, change: Change, stamp: Stamp) -> (Model, Change) 
   prove every point: Text, building: Text {
     (points.has(point) and buildings.has(building))
       or rechecked(layout, point, building) == rechecked(@layout, point, building)
+  }
+
+  prove every stretch: Text, building: Text {
+    (stretches.has(stretch) and buildings.has(building))
+      or shadow_on(layout, stretch, building) == shadow_on(@layout, stretch, building)
   }
 
   retrace(edit obstructions, @layout, layout, points, buildings, stamp)
@@ -100,6 +106,7 @@ fn retrace(
   buildings: [Text],
   stamp: Stamp,
 ) {
+  claim if fails refusal { refusal is :too_many_obstructions }
   claim if succeeds {
     is_retraced(old obstructions, obstructions, before, after, points, buildings, stamp)
   }
@@ -176,10 +183,26 @@ fn retrace_stretches(
   buildings: [Text],
   stamp: Stamp,
 ) {
+  claim if fails refusal { refusal is :too_many_obstructions }
+  claim if succeeds {
+    shadows_retraced(old obstructions, obstructions, before, after, stretches, buildings, stamp)
+  }
+
   if stretches.is_empty() { return }  // so that a point's edit doesn't look up every building again
 
   boxes = versions(before, after, buildings)
-  for stretch in stretches {
+  prove names(boxes) == buildings
+  for done, stretch in stretches {
+    invariant shadows_retraced(
+      old obstructions,
+      obstructions,
+      before,
+      after,
+      stretches[..done],
+      buildings,
+      stamp,
+    )
+
     retrace_stretch(edit obstructions, before, after, stretch, boxes, stamp)
     if obstructions.size() > 2 * max_obstructions { fail Refusal.too_many_obstructions }
   }
@@ -193,8 +216,32 @@ fn retrace_stretch(
   boxes: [Versions],
   stamp: Stamp,
 ) {
+  proved require every box in boxes {
+    box.was == before.building(box.name) and box.now == after.building(box.name)
+  }
+
+  claim shadows_retraced(
+    old obstructions,
+    obstructions,
+    before,
+    after,
+    [stretch],
+    names(boxes),
+    stamp,
+  )
+
   (was, now) = (before.fan(stretch), after.fan(stretch))
-  for box in boxes {
+  for done, box in boxes {
+    invariant shadows_retraced(
+      old obstructions,
+      obstructions,
+      before,
+      after,
+      [stretch],
+      names(boxes)[..done],
+      stamp,
+    )
+
     found = trace_fan(now, box.now)
     if found == trace_fan(was, box.was) { continue }
 

@@ -25,4 +25,28 @@ spec fn is_retraced(
   }
 }
 
+// The same for stretches.
+spec fn shadows_retraced(
+  was: StretchObstructions,
+  now: StretchObstructions,
+  before: Layout,
+  after: Layout,
+  stretches: [Text],
+  buildings: [Text],
+  stamp: Stamp,
+) -> Bool {
+  every stretch: Text, building: Text {
+    answer = shadow_on(after, stretch, building)
+    is_updated = stretches.has(stretch)
+      and buildings.has(building)
+      and answer != shadow_on(before, stretch, building)
+    (row, old_row) = (now.row((stretch, building)), was.row((stretch, building)))
+    if is_updated {
+      row?.shadow == answer and (row is none or row?.cause == (old_row?.cause else stamp))
+    } else {
+      row == old_row
+    }
+  }
+}
+
 spec fn names(boxes: [Versions]) -> [Text] { boxes.map(box => box.name) }

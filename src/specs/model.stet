@@ -2,12 +2,18 @@
 // and not through the layout's methods, so that a slip in one of those can't hide in both.
 part of model
 
-// Every point has its tower, and the stored obstructions are just those that a complete recheck
-// would find.
+// Every point and stretch has its tower, and the stored obstructions are just those that a complete
+// recheck would find.
 pub spec fn Model.is_current(self) -> Bool {
-  @layout.has_every_tower() and every point: Text, building: Text {
+  for_points = every point: Text, building: Text {
     stored(@obstructions, point, building) == rechecked(@layout, point, building)
   }
+
+  for_stretches = every stretch: Text, building: Text {
+    @stretch_obstructions.row((stretch, building))?.shadow == shadow_on(@layout, stretch, building)
+  }
+
+  @layout.has_every_tower() and for_points and for_stretches
 }
 
 pub spec fn Model.hides_required(self, point: Text, building: Text) -> Bool {
@@ -35,6 +41,22 @@ pub spec fn line_to(layout: Layout, point: Text) -> Sightline? {
   }
 }
 
+pub spec fn shadow_on(layout: Layout, stretch: Text, building: Text) -> Shadow? {
+  shadows.shadow(try fan_to(layout, stretch), try layout.buildings.row(building)?.item)
+}
+
+pub spec fn fan_to(layout: Layout, stretch: Text) -> Fan? {
+  target = try layout.stretches.row(stretch)?.item
+  watcher = try layout.towers.row(target.tower)?.item
+  Fan { eye: watcher.position, eye_height: watcher.eye_height, line: target.line }
+}
+
+// The line of sight to this one spot of the stretch touches the building.
+pub spec fn hides_spot(layout: Layout, stretch: Text, building: Text, spot: Int) -> Bool {
+  fan = fan_to(layout, stretch) else return false
+  layout.buildings.row(building) is some(row) and shadows.hides(fan, row.item, spot)
+}
+
 // After the edit `stamp`, an obstruction that was there before keeps its cause, and a new one has
 // that edit as its cause. So that nobody is blamed for someone else's work, the edit that's named
 // also has to be the one that just changed the building, the point or the point's tower.
@@ -50,6 +72,33 @@ pub spec fn Model.blames_fairly(self, before: Model, stamp: Stamp) -> Bool {
 
 spec fn is_involved(layout: Layout, point: Text, building: Text, stamp: Stamp) -> Bool {
   target = layout.points.row(point) else return false
+  target.last_change == stamp
+    or layout.towers.row(target.item.tower)?.last_change == stamp
+    or layout.buildings.row(building)?.last_change == stamp
+}
+
+// The same as `blames_fairly`, for the stretches' obstructions.
+pub spec fn Model.blames_fairly_for_stretches(self, before: Model, stamp: Stamp) -> Bool {
+  every stretch: Text, building: Text {
+    match (
+      before.stretch_obstructions.row((stretch, building)),
+      @stretch_obstructions.row((stretch, building)),
+    ) {
+      (_, none) => true
+      (some(was), some(now)) => now.cause == was.cause
+      (none, some(now)) =>
+        now.cause == stamp and is_involved_in_stretch(@layout, stretch, building, stamp)
+    }
+  }
+}
+
+spec fn is_involved_in_stretch(
+  layout: Layout,
+  stretch: Text,
+  building: Text,
+  stamp: Stamp,
+) -> Bool {
+  target = layout.stretches.row(stretch) else return false
   target.last_change == stamp
     or layout.towers.row(target.item.tower)?.last_change == stamp
     or layout.buildings.row(building)?.last_change == stamp
