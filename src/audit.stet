@@ -5,7 +5,7 @@ import ./geometry { Clearance, Height }
 import ./items { Change, Delta, Name }
 import ./layout { Layout, Stamp, Stamped }
 import ./model { Model }
-import ./trial { hides_further, requires }
+import ./trial { hides_further, hides_stretch_further, requires, requires_stretch }
 
 // The required points that have gained a blocker, or are hidden and have become required, moved, or
 // have their eye further below what a blocker needs.
@@ -101,14 +101,37 @@ pub fn stretches_hidden_further(before: Model, after: Model) -> List<Text> {
 }
 
 fn is_stretch_hidden_further(before: Model, after: Model, name: Text) -> Bool {
+  claim if before.is_current() and after.is_current() {
+    result
+      == (requires_stretch(after.layout, name) and any building: Text {
+        hides_stretch_further(before.layout, after.layout, name, building)
+      })
+  }
+
   now = after.layout.stretch(name) else return false
   keys = after.stretch_obstructions.all().under(name).keys()
   if not now.required or keys.is_empty() { return false }
+  prove if after.is_current() { model.shadow_on(after.layout, name, keys[0].1) is not none }
 
   was = before.layout.stretch(name) else return true
   if not was.required or was.line != now.line { return true }
 
   lowered_by = eye_height(before.layout, was.tower) - eye_height(after.layout, now.tower)
+  spec are_current = before.is_current() and after.is_current()
+  prove every building: Text {
+    if are_current {
+      is_further = hides_stretch_further(before.layout, after.layout, name, building)
+      is_further == has_grown(before, after, (name, building), lowered_by)
+        and (keys.has((name, building)) or not is_further)
+    }
+  }
+
+  prove every key in keys {
+    if are_current and has_grown(before, after, key, lowered_by) {
+      hides_stretch_further(before.layout, after.layout, name, key.1)
+    }
+  }
+
   keys.any(key => has_grown(before, after, key, lowered_by))
 }
 

@@ -2,10 +2,10 @@
 import ./geometry { Clearance, Height, Sightline }
 import ./items { Change }
 import ./layout { Layout, Stamp }
-import ./model { line_to, Model, rechecked }
+import ./model { fan_to, hides_spot, line_to, Model, rechecked, shadow_on }
 import ./shadows { Fan, Shadow }
 
-part specs/trial
+part specs/trial, specs/trial_stretches
 
 pub data Trial {
   model: Model,                            // as the change would leave it
@@ -38,6 +38,14 @@ pub fn run(before: Model, wanted: Change, stamp: Stamp) -> Trial {
   }
 
   claim if succeeds and before.is_current() {
+    lists_worsened_stretches(result.worsened_stretches, before, result.model)
+  }
+
+  claim if succeeds {
+    lists_released_stretches(stretches_released_by(result.change), before, result.model)
+  }
+
+  claim if succeeds and before.is_current() {
     result.needs_approval() == needs_lead(before.layout, result.model.layout)
   }
 
@@ -58,12 +66,27 @@ pub fn run(before: Model, wanted: Change, stamp: Stamp) -> Trial {
 
   prove lists_released(released_by(change), before, after)
   prove every point in released_by(change) { releases(before.layout, after.layout, point) }
-  Trial {
-    model: after,
-    change,
-    worsened: keys,
-    worsened_stretches: worsened_stretches(before, after),
+
+  stretch_keys = worsened_stretches(before, after)
+  prove every key in stretch_keys {
+    if before.is_current() and after.layout.is_stretch_required(key.0) {
+      hides_required_stretch_further(before.layout, after.layout)
+    }
+  } by {
+    prove stretch_keys.has((key.0, key.1))
   }
+
+  prove if before.is_current() {
+    stretch_keys.any(((stretch, _)) => after.layout.is_stretch_required(stretch))
+      == hides_required_stretch_further(before.layout, after.layout)
+  }
+
+  prove lists_released_stretches(stretches_released_by(change), before, after)
+  prove every stretch in stretches_released_by(change) {
+    releases_stretch(before.layout, after.layout, stretch)
+  }
+
+  Trial { model: after, change, worsened: keys, worsened_stretches: stretch_keys }
 }
 
 fn worsened(before: Model, after: Model) -> List<(Text, Text)> {
@@ -89,7 +112,25 @@ fn worsened(before: Model, after: Model) -> List<(Text, Text)> {
 }
 
 fn worsened_stretches(before: Model, after: Model) -> List<(Text, Text)> {
+  claim if before.is_current() and after.is_current() {
+    lists_worsened_stretches(result, before, after)
+  }
+
   keys = after.stretch_obstructions.all().keys()
+  prove every stretch: Text, building: Text {
+    if before.is_current() and after.is_current() {
+      is_stretch_worse(
+        stretch_loss(before, (stretch, building)),
+        stretch_loss(after, (stretch, building)),
+      ) == hides_stretch_further(before.layout, after.layout, stretch, building)
+    }
+  }
+
+  prove every stretch: Text, building: Text {
+    keys.has((stretch, building))
+      == (after.stretch_obstructions.row((stretch, building)) is not none)
+  }
+
   keys.filter(key => is_stretch_worse(stretch_loss(before, key), stretch_loss(after, key)))
 }
 

@@ -9,7 +9,7 @@ import ./items { Change, Refusal }
 import ./layout { Stamp }
 import ./model { Model }
 import ./state { Decision, Edit, State, Status }
-import ./trial { lists_hidden_further, Trial }
+import ./trial { lists_hidden_further, lists_stretches_hidden_further, Trial }
 
 part specs/workflow, proofs/workflow
 
@@ -47,6 +47,12 @@ fn review_of(tried: Trial) -> Review {
     points_are_listed(before, tried, result.would_hide.map(each => each.point))
   }
 
+  claim every before: Model {
+    if is_trial_from(tried, before) { result.lists_stretches(before, tried.model) }
+  } by {
+    stretches_are_listed(before, tried, result.would_hide_stretches.map(each => each.stretch))
+  }
+
   Review {
     change: tried.change,
     would_hide: hidden.describe_all(tried.model, tried.worsened),
@@ -64,7 +70,15 @@ fn points_hidden(tried: Trial) -> List<Text> {
   hidden.targets_of(tried.worsened)
 }
 
-fn stretches_hidden(tried: Trial) -> List<Text> { hidden.targets_of(tried.worsened_stretches) }
+fn stretches_hidden(tried: Trial) -> List<Text> {
+  claim every before: Model {
+    if is_trial_from(tried, before) { lists_stretches_hidden_further(result, before, tried.model) }
+  } by {
+    stretches_are_listed(before, tried, result)
+  }
+
+  hidden.targets_of(tried.worsened_stretches)
+}
 
 // Records a new edit, and applies or holds it. Returns its review if it's held.
 pub fn submit(edit state: State, change: Change, stamp: Stamp, now: Moment) -> Review? {

@@ -9,7 +9,7 @@ spec fn enters(before: State, after: State, id: Text) -> Bool {
 spec fn is_in_model(record: Edit?) -> Bool { record?.status is some(:applied | :approved) }
 
 // The model changes only as an edit goes in, and that edit's record tells the truth: its change is
-// all that happened to the layout, under its author's name, and `hid` lists what that hid.
+// all that happened to the layout, under its author's name, and it lists what that hid.
 spec fn records_every_change(before: State, after: State) -> Bool {
   are_true = every id: Text {
     if enters(before, after, id) and after.edits.row(id) is some(record) {
@@ -17,6 +17,8 @@ spec fn records_every_change(before: State, after: State) -> Bool {
       after.model.layout.follows(before.model.layout, record.change, stamp)
         and after.model.blames_fairly(before.model, stamp)
         and trial.lists_hidden_further(record.hid, before.model, after.model)
+        and after.model.blames_fairly_for_stretches(before.model, stamp)
+        and trial.lists_stretches_hidden_further(record.hid_stretches, before.model, after.model)
     }
   }
 
@@ -32,11 +34,13 @@ spec fn removals_are_real(before: State, after: State) -> Bool {
   }
 }
 
-// An edit that hides a required point further goes in only if it was held, and a lead approves it.
+// An edit that hides a required point or stretch further goes in only if it was held, and a lead
+// approves it.
 spec fn hides_only_with_approval(before: State, after: State, user_id: Text) -> Bool {
   every id: Text {
     if enters(before, after, id)
-        and trial.hides_required_further(before.model.layout, after.model.layout) {
+        and (trial.hides_required_further(before.model.layout, after.model.layout)
+          or trial.hides_required_stretch_further(before.model.layout, after.model.layout)) {
       before.edits.row(id)?.status == :held
         and after.edits.row(id)?.status == :approved
         and before.team.row(user_id)?.role == :lead
@@ -55,6 +59,21 @@ spec fn releases_only_with_approval(before: State, after: State, user_id: Text) 
           and record.status is :approved
           and record.change is :point(delta)
           and delta.name == point
+      }
+    }
+  }
+}
+
+// The same for a required stretch, which also keeps its line.
+spec fn releases_stretches_only_with_approval(before: State, after: State, user_id: Text) -> Bool {
+  every stretch: Text {
+    if trial.releases_stretch(before.model.layout, after.model.layout, stretch) {
+      before.team.row(user_id)?.role == :lead and any id: Text {
+        before.edits.row(id)?.status == :held
+          and after.edits.row(id) is some(record)
+          and record.status is :approved
+          and record.change is :stretch(delta)
+          and delta.name == stretch
       }
     }
   }

@@ -34,7 +34,9 @@ pub spec fn hides_required_further(before: Layout, after: Layout) -> Bool {
 }
 
 pub spec fn needs_lead(before: Layout, after: Layout) -> Bool {
-  hides_required_further(before, after) or any point: Text { releases(before, after, point) }
+  stretch_needs_lead(before, after)
+    or hides_required_further(before, after)
+    or any point: Text { releases(before, after, point) }
 }
 
 // These are all the points that are released, and no others.
