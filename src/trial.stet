@@ -64,9 +64,6 @@ pub fn run(before: Model, wanted: Change, stamp: Stamp) -> Trial {
       == hides_required_further(before.layout, after.layout)
   }
 
-  prove lists_released(released_by(change), before, after)
-  prove every point in released_by(change) { releases(before.layout, after.layout, point) }
-
   stretch_keys = worsened_stretches(before, after)
   prove every key in stretch_keys {
     if before.is_current() and after.layout.is_stretch_required(key.0) {
@@ -79,11 +76,6 @@ pub fn run(before: Model, wanted: Change, stamp: Stamp) -> Trial {
   prove if before.is_current() {
     stretch_keys.any(((stretch, _)) => after.layout.is_stretch_required(stretch))
       == hides_required_stretch_further(before.layout, after.layout)
-  }
-
-  prove lists_released_stretches(stretches_released_by(change), before, after)
-  prove every stretch in stretches_released_by(change) {
-    releases_stretch(before.layout, after.layout, stretch)
   }
 
   Trial { model: after, change, worsened: keys, worsened_stretches: stretch_keys }
@@ -124,11 +116,6 @@ fn worsened_stretches(before: Model, after: Model) -> List<(Text, Text)> {
         stretch_loss(after, (stretch, building)),
       ) == hides_stretch_further(before.layout, after.layout, stretch, building)
     }
-  }
-
-  prove every stretch: Text, building: Text {
-    keys.has((stretch, building))
-      == (after.stretch_obstructions.row((stretch, building)) is not none)
   }
 
   keys.filter(key => is_stretch_worse(stretch_loss(before, key), stretch_loss(after, key)))

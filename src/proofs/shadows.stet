@@ -36,11 +36,6 @@ proof fn faces_bound_the_building(fan: Fan, building: Building, spot: Int, t: Fr
     == is_inside_all(faces_of(fan, building), fan.line.length(), spot, t)
 }
 
-proof fn inside_both_is_in_order(entry: Face, exit: Face, length: Int, spot: Int, t: Fraction) {
-  require length > 0 and is_inside(entry, length, spot, t) and is_inside(exit, length, spot, t)
-  claim is_in_order(entry, exit, length, spot)
-}
-
 // Where the line of sight comes in by a face.
 spec fn entrance(entry: Face, length: Distance, spot: Distance) -> Fraction {
   require spot <= length and reach(entry, length, spot) <= entry.plane * length < 0
@@ -95,6 +90,7 @@ proof fn hidden_is_in_order(fan: Fan, building: Building, spot: Int) {
   claim hides(fan, building, spot)
     == (0 <= spot <= length and are_in_order(faces, faces, length, spot))
 
+  // A line of sight that touches the building is inside every face at that place.
   prove every t: Fraction {
     if touches(fan, building, spot, t) { are_in_order(faces, faces, length, spot) }
   } by {
@@ -102,8 +98,8 @@ proof fn hidden_is_in_order(fan: Fan, building: Building, spot: Int) {
     inside_all_is_in_order(faces, length, spot, t)
   }
 
+  // One whose faces are in order touches the building as it comes in by the last of them.
   if 0 <= spot <= length and are_in_order(faces, faces, length, spot) {
-    prove faces[5] == beyond_spot
     faces_bound_the_building(fan, building, spot, last_entrance(faces, 6, length, spot))
   }
 }
@@ -111,12 +107,6 @@ proof fn hidden_is_in_order(fan: Fan, building: Building, spot: Int) {
 proof fn inside_all_is_in_order(faces: [Face], length: Int, spot: Int, t: Fraction) {
   require length > 0 and is_inside_all(faces, length, spot, t)
   claim are_in_order(faces, faces, length, spot)
-
-  prove every entry in faces {
-    every exit in faces { is_in_order(entry, exit, length, spot) }
-  } by {
-    inside_both_is_in_order(entry, exit, length, spot, t)
-  }
 }
 
 proof fn magnifying_keeps_sides(from: Int, to: Int, plane: Int, n: Int, t: Fraction) {

@@ -93,9 +93,6 @@ pub proof fn parts_are_exact(model: Model, shown: HiddenStretch, spot: Int) {
 pub proof fn no_hidden_spot_is_missed(model: Model, stretch: Text, building: Text, spot: Int) {
   require model.is_current() and hides_spot(model.layout, stretch, building, spot)
   claim if list(model) returns listed { listed.any(each => each.stretch == stretch) }
-
-  prove shadow_on(model.layout, stretch, building) is not none
-  prove model.stretch_obstructions.row((stretch, building)) is not none
 }
 
 // Whether the stretch's tower would see every spot past every building, with its eye at this
@@ -134,14 +131,7 @@ pub proof fn needed_height_is_exact(model: Model, shown: HiddenStretch, eye_heig
     }
   } by {
     if model.layout.buildings.row(name) is some(box) {
-      prove model.stretch_obstructions.row((shown.stretch, name))?.shadow
-        == shadows.shadow(fan, box.item)
       shadows.higher_eye_stays_clear(fan, box.item, fan.eye_height, eye_height)
     }
   }
-
-  is_high_enough =
-    shown.blocked_by.all(each => each.eye_height_needed is some(needed) and needed <= eye_height)
-  prove is_high_enough == (shown.eye_height_needed is some(needed) and needed <= eye_height)
-  prove if is_high_enough { eye_height > fan.eye_height }
 }

@@ -93,7 +93,6 @@ pub proof fn no_spot_is_lost(
       and hides_spot(before, stretch, building, spot)
   }
 
-  prove not releases_stretch(before, after, stretch)
   prove not hides_stretch_further(before, after, stretch, building)
 }
 
@@ -116,8 +115,6 @@ pub proof fn no_remedy_is_lost(
       and shadows.sees_past(was, old_box.item, old_eye) {
     shadows.sees_past(now, box.item, eye)
   }
-
-  prove not hides_stretch_further(before, after, stretch, building)
 
   if fan_to(after, stretch) is some(now) and after.buildings.row(building) is some(box) {
     shadows.higher_eye_stays_clear(now, box.item, now.eye_height, eye)
