@@ -1,8 +1,10 @@
 # Control Tower Sightline Model
 
-An HTTP service where airport designers edit one model of buildings, towers and runway points, and learn whose changes hide which parts of the runways.
+An HTTP service where airport designers edit one model of buildings, towers, and points and stretches of runway, and learn whose changes hide which parts of the runways.
 
 Each edit is merged with the others' work, and the lines of sight that it affects are traced again. An edit that would hide a required point is held for the lead designer, with every building in the way and the eye height that would clear them. So is an edit that would *release* a required point, by making it optional or removing it.
+
+A *stretch* is a straight centreline or edge, which is watched at every millimetre and protected in the same way.
 
 ## Running it
 
@@ -38,22 +40,41 @@ api /hidden
 | `POST /join`, `POST /login` | anyone | Take a `name` and a `password`, and return a `token`, which `POST /logout` ends |
 | `PUT /team/:name`, `DELETE /team/:name` | a lead | Give an account a `role` (`architect`, `planner`, `tower_team` or `lead`), or take it away |
 | `GET /team` | any role | Lists the team |
-| `GET /model` | any role | Shows the buildings, towers and points |
-| `GET /hidden` | any role | Lists the hidden points, with their blockers, the eye height needed, and who made the edits involved |
+| `GET /model` | any role | Shows the buildings, towers, points and stretches |
+| `GET /hidden` | any role | Lists the `hidden` points and the `hidden_stretches`, with their blockers, the eye height needed, and who made the edits involved |
 | `POST /edits` | see below | Applies an edit (201), or holds it (202) |
 | `GET /edits` | any role | Lists edits, newest first. Takes `status` (`applied`, `held`, `approved`, `rejected` or `withdrawn`), `limit`, and the last page's `next` as `from` |
-| `GET /edits/:id` | any role | Shows an edit. A held one has what it `would_hide` now, the names of the points that it `would_release` and a `review_code`, or a `refusal` if it no longer fits the model |
+| `GET /edits/:id` | any role | Shows an edit. A held one has what it `would_hide` now, the names of the points that it `would_release`, the same in `would_hide_stretches` and `would_release_stretches`, and a `review_code`, or a `refusal` if it no longer fits the model |
 | `POST /edits/:id/approve` | a lead | Takes the `review_code`. If the review has changed since, it gets 409 `stale_review` |
 | `POST /edits/:id/reject` | a lead | Ends a held edit |
 | `POST /edits/:id/withdraw` | its author | Ends a held edit |
 
-Architects edit a `building`, planners a `point`, the tower team a `tower`, and leads any of them. An edit has the item as you last saw it in `from`, and as you want it in `to`. Leave out `from` to add an item, or `to` to remove one. If a colleague has changed other fields meanwhile, both changes are kept. If they've given the same field another value, you get 409 `conflict`. To retry a write safely, send an `idempotency-key` header. If the first reply was too large to keep, the retry gets 409 `already_done`, and you'll find the edit in `GET /edits`.
+Architects edit a `building`, planners a `point` or a `stretch`, the tower team a `tower`, and leads any of them. An edit has the item as you last saw it in `from`, and as you want it in `to`. Leave out `from` to add an item, or `to` to remove one. If a colleague has changed other fields meanwhile, both changes are kept. If they've given the same field another value, you get 409 `conflict`. To retry a write safely, send an `idempotency-key` header. If the first reply was too large to keep, the retry gets 409 `already_done`, and you'll find the edit in `GET /edits`.
 
-The model has room for 2,000 buildings, 100 towers, 5,000 points and 25,000 obstructions (one building in the way of one point). With all of that in use, a change to a tower takes about 0.6 s, and other writes wait for it.
+The model has room for 2,000 buildings, 100 towers, 5,000 points, 500 stretches and 25,000 obstructions (one building in the way of one point or stretch). With all of that in use, a change to a tower takes about 0.6 s, and other writes wait for it.
+
+## Stretches
+
+```sh
+api /edits --json '{"kind":"stretch","name":"runway","to":{"surface":"Runway 09","tower":"main","required":true,
+  "line":{"start":{"x":-1500000,"y":800000,"height":0},"end":{"x":1500000,"y":800000,"height":0}}}}'
+
+# A core that's 13 m wide is held: it would hide the spots from 1522858 to 1576000.
+api /edits --json '{"kind":"building","name":"core","to":{"height":44000,
+  "footprint":{"west":6000,"east":19000,"south":200000,"north":210000}}}' | jq .would_hide_stretches
+```
+
+A stretch's `length` is the distance between its ends as seen from above, rounded up. It has a *spot* for each whole number from 0 to `length`, evenly spaced from `start` to `end`.
+
+One that has a hidden spot is listed with its `parts`, which are the unbroken runs of hidden spots, each from its `first` to its `last`. `blocked_by` has each building that hides any, with the `first` and `last` that it hides. `eye_height_needed` is the lowest that sees every spot, or null if none up to 10 km does.
+
+An edit hides a stretch *further* if a building comes to hide a spot that it didn't, if the eye is further below what a blocker needs, or if some of the stretch is hidden and the edit adds it, changes its `line` or makes it required. The edit's record names those in `hid_stretches`. An edit *releases* a required stretch if it makes it optional, removes it, or changes its `line` at all.
+
+Data from before there were stretches opens as it is. Once an edit of a stretch has been saved, the older program can't open it.
 
 ## Memory, and what to do on a 507
 
-Every edit is kept for good, in memory as well as on disk. An ordinary one takes a few hundred bytes. One that goes in also keeps the name of each point that it hid, which is up to 0.5 MB if it hid all 5,000. About 800 of those fill a server that has 512 MB.
+Every edit is kept for good, in memory as well as on disk. An ordinary one takes a few hundred bytes. One that goes in also keeps the name of each point and stretch that it hid, which is about 0.5 MB if it hid all 5,000 points. About 800 of those fill a server that has 512 MB.
 
 The server's limit is `STET_MEMORY`, or else all that its container or machine has. It logs a warning once half of that is in use. At three quarters, edits start to get 507 and save nothing. Nothing that was saved is lost, and reads go on, though a very large one may get 507 too.
 
@@ -61,7 +82,7 @@ On a 507, restart the server with more memory, as in `STET_MEMORY=2G tmp/main`, 
 
 ## What's proved, and what's tested
 
-An edit hides a point *further* if it puts a building in its way, or if the point stays hidden and is made required, is moved, or has its eye further below what a blocker needs. A point counts as *required* if it is once the edit has been made.
+An edit hides a point *further* if it puts a building in its way, or if the point stays hidden and is made required, is moved, or has its eye further below what a blocker needs. A point counts as *required* if it is once the edit has been made, and so does a stretch.
 
 ### Proved
 
@@ -73,24 +94,33 @@ Lines of sight:
 - The list of hidden points has just the points that have an obstruction, and names just the buildings in the way of each, including ones behind the first. Each point's surface, position, `required`, tower and eye height are the model's.
 - From the `eye_height_needed`, the tower sees the point past every building, and from no lower height. If it's null, no height does.
 
+Stretches:
+- A spot counts as hidden exactly when the line to its unrounded place touches a building. A point in the same place is hidden by the same buildings.
+- After any sequence of requests, every stretch has its tower, and its stored obstructions are those of a complete recheck.
+- Just the stretches that have a hidden spot are listed. A spot is in a listed part exactly when it's hidden, and the parts are in order and never overlap or adjoin.
+- A building hides a spot exactly when it's named as a blocker, with that spot from its `first` to its `last`.
+- From the `eye_height_needed`, the tower sees every spot past every building, and from no lower height. If it's null, no height up to 10 km does.
+
 Holding and approving:
 - No route hides a required point further, except as a lead approves a held edit. That's judged against the model as it stands, so a lowered tower and a raised building are checked together in either order.
 - No route makes a required point optional or removes it, except as a lead approves a held edit of that point.
-- An edit that fits the model is held if it hides a required point further or releases one, and otherwise goes in. One that's held or refused leaves the model as it was.
+- An edit that fits the model is held if it hides a required point or stretch further or releases one, and otherwise goes in. One that's held or refused leaves the model as it was.
 - After an edit that wasn't held, raising an eye by any amount still sees a required point past every building that it would have before.
 - A review lists just the points that the edit hides further, each as it will be listed afterward, and names just the points that it releases. An approval makes the change that its review shows, and no other. A held edit that still fits the model always has a review, and the current review's code is always accepted.
+- No route hides a required stretch further, except as a lead approves a held edit, or releases one, except as a lead approves a held edit of that stretch. A review lists and names stretches as exactly as it does points.
+- After an edit that wasn't held, a building hides a spot of a required stretch only if it already hid that spot of the same line, which was already required. Raising the eye by any amount still clears a building that it would have before.
 - Different reviews are hashed from different texts, so their codes differ unless SHA-256 collides.
 
 Merging:
-- A building, a tower or a point is saved with both designers' changes to every field, and none that neither made. No other item is touched. That also holds for a held edit and the work done while it waited.
+- An item of any kind is saved with both designers' changes to every field, and none that neither made. No other item is touched. That also holds for a held edit and the work done while it waited.
 - A removal is applied or approved only if its item was in the model, and the item is then gone.
 - An edit is refused as a `conflict` only if both gave a field different values, or one added or removed the item. The refusals for a missing item, a missing tower, a tower in use and too many items are also given only when they're true, and no item is added beyond the limit for its kind.
 
 Who did what:
-- The model changes only as an edit is applied or approved. That edit's record has the change that was made, and the points that it hid further.
+- The model changes only as an edit is applied or approved. That edit's record has the change that was made, and the points and stretches that it hid further.
 - An edit's author is the designer who sent it, and a decision names the one who made it.
 - An edit is taken only from a lead or the team that owns its kind of item. Only a lead approves or rejects it, and only its author withdraws it. Otherwise its record never changes.
-- Each `changed_by` field names the edit that last altered that item, and its author. `caused_by` names the edit that put the building in the point's way, for as long as it stays there. That edit changed the building, the point or its tower.
+- Each `changed_by` field names the edit that last altered that item, and its author. `caused_by` names the edit that put the building in the way of the point or stretch, for as long as it stays there. That edit changed the building, the point or stretch, or its tower.
 
 The proofs stop at the values that the handlers take and return. That a handler passes on the edit that was sent, and replies with the right list or review, is only tested.
 
@@ -98,15 +128,16 @@ The proofs stop at the values that the handlers take and return. That a handler 
 
 An approval has to quote the code of the edit's current review.
 
-At every save, only a lead changes the team, and the team keeps a lead. Separate code also compares the rows before and after. Each changed item has to match an edit's record, and a required point that's hidden further has to be listed by the approval of the only edit that goes in. A point is released only by an approved edit that goes in alone.
+At every save, only a lead changes the team, and the team keeps a lead. Separate code also compares the rows before and after. Each changed item has to match an edit's record, and a required point or stretch that's hidden further has to be listed by the approval of the only edit that goes in. Either is released only by an approved edit that goes in alone.
 
 ### Only tested
 
 - That an edit is refused for `too_many_obstructions` just when it would go over that limit. The proofs would let any edit be refused for that reason.
 - That the checks at each save never turn away a fair edit or approval.
-- The order of the lists, and that nothing is in one twice.
+- The order of the lists other than `parts`, and that nothing is in one twice.
 - That only the team can look, and that no role is refused what it may do.
-- The JSON.
+- The JSON, and that a review which hides no stretch has the code that it had before there were stretches.
+- That an edit to a tower is answered within 2 s in the largest model.
 - Edits and decisions that arrive at once, and recovery from crashes and disk faults.
 
-One test sends generated edits, approvals and crashes to the server, and compares each reply with a plain airport that rechecks everything. Another runs the largest model through the built program.
+One test sends generated edits, approvals and crashes to the server, and compares each reply with a plain airport that rechecks everything, and traces each spot of a stretch by itself. Another runs the largest model through the built program.
