@@ -1,7 +1,7 @@
 # Notes
 
 ## Open questions for the owner
-None.
+- Should a code outlast an approval that changes what its own edit would do? A lead may approve held edits in any order with the codes that they read, but a lowered tower and a raised building can together hide what neither review showed. Rule 6 wins for now, so the second gets `stale_review`. So does an edit that would now hide less than was shown.
 
 ## Rules that must always hold
 1. Nobody hides a required point without the lead designer's approval.
@@ -16,6 +16,8 @@ None.
 10. A spot of a stretch is in a listed part exactly when it's hidden, however narrow the shadow, and every building that hides it is named.
 11. No more of a required stretch is hidden or released without the lead's approval, whichever edit arrives first.
 12. The eye height that we're told clears the whole stretch, and nothing lower does.
+13. I can read the reviews of a new building's boxes once, and approve them in any order, and the same parts of the runway end up listed.
+14. An approval that's refused changes nothing, and a held edit stays held.
 
 ## Other rules that a user would notice
 - A point is a spot on a runway or a taxiway, and names one tower. A spot that two towers have to see is entered as two points.
@@ -39,6 +41,8 @@ None.
 - `would_hide_stretches` and `hid_stretches` also list optional stretches. An edit from before there were stretches has `hid_stretches` `[]`.
 - A stretch's blocker keeps its `caused_by` for as long as it hides any of the stretch, even if the stretch gets another `line` or tower.
 - A held edit isn't part of the model, so later edits aren't checked against it. It's checked against them whenever it's shown or approved. It stays held until someone decides, even if it would no longer hide or release anything, or its author has left.
+- A review code stands for what its own edit does: the change, each point and stretch that it hides further, and the buildings that it hides them further behind. Another approval makes it stale only by changing what the review shows of those, other than who edited them.
+- An edit that goes in at once makes a code stale if it alters one of those items or their towers, even if it's then undone. A review's other blockers never do, whatever kind of edit is held.
 - `caused_by` is the edit that first put that building in that point's way, and names its author, not its approver. The latest edits of the building, the tower and the point are shown beside it.
 - A footprint, a position or a `line` is merged as one field. A removal conflicts with any change that its author hadn't seen. An edit whose `from` and `to` are the same gets 400.
 - Removing an item that isn't in the model gets 409 `unknown_item` and leaves no record, even if a colleague has just removed it. A held removal whose item has gone shows that as its `refusal`, and can't be approved. Changing an item that isn't there gets `conflict`.
