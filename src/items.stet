@@ -48,6 +48,20 @@ pub fn Change.is_empty(self) -> Bool {
   }
 }
 
+pub type Kind = building | tower | point | stretch
+
+// Items of different kinds may share a name.
+pub type ItemId = (Kind, Text)
+
+pub fn Change.item(self) -> ItemId {
+  match self {
+    :building(delta) => (:building, delta.name)
+    :tower(delta) => (:tower, delta.name)
+    :point(delta) => (:point, delta.name)
+    :stretch(delta) => (:stretch, delta.name)
+  }
+}
+
 // Why a change can't be made. In a `conflict`, someone else has given the same field another value,
 // or has added or removed the item. `unknown_item` is for a removal whose item isn't there.
 pub type Refusal =

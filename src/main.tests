@@ -908,6 +908,47 @@ test "a stretch's release is judged by the model as it stands, and not by what `
   })
 }
 
+fn is_stale(reply: Reply) -> Bool {
+  reply.status() == 409 and reply.text_at("error") == "stale_review"
+}
+
+test "an edit that goes in at once spoils the reviews that rest on its item, even if it's undone" {
+  with_server(() => {
+    Airport { lea, ada, .. } = open_airport()
+    (target, edge) = (point(1000), samples.crossway(1000))
+    expect submit(lea, set_stretch("edge", none, edge)).status() == 201
+
+    (other_target, other_edge) =
+      (Point { ..target, surface: "Runway 10" }, Stretch { ..edge, surface: "Runway 10" })
+    held = submit(ada, raise_hangar(30))
+    for (change, undoing) in [
+      (raise_hangar(21), set_building("hangar", block(500, 21), block(500, 20))),
+      (set_tower(tower(50), tower(51)), set_tower(tower(51), tower(50))),
+      (set_point("threshold", target, other_target), set_point("threshold", other_target, target)),
+      (set_stretch("edge", edge, other_edge), set_stretch("edge", other_edge, edge)),
+    ] {
+      shown = look_again(lea, held)
+      expect submit(lea, change).status() == 201 and submit(lea, undoing).status() == 201
+
+      kill()
+      start([])
+      expect is_stale(approve(lea, shown))
+    }
+
+    expect approve(lea, look_again(lea, held)).status() == 200
+  })
+}
+
+test "an edit that alters nothing, or a namesake of another kind, spoils no review" {
+  with_server(() => {
+    Airport { lea, ada, tom, .. } = open_airport()
+    held = submit(ada, raise_hangar(30))
+    expect submit(tom, set_tower(tower(49), tower(50))).status() == 201
+    expect submit(ada, set_building("threshold", none, block(200, 5))).status() == 201
+    expect approve(lea, held).status() == 200
+  })
+}
+
 type Action =
   | send(tweak: Tweak, is_first: Bool, is_by_lead: Bool, is_out_of_date: Bool)
   | decide(which: Few, looks_again: Bool)
@@ -916,7 +957,13 @@ type Action =
 type Actions = List<Action> where it.size <= 40
 
 // A held edit, with what the lead was last shown of it.
-data Waiting { stamp: Stamp, change: Change, shown: Reply, expected: Outcome }
+data Waiting {
+  stamp: Stamp,
+  change: Change,
+  shown: Reply,
+  expected: Outcome,
+  altered_since: List<Text> = [],  // the items of the edits that have since gone in at once
+}
 
 // The plain airport after each edit that has gone in, and the edits that are held.
 data Mirror { history: List<PlainAirport> = [PlainAirport {}], waiting: List<Waiting> = [] }
@@ -959,6 +1006,8 @@ fn Mirror.send(edit self, designer: TestClient, author: Text, change: Change) {
   } else {
     expect reply.status() == 201
     @accept(reply, expected)
+    if expected.change.is_empty() { return }
+    for edit held in @waiting { held.altered_since.push(change.item().1) }
   }
 }
 
@@ -970,12 +1019,13 @@ fn Mirror.decide(edit self, lead: TestClient, index: Size, looks_again: Bool) {
   }
 
   if looks_again {
-    held = Waiting { ..held, shown: lead.get("/edits/{held.stamp.edit_id}"), expected }
+    held = Waiting { ..held, shown: look_again(lead, held.shown), expected, altered_since: [] }
     expect_review(held.shown, expected)
   }
 
   reply = approve(lead, held.shown)
   if expected.change == held.expected.change
+      and not held.altered_since.has(held.change.item().1)
       and expected.would_hide == held.expected.would_hide
       and expected.would_release == held.expected.would_release
       and expected.would_hide_stretches == held.expected.would_hide_stretches

@@ -3,7 +3,7 @@ import json { Json }
 import server/saved_state { Tx }
 import server/store
 import ./audit
-import ./items { Change }
+import ./items { Change, ItemId }
 import ./layout { Stamp }
 import ./model { Model }
 import ./trial
@@ -30,10 +30,19 @@ pub data Edit {
 
 pub fn Edit.stamp(self, id: Str) -> Stamp { Stamp { edit_id: id, author: @author } }
 
-pub data EditIndexes { status: store.Index<Text> }
+pub data EditIndexes {
+  status: store.Index<Text>,
+  altered_at_once: store.Index<(Text, Text)>,  // by the item's kind and name
+}
 
 pub EditIndexes is store.Indexes<Text, Edit> {
-  fn add_keys(edit self, _id: Text, record: Edit) { @status.add(record.status.name) }
+  fn add_keys(edit self, _id: Text, record: Edit) {
+    @status.add(record.status.name)
+    if record.status is :applied and not record.change.is_empty() {
+      (kind, name) = record.change.item()
+      @altered_at_once.add((kind.name, name))
+    }
+  }
 }
 
 pub type State {
@@ -49,6 +58,11 @@ pub const database = saved_state.Database<State>.new()
 pub fn State.is_lead(self, member_id: Str) -> Bool { @team.get(member_id)?.role == :lead }
 
 fn State.has_lead(self) -> Bool { @team.all().values().any(designer => designer.role is :lead) }
+
+// How many edits have altered this item without being held. It never goes down.
+pub fn State.direct_edits_to(self, item: ItemId) -> Int {
+  @edits.count_by(it => it.altered_at_once, (item.0.name, item.1))
+}
 
 // The edits that go into the model between `before` and `after`, with their ids.
 fn entering_edits(before: State, after: State) -> List<(Text, Edit)> {

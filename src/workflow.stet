@@ -5,7 +5,7 @@ import json { Json }
 import sha256
 import ./hidden { HiddenPoint }
 import ./hidden_stretches { HiddenStretch }
-import ./items { Change, Refusal }
+import ./items { Change, ItemId, Refusal }
 import ./layout { Stamp }
 import ./model { Model }
 import ./state { Decision, Edit, State, Status }
@@ -17,11 +17,11 @@ part specs/workflow, proofs/workflow
 pub data Review {
   change: Change,
   would_hide: List<HiddenPoint>,
-  would_hide_stretches: List<HiddenStretch> = [],
+  would_hide_stretches: List<HiddenStretch>,
+  direct_edits: Int,  // how many edits have gone in at once to the items that it rests on
 }
 
-// An empty list of stretches isn't hashed, so a code from before there were stretches still works.
-pub Review is Json { omits_defaults = true }
+pub Review is Json
 
 // These follow from `change` alone, so the review's code covers them.
 pub fn Review.would_release(self) -> List<Text> { trial.released_by(@change) }
@@ -39,7 +39,7 @@ pub proof fn code_covers_the_whole_review(a: Review, b: Review) {
   }
 }
 
-fn review_of(tried: Trial) -> Review {
+fn review_of(state: State, tried: Trial) -> Review {
   claim result.change == tried.change
   claim every before: Model {
     if is_trial_from(tried, before) { result.lists(before, tried.model) }
@@ -53,11 +53,28 @@ fn review_of(tried: Trial) -> Review {
     stretches_are_listed(before, tried, result.would_hide_stretches.map(each => each.stretch))
   }
 
-  Review {
-    change: tried.change,
-    would_hide: hidden.describe_all(tried.model, tried.worsened),
-    would_hide_stretches: hidden_stretches.describe_all(tried.model, tried.worsened_stretches),
+  would_hide = hidden.describe_all(tried.model, tried.worsened)
+  would_hide_stretches = hidden_stretches.describe_all(tried.model, tried.worsened_stretches)
+  towers = would_hide.map(each => each.tower) + would_hide_stretches.map(each => each.tower)
+  direct_edits = items_involved(tried, towers).sum(item => state.direct_edits_to(item))
+  Review { change: tried.change, would_hide, would_hide_stretches, direct_edits }
+}
+
+// The edit's item, both parties to each obstruction that it makes worse, and these towers.
+fn items_involved(tried: Trial, towers: [Text]) -> List<ItemId> {
+  var involved = Set.of([tried.change.item()])
+  for tower in towers { involved.add((:tower, tower)) }
+  for (point, building) in tried.worsened {
+    involved.add((:point, point))
+    involved.add((:building, building))
   }
+
+  for (stretch, building) in tried.worsened_stretches {
+    involved.add((:stretch, stretch))
+    involved.add((:building, building))
+  }
+
+  involved.keys()
 }
 
 fn points_hidden(tried: Trial) -> List<Text> {
@@ -133,7 +150,7 @@ pub fn submit(edit state: State, change: Change, stamp: Stamp, now: Moment) -> R
   record = Edit { author: stamp.author, submitted_at: now, change: tried.change, status: :held }
   if tried.needs_approval() {
     state.edits.insert(stamp.edit_id, record)
-    return review_of(tried)
+    return review_of(state, tried)
   }
 
   (hid, hid_stretches) = (points_hidden(tried), stretches_hidden(tried))
@@ -151,7 +168,7 @@ pub fn review(state: State, id: Str) -> Review {
     succeeds
   }
 
-  review_of(try_again(state, id))
+  review_of(state, try_again(state, id))
 }
 
 pub fn approve(edit state: State, id: Str, review_code: Str, decision: Decision) {
@@ -170,7 +187,7 @@ pub fn approve(edit state: State, id: Str, review_code: Str, decision: Decision)
   }
 
   tried = try_again(state, id)
-  if review_of(tried).code() != review_code { fail Refusal.stale_review }
+  if review_of(state, tried).code() != review_code { fail Refusal.stale_review }
 
   (hid, hid_stretches) = (points_hidden(tried), stretches_hidden(tried))
   state.edits.put(id, Edit {

@@ -45,9 +45,3 @@ test "two held edits are checked together as the second is approved" {
   approve(edit state, second, current.code(), by_lead())
   expect hidden.list(state.model) == current.would_hide
 }
-
-test "a review that hides no stretch has the code that it had before there were stretches" {
-  shown = Review { change: lower_tower(), would_hide: [] }
-  hashed_before = `{"change":` + json.encode(lower_tower()) + `,"would_hide":[]}`
-  expect shown.code() == codec.hex(sha256.sha256(hashed_before))
-}
