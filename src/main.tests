@@ -4,6 +4,7 @@ import tasks
 import server/access_test { Customer }
 import server/request_search
 import server/scenarios { Reply, TestClient, anonymous, as_user, kill, start }
+import ./hidden { HiddenPoint }
 import ./items { Change, Point, Stretch }
 import ./layout { Stamp }
 import ./plain { Outcome, PlainAirport, Tweak }
@@ -949,6 +950,145 @@ test "an edit that alters nothing, or a namesake of another kind, spoils no revi
   })
 }
 
+// One of the three boxes of an angled pier.
+fn pier(index: Few, height: geometry.Height = 44_000) -> Change {
+  (west, south) = (6000 + index * 13_000, 200_000 + index * 10_000)
+  set_building("pier-{index + 1}", none, box(west, west + 13_000, south, south + 10_000, height))
+}
+
+fn hold(designer: TestClient, change: Change) -> Reply {
+  reply = submit(designer, change)
+  expect reply.status() == 202
+  reply
+}
+
+fn hold_pier(architect: TestClient) -> List<Reply> {
+  List.filled_by(3, i => hold(architect, pier(i)))
+}
+
+test "a pier's boxes are approved with their first codes, in any order, by any lead" {
+  with_server(() => {
+    Airport { lea, ada, .. } = open_runway()
+    (held, leo) = (hold_pier(ada), hire(lea, "leo", "lead"))
+    order = each([0, 1, 2], [0, 2, 1], [1, 0, 2], [1, 2, 0], [2, 0, 1], [2, 1, 0])
+    is_interrupted = each(false, true)
+    for turn, i in order {
+      is_handed_over = is_interrupted and turn == 1
+      if is_handed_over {
+        kill()
+        start([])
+      }
+
+      approved = approve(if is_handed_over { leo } else { lea }, held[i])
+      expect approved.status() == 200 and approved.json_at("hid_stretches") == `["runway"]`
+    }
+
+    expect_whole_pier(lea.get("/hidden"), held)
+  })
+}
+
+fn expect_whole_pier(listed: Reply, held: [Reply]) {
+  expect lists_runway(listed, "hidden_stretches", [(1_522_858, 1_663_636)], 61_755)
+  expect blockers(listed) == [
+    ("pier-1", 1_522_858, 1_576_000, 59_662),
+    ("pier-2", 1_569_091, 1_621_904, 60_690),
+    ("pier-3", 1_611_305, 1_663_636, 61_755),
+  ]
+
+  for i, shown in held {
+    expect listed.text_at("hidden_stretches.0.blocked_by.{i}.caused_by.edit_id")
+      == shown.text_at("id")
+  }
+}
+
+test "approvals of a pier's boxes that arrive at once all go in" {
+  with_server(() => {
+    Airport { lea, ada, .. } = open_runway()
+    (held, leads) = (hold_pier(ada), [lea, hire(lea, "leo", "lead"), lea])
+    statuses =
+      simulate(only: [], () => tasks.map_index(3, i => approve(leads[i], held[i]).status()))
+    expect statuses == [200, 200, 200]
+    expect_whole_pier(lea.get("/hidden"), held)
+  })
+}
+
+test "a review shows the boxes approved since, and a rejection or a withdrawal spoils no code" {
+  with_server(() => {
+    Airport { lea, ada, .. } = open_runway()
+    held = hold_pier(ada)
+    expect approve(lea, held[0]).status() == 200
+
+    runs = [behind_core, (1_611_305, 1_663_636)]
+    current = look_again(lea, held[2])
+    expect lists_runway(current, "would_hide_stretches", runs, 61_755)
+    expect current.int_at("would_hide_stretches.0.blocked_by.size") == 2
+
+    (ender, verb) = each((lea, "reject"), (ada, "withdraw"))
+    expect ender.post("/edits/{held[1].text_at("id")}/{verb}", "").status() == 200
+    expect approve(lea, held[2]).status() == 200
+    expect lists_runway(lea.get("/hidden"), "hidden_stretches", runs, 61_755)
+
+    late = approve(lea, held[1])
+    expect late.status() == 409 and late.text_at("error") == "not_held"
+  })
+}
+
+test "two buildings that hide one point are approved with their first codes" {
+  with_server(() => {
+    Airport { lea, ada, pat, .. } = open_runway()
+    expect submit(pat, set_point("threshold", none, threshold())).status() == 201
+
+    add_store = set_building("store", none, box(700_000, 750_000, -20_000, 20_000, 20_000))
+    for held in [hold(ada, add_hangar()), hold(ada, add_store)] {
+      approved = approve(lea, held)
+      expect approved.status() == 200 and approved.json_at("hid") == `["threshold"]`
+    }
+
+    listed = json.decode<List<HiddenPoint>>(lea.get("/hidden").json_at("hidden"))
+    expect listed.map(each => each.point) == ["threshold"]
+    expect listed[0].blocked_by.map(each => (each.building, each.eye_height_needed))
+      == [("hangar", some(60_001)), ("store", some(80_001))]
+  })
+}
+
+// All that an approval could change.
+fn snapshot(designer: TestClient) -> List<Text> {
+  ["/model", "/hidden", "/edits"].map(path => designer.get(path).body)
+}
+
+test "a raised eye still spoils a box's code, and a refused approval changes nothing" {
+  with_server(() => {
+    Airport { lea, ada, tom, .. } = open_runway()
+    held = hold_pier(ada)
+    expect approve(lea, held[0]).status() == 200
+    expect submit(tom, set_tower(tower(45_000), tower(46_000))).status() == 201
+
+    before = snapshot(lea)
+    expect is_stale(approve(lea, held[1]))
+    for code in ["made up", look_again(lea, held[2]).text_at("review_code")] {
+      body = json.object().put("review_code", code).finish()
+      expect is_stale(lea.post("/edits/{held[1].text_at("id")}/approve", body))
+    }
+
+    expect snapshot(lea) == before and not lea.get("/model").contains("pier-2")
+    current = look_again(lea, held[1])
+    expect current.text_at("status") == "held" and approve(lea, current).status() == 200
+  })
+}
+
+test "of two held versions of one box, the second conflicts once the first is approved" {
+  with_server(() => {
+    Airport { lea, ada, .. } = open_runway()
+    (held, rival) = (hold_pier(ada), hold(hire(lea, "abe", "architect"), pier(0, 43_000)))
+    expect approve(lea, held[0]).status() == 200
+
+    before = snapshot(lea)
+    refused = approve(lea, rival)
+    expect refused.status() == 409 and refused.text_at("error") == "conflict"
+    expect snapshot(lea) == before and lea.get("/model").int_at("buildings.pier-1.height") == 44_000
+  })
+}
+
 type Action =
   | send(tweak: Tweak, is_first: Bool, is_by_lead: Bool, is_out_of_date: Bool)
   | decide(which: Few, looks_again: Bool)
@@ -1025,11 +1165,10 @@ fn Mirror.decide(edit self, lead: TestClient, index: Size, looks_again: Bool) {
 
   reply = approve(lead, held.shown)
   if expected.change == held.expected.change
-      and not held.altered_since.has(held.change.item().1)
-      and expected.would_hide == held.expected.would_hide
+      and expected.harms == held.expected.harms
       and expected.would_release == held.expected.would_release
-      and expected.would_hide_stretches == held.expected.would_hide_stretches
-      and expected.would_release_stretches == held.expected.would_release_stretches {
+      and expected.would_release_stretches == held.expected.would_release_stretches
+      and not held.altered_since.any(name => held.expected.rests_on(name)) {
     expect reply.status() == 200
     @accept(reply, expected)
   } else {

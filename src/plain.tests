@@ -1,6 +1,7 @@
 // A slow, plain airport, written from NOTES.md, for main.tests to compare the server with. It
 // rechecks everything after each edit. Of the real code, it uses only the tracing of one line past
 // one box.
+import json
 import ./geometry { Building, Position, Sightline }
 import ./hidden { Blocker, HiddenPoint }
 import ./hidden_stretches { HiddenStretch, StretchBlocker }
@@ -28,6 +29,14 @@ pub data Outcome {
   would_release: List<Text>,
   would_hide_stretches: List<HiddenStretch>,
   would_release_stretches: List<Text>,
+  harms: List<Harm>,
+}
+
+// One building that an edit hides one point or stretch further behind, as its review shows that.
+pub data Harm { target: Text, tower: Text, building: Text, figures: Text }
+
+pub fn Outcome.rests_on(self, name: Text) -> Bool {
+  @change.item().1 == name or @harms.any(each => [each.target, each.tower, each.building].has(name))
 }
 
 fn pick<T: Equal + Copy>(from: T, to: T, current: T) -> T {
@@ -96,20 +105,23 @@ pub fn PlainAirport.try_edit(self, wanted: Change, stamp: Stamp) -> Outcome {
   }
 
   next.hidden = next.points.keys().sorted().filter_map(name => next.recheck(name, stamp))
-  would_hide = next.hidden.filter(now => @is_worse(now, next.points[now.point]))
   would_release = @required_points().filter(name => not next.required_points().has(name))
 
   next.hidden_stretches =
     next.stretches.keys().sorted().filter_map(name => next.recheck_stretch(name, stamp))
+  harms = next.hidden.flat_map(now => @harms_to(now, next.points[now.point]))
+    + next.hidden_stretches.flat_map(now => @harms_to_stretch(now))
+  harmed = harms.map(each => each.target)
   Outcome {
     airport: next,
     change,
-    would_hide,
+    would_hide: next.hidden.filter(now => harmed.has(now.point)),
     would_release,
-    would_hide_stretches: next.hidden_stretches.filter(now => @is_stretch_worse(now)),
+    would_hide_stretches: next.hidden_stretches.filter(now => harmed.has(now.stretch)),
     would_release_stretches: @required_lines()
       .filter(each => not next.required_lines().has(each))
       .map(((name, _)) => name),
+    harms,
   }
 }
 
@@ -155,15 +167,23 @@ fn PlainAirport.blocker(self, point_name: Str, building: Str) -> Blocker? {
   try listed.blocked_by.first_where(each => each.building == building)
 }
 
-fn PlainAirport.is_worse(self, now: HiddenPoint, target: Point) -> Bool {
+fn PlainAirport.harms_to(self, now: HiddenPoint, target: Point) -> List<Harm> {
+  view = json.encode((now.surface, now.position, now.required, now.eye_height))
+  now.blocked_by.filter(each => @is_worse(now, target, each)).map(each => Harm {
+    target: now.point,
+    tower: now.tower,
+    building: each.building,
+    figures: view + json.encode(each.eye_height_needed),
+  })
+}
+
+fn PlainAirport.is_worse(self, now: HiddenPoint, target: Point, blocker: Blocker) -> Bool {
   was = @hidden.first_where(each => each.point == now.point) else return true
+  earlier = @blocker(now.point, blocker.building) else return true
   (now.required and not was.required)
     or (target.position, target.height) != (was.position, @points[now.point].height)
-    or now.blocked_by.any(each => {
-      earlier = @blocker(now.point, each.building) else return true
-      shortfall(each.eye_height_needed, now.eye_height)
-        > shortfall(earlier.eye_height_needed, was.eye_height)
-    })
+    or shortfall(blocker.eye_height_needed, now.eye_height)
+      > shortfall(earlier.eye_height_needed, was.eye_height)
 }
 
 fn shortfall(eye_height_needed: Int?, eye_height: Int) -> Int {
@@ -267,14 +287,24 @@ fn PlainAirport.stretch_blocker(self, name: Str, building: Str) -> StretchBlocke
   try listed.blocked_by.first_where(each => each.building == building)
 }
 
-fn PlainAirport.is_stretch_worse(self, now: HiddenStretch) -> Bool {
-  was = @hidden_stretches.first_where(each => each.stretch == now.stretch) else return true
-  (now.required and not was.required) or now.line != was.line or now.blocked_by.any(each => {
-    earlier = @stretch_blocker(now.stretch, each.building) else return true
-    not (earlier.first <= each.first and each.last <= earlier.last)
-      or shortfall(each.eye_height_needed, now.eye_height)
-        > shortfall(earlier.eye_height_needed, was.eye_height)
+fn PlainAirport.harms_to_stretch(self, now: HiddenStretch) -> List<Harm> {
+  view = json.encode((now.surface, now.line, now.required, now.eye_height))
+  now.blocked_by.filter(each => @is_stretch_worse(now, each)).map(each => Harm {
+    target: now.stretch,
+    tower: now.tower,
+    building: each.building,
+    figures: view + json.encode((each.first, each.last, each.eye_height_needed)),
   })
+}
+
+fn PlainAirport.is_stretch_worse(self, now: HiddenStretch, blocker: StretchBlocker) -> Bool {
+  was = @hidden_stretches.first_where(each => each.stretch == now.stretch) else return true
+  earlier = @stretch_blocker(now.stretch, blocker.building) else return true
+  (now.required and not was.required)
+    or now.line != was.line
+    or not (earlier.first <= blocker.first and blocker.last <= earlier.last)
+    or shortfall(blocker.eye_height_needed, now.eye_height)
+      > shortfall(earlier.eye_height_needed, was.eye_height)
 }
 
 // A line that rises as it runs north-east, so that its spots aren't on the grid.

@@ -1,14 +1,15 @@
 // The life of an edit. It goes into the model at once, unless it would hide or release a required
 // point or stretch. Then it's held until a lead approves or rejects it, or its author withdraws it.
 import codec
-import json { Json }
+import json
 import sha256
 import ./hidden { HiddenPoint }
 import ./hidden_stretches { HiddenStretch }
-import ./items { Change, ItemId, Refusal }
+import ./items { Change, Refusal }
 import ./layout { Stamp }
 import ./model { Model }
 import ./state { Decision, Edit, State, Status }
+import ./terms { Terms }
 import ./trial { lists_hidden_further, lists_stretches_hidden_further, Trial }
 
 part specs/workflow, proofs/workflow
@@ -18,24 +19,22 @@ pub data Review {
   change: Change,
   would_hide: List<HiddenPoint>,
   would_hide_stretches: List<HiddenStretch>,
-  direct_edits: Int,  // how many edits have gone in at once to the items that it rests on
+  terms: Terms,
 }
-
-pub Review is Json
 
 // These follow from `change` alone, so the review's code covers them.
 pub fn Review.would_release(self) -> List<Text> { trial.released_by(@change) }
 pub fn Review.would_release_stretches(self) -> List<Text> { trial.stretches_released_by(@change) }
 
-// An approval quotes this, to say what the lead saw. Edits elsewhere in the model don't change it.
-pub fn Review.code(self) -> Text { codec.hex(sha256.sha256(json.encode(self))) }
+// An approval quotes this, to say what the lead agreed to.
+pub fn Review.code(self) -> Text { codec.hex(sha256.sha256(json.encode(@terms))) }
 
-// Reviews that differ in anything are hashed from different texts, so short of a collision in
+// Terms that differ in anything are hashed from different texts, so short of a collision in
 // SHA-256, they have different codes.
-pub proof fn code_covers_the_whole_review(a: Review, b: Review) {
-  claim a.code() == codec.hex(sha256.sha256(json.encode(a)))
-  claim if json.encode(a) == json.encode(b) {
-    json.try_decode<Review>(json.encode(a)) == a and a == b
+pub proof fn code_covers_all_the_terms(a: Review, b: Review) {
+  claim a.code() == codec.hex(sha256.sha256(json.encode(a.terms)))
+  claim if json.encode(a.terms) == json.encode(b.terms) {
+    json.try_decode<Terms>(json.encode(a.terms)) == a.terms and a.terms == b.terms
   }
 }
 
@@ -55,26 +54,8 @@ fn review_of(state: State, tried: Trial) -> Review {
 
   would_hide = hidden.describe_all(tried.model, tried.worsened)
   would_hide_stretches = hidden_stretches.describe_all(tried.model, tried.worsened_stretches)
-  towers = would_hide.map(each => each.tower) + would_hide_stretches.map(each => each.tower)
-  direct_edits = items_involved(tried, towers).sum(item => state.direct_edits_to(item))
-  Review { change: tried.change, would_hide, would_hide_stretches, direct_edits }
-}
-
-// The edit's item, both parties to each obstruction that it makes worse, and these towers.
-fn items_involved(tried: Trial, towers: [Text]) -> List<ItemId> {
-  var involved = Set.of([tried.change.item()])
-  for tower in towers { involved.add((:tower, tower)) }
-  for (point, building) in tried.worsened {
-    involved.add((:point, point))
-    involved.add((:building, building))
-  }
-
-  for (stretch, building) in tried.worsened_stretches {
-    involved.add((:stretch, stretch))
-    involved.add((:building, building))
-  }
-
-  involved.keys()
+  terms = Terms(state, tried, would_hide, would_hide_stretches)
+  Review { change: tried.change, would_hide, would_hide_stretches, terms }
 }
 
 fn points_hidden(tried: Trial) -> List<Text> {

@@ -1,0 +1,97 @@
+// What a lead agrees to by approving a held edit: the part of its review that's the edit's own
+// doing. It leaves out what the approval of another edit can change by itself, which is the other
+// blockers, the totals that follow from them, and who edited each item.
+import json { Json }
+import ./geometry { Position }
+import ./hidden { HiddenPoint }
+import ./hidden_stretches { HiddenStretch }
+import ./items { Change, ItemId }
+import ./shadows { Distance, Line }
+import ./state { State }
+import ./trial { Trial }
+
+pub data Terms is Json {
+  change: Change,
+  points: List<PointTerms>,
+  stretches: List<StretchTerms>,
+  direct_edits: Int,  // how many edits have gone in at once to the items that these name
+}
+
+pub data PointTerms {
+  point: Text,
+  surface: Text,
+  position: Position,
+  required: Bool,
+  tower: Text,
+  eye_height: Int,
+  blockers: List<BlockerTerms>,  // just those that the edit hides it further behind
+}
+
+pub data BlockerTerms { building: Text, needed: Int? }
+
+pub data StretchTerms {
+  stretch: Text,
+  surface: Text,
+  line: Line,
+  required: Bool,
+  tower: Text,
+  eye_height: Int,
+  blockers: List<ShadowTerms>,
+}
+
+pub data ShadowTerms { building: Text, first: Distance, last: Distance, needed: Int? }
+
+// `points` and `stretches` are what the trial's review shows.
+pub fn Terms.new(
+  state: State,
+  tried: Trial,
+  points: [HiddenPoint],
+  stretches: [HiddenStretch],
+) -> Terms {
+  (worsened, worsened_stretches) = (Set.of(tried.worsened), Set.of(tried.worsened_stretches))
+  towers = points.map(each => each.tower) + stretches.map(each => each.tower)
+  Terms {
+    change: tried.change,
+    points: points.map(shown => point_terms(shown, worsened)),
+    stretches: stretches.map(shown => stretch_terms(shown, worsened_stretches)),
+    direct_edits: items_involved(tried, towers).sum(item => state.direct_edits_to(item)),
+  }
+}
+
+fn point_terms(shown: HiddenPoint, worsened: Set<(Text, Text)>) -> PointTerms {
+  HiddenPoint { point, surface, position, required, tower, eye_height, .. } = shown
+  blockers = shown.blocked_by
+    .map(each => BlockerTerms { building: each.building, needed: each.eye_height_needed })
+    .filter(each => worsened.has((point, each.building)))
+  PointTerms { point, surface, position, required, tower, eye_height, blockers }
+}
+
+fn stretch_terms(shown: HiddenStretch, worsened: Set<(Text, Text)>) -> StretchTerms {
+  HiddenStretch { stretch, surface, line, required, tower, eye_height, .. } = shown
+  blockers = shown.blocked_by
+    .map(each => ShadowTerms {
+      building: each.building,
+      first: each.first,
+      last: each.last,
+      needed: each.eye_height_needed,
+    })
+    .filter(each => worsened.has((stretch, each.building)))
+  StretchTerms { stretch, surface, line, required, tower, eye_height, blockers }
+}
+
+// The edit's item, both parties to each obstruction that it makes worse, and these towers.
+fn items_involved(tried: Trial, towers: [Text]) -> List<ItemId> {
+  var involved = Set.of([tried.change.item()])
+  for tower in towers { involved.add((:tower, tower)) }
+  for (point, building) in tried.worsened {
+    involved.add((:point, point))
+    involved.add((:building, building))
+  }
+
+  for (stretch, building) in tried.worsened_stretches {
+    involved.add((:stretch, stretch))
+    involved.add((:building, building))
+  }
+
+  involved.keys()
+}
