@@ -1,5 +1,6 @@
 // These tests run the real server on a simulated network, disk and clock.
 import json { Json }
+import sim
 import tasks
 import server/access_test { Customer }
 import server/request_search
@@ -1229,6 +1230,41 @@ test "the server agrees with a plain airport on what's held, what's hidden and w
       expect ada.get("/hidden").json_at("hidden") == json.encode(hidden)
       expect ada.get("/hidden").json_at("hidden_stretches") == json.encode(hidden_stretches)
     }
+  })
+}
+
+type Tweaks = List<(Tweak, Bool)> where it.size <= 12
+
+test "the server agrees with a plain airport on which codes outlast a round of approvals" (
+  tweaks: Tweaks,
+) {
+  with_server(() => {
+    lea = log_in("lea")
+    var mirror = Mirror {}
+    for change in [
+      set_tower(none, tower(50)),
+      set_tower(none, tower(30), "ramp"),
+      set_point("threshold", none, point(1000)),
+      set_stretch("edge", none, stretch(plain.slant(900))),
+      set_building("hangar", none, block(500, 20)),
+      set_building("shed", none, block(700, 30)),
+    ] {
+      mirror.send(lea, "lea", change)
+    }
+
+    for (tweak, is_first) in tweaks {
+      change = mirror.airport().change_for(tweak, is_first)
+      if not change.is_empty() { mirror.send(lea, "lea", change) }
+    }
+
+    // A stale edit goes to the back of the list, so each is tried once.
+    for untried in reverse 1..=mirror.waiting.size {
+      mirror.decide(lea, Sim.below(untried), looks_again: false)
+    }
+
+    listed = lea.get("/hidden")
+    expect listed.json_at("hidden") == json.encode(mirror.airport().hidden)
+    expect listed.json_at("hidden_stretches") == json.encode(mirror.airport().hidden_stretches)
   })
 }
 

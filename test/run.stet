@@ -109,6 +109,20 @@ fn within_2s(send: fn() -> Edit fails error.Error) -> Edit {
   reply
 }
 
+// Holds five raised buildings, each of which hides the 4,999 points that are left, and lowers them.
+fn verify_one_reading(api: web.Client) {
+  held = List.filled_by(5, i => set_roof(api, i, 20_000, 21_000))
+  verify("five buildings that hide every point are approved with their first codes", () => {
+    held.reversed().all(each => approve(api, each).status == "approved")
+  })
+
+  verify("all five are listed", () => {
+    api.get_json<Hidden>("/hidden").hidden.count(each => each.blocked_by.size == 5) == 4_999
+  })
+
+  for i in 0..5 { _ = set_roof(api, i, 21_000, 20_000) }
+}
+
 // Goes on from a full model that hides nothing, whose eye is at 40,001.
 fn verify_stretches(api: web.Client) {
   _ = set_eye(api, 40_001, 50_000)
@@ -187,6 +201,7 @@ fn main() {
     api.get_json<Hidden>("/hidden").hidden.is_empty()
   })
 
+  verify_one_reading(api)
   verify_stretches(api)
   if exec.stop(server, :term, 10s) is not :exited(0) { panic("the server didn't stop cleanly") }
 }
