@@ -2,7 +2,7 @@
 // can affect.
 import server/store
 import ./geometry { Building, Clearance, Sightline }
-import ./items { Change, Refusal }
+import ./items { Change, Delta, Refusal }
 import ./layout { Layout, Stamp }
 import ./shadows { Fan, Shadow }
 

@@ -3,12 +3,16 @@
 // blockers, the totals that follow from them, and who edited each item.
 import json { Json }
 import ./geometry { Position }
-import ./hidden { HiddenPoint }
-import ./hidden_stretches { HiddenStretch }
+import ./hidden { Blocker, HiddenPoint }
+import ./hidden_stretches { HiddenStretch, StretchBlocker }
 import ./items { Change, ItemId }
+import ./layout { Layout }
+import ./model { Model }
 import ./shadows { Distance, Line }
 import ./state { State }
-import ./trial { Trial }
+import ./trial { hides_further, hides_stretch_further, is_trial_from, Trial }
+
+part specs/terms
 
 pub data Terms is Json {
   change: Change,
@@ -48,6 +52,13 @@ pub fn Terms.new(
   points: [HiddenPoint],
   stretches: [HiddenStretch],
 ) -> Terms {
+  claim result.change == tried.change
+  claim every before: Model {
+    if is_trial_from(tried, before) {
+      result.are_taken_from(points, stretches, before.layout, tried.model.layout)
+    }
+  }
+
   (worsened, worsened_stretches) = (Set.of(tried.worsened), Set.of(tried.worsened_stretches))
   towers = points.map(each => each.tower) + stretches.map(each => each.tower)
   Terms {

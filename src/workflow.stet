@@ -7,10 +7,10 @@ import ./hidden { HiddenPoint }
 import ./hidden_stretches { HiddenStretch }
 import ./items { Change, Refusal }
 import ./layout { Stamp }
-import ./model { Model }
+import ./model { fan_to, line_to, Model, rechecked, shadow_on }
 import ./state { Decision, Edit, State, Status }
 import ./terms { Terms }
-import ./trial { lists_hidden_further, lists_stretches_hidden_further, Trial }
+import ./trial { is_trial_from, lists_hidden_further, lists_stretches_hidden_further, Trial }
 
 part specs/workflow, proofs/workflow
 
@@ -50,6 +50,10 @@ fn review_of(state: State, tried: Trial) -> Review {
     if is_trial_from(tried, before) { result.lists_stretches(before, tried.model) }
   } by {
     stretches_are_listed(before, tried, result.would_hide_stretches.map(each => each.stretch))
+  }
+
+  claim every before: Model {
+    if is_trial_from(tried, before) { result.has_its_terms(before, tried.model) }
   }
 
   would_hide = hidden.describe_all(tried.model, tried.worsened)
@@ -147,6 +151,13 @@ pub fn review(state: State, id: Str) -> Review {
       and held.status is :held
       and state.model.with_change(held.change, held.stamp(id)) returns _ {
     succeeds
+  }
+
+  // It shows what the edit would do now.
+  claim if state.model.is_current()
+      and state.edits.row(id) is some(held)
+      and state.model.with_change(held.change, held.stamp(id)) returns (after, _) {
+    if succeeds { result.describes(state.model, after, held.stamp(id)) }
   }
 
   review_of(state, try_again(state, id))

@@ -1,14 +1,6 @@
-// Lemmas that lead from a trial's obstructions to the names that a review or a record lists.
+// Lemmas that lead from a trial's obstructions to the names that a review or a record lists, and
+// from equal terms to what an earlier review showed.
 part of workflow
-
-spec fn is_trial_from(tried: Trial, before: Model) -> Bool {
-  tried.model.is_current()
-    and trial.lists_worsened_stretches(tried.worsened_stretches, before, tried.model)
-    and every point: Text, building: Text {
-      tried.worsened.has((point, building))
-        == trial.hides_further(before.layout, tried.model.layout, point, building)
-    }
-}
 
 proof fn points_are_listed(before: Model, tried: Trial, points: [Text]) {
   require is_trial_from(tried, before)
@@ -30,4 +22,37 @@ proof fn stretches_are_listed(before: Model, tried: Trial, stretches: [Text]) {
   prove every key in tried.worsened_stretches {
     trial.hides_stretch_further(before.layout, tried.model.layout, key.0, key.1)
   }
+}
+
+proof fn obstruction_was_shown(was: Reviewed, now: Reviewed, point: Text, building: Text) {
+  require was.review.has_its_terms(was.before, was.after) and was.review.terms == now.review.terms
+  require now.review.has_its_terms(now.before, now.after)
+  require now.after.is_current() and now.review.lists(now.before, now.after)
+  require trial.hides_further(now.before.layout, now.after.layout, point, building)
+  claim was.review.shows_obstruction(now.after, point, building)
+
+  // The point has the same place in both reviews.
+  at = now.review.would_hide.map(each => each.point).find(point) else return
+  (earlier, current) = (was.review.would_hide[at], now.review.would_hide[at])
+  agreed = now.review.terms.points[at]
+  prove current.point == point and current.is_accurate(now.after)
+  prove agreed.are_taken_from(current, now.before.layout, now.after.layout)
+  prove agreed.are_taken_from(earlier, was.before.layout, was.after.layout)
+  prove any kept in agreed.blockers { kept.building == building }
+}
+
+proof fn shadow_was_shown(was: Reviewed, now: Reviewed, stretch: Text, building: Text) {
+  require was.review.has_its_terms(was.before, was.after) and was.review.terms == now.review.terms
+  require now.review.has_its_terms(now.before, now.after)
+  require now.after.is_current() and now.review.lists_stretches(now.before, now.after)
+  require trial.hides_stretch_further(now.before.layout, now.after.layout, stretch, building)
+  claim was.review.shows_shadow(now.after, stretch, building)
+
+  at = now.review.would_hide_stretches.map(each => each.stretch).find(stretch) else return
+  (earlier, current) = (was.review.would_hide_stretches[at], now.review.would_hide_stretches[at])
+  agreed = now.review.terms.stretches[at]
+  prove current.stretch == stretch and current.is_accurate(now.after)
+  prove agreed.are_taken_from(current, now.before.layout, now.after.layout)
+  prove agreed.are_taken_from(earlier, was.before.layout, was.after.layout)
+  prove any kept in agreed.blockers { kept.building == building }
 }

@@ -103,3 +103,24 @@ spec fn is_involved_in_stretch(
     or layout.towers.row(target.item.tower)?.last_change == stamp
     or layout.buildings.row(building)?.last_change == stamp
 }
+
+// Whichever of two buildings' edits goes in first, each building ends up hiding the same.
+pub proof fn order_of_buildings_is_ignored(
+  start: Model,
+  a: Delta<Building>,
+  b: Delta<Building>,
+  by_a: Stamp,
+  by_b: Stamp,
+) {
+  require a.name != b.name
+  claim if start.with_change(:building(a), by_a) returns (with_a, _)
+      and start.with_change(:building(b), by_b) returns (with_b, _)
+      and with_a.with_change(:building(b), by_b) returns (a_first, _)
+      and with_b.with_change(:building(a), by_a) returns (b_first, _) {
+    every target: Text, building: Text {
+      rechecked(a_first.layout, target, building) == rechecked(b_first.layout, target, building)
+        and shadow_on(a_first.layout, target, building)
+          == shadow_on(b_first.layout, target, building)
+    }
+  }
+}

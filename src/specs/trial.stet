@@ -57,6 +57,16 @@ pub spec fn lists_hidden_further(points: [Text], before: Model, after: Model) ->
   }
 }
 
+// The trial lists just the obstructions that are worse than they were in `before`.
+pub spec fn is_trial_from(tried: Trial, before: Model) -> Bool {
+  tried.model.is_current()
+    and lists_worsened_stretches(tried.worsened_stretches, before, tried.model)
+    and every point: Text, building: Text {
+      tried.worsened.has((point, building))
+        == hides_further(before.layout, tried.model.layout, point, building)
+    }
+}
+
 // The harm that the rule is there to prevent, in the tower team's terms. Raise the eye by the same
 // amount, or by nothing, before and after a change that hides no required point further. If a
 // building is then in the way of a required point, it was already in the way of that very spot,
