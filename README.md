@@ -45,13 +45,28 @@ api /hidden
 | `POST /edits` | see below | Applies an edit (201), or holds it (202) |
 | `GET /edits` | any role | Lists edits, newest first. Takes `status` (`applied`, `held`, `approved`, `rejected` or `withdrawn`), `limit`, and the last page's `next` as `from` |
 | `GET /edits/:id` | any role | Shows an edit. A held one has what it `would_hide` now, the names of the points that it `would_release`, the same in `would_hide_stretches` and `would_release_stretches`, and a `review_code`, or a `refusal` if it no longer fits the model |
-| `POST /edits/:id/approve` | a lead | Takes the `review_code`. If the review has changed since, it gets 409 `stale_review` |
+| `POST /edits/:id/approve` | a lead | Takes the `review_code`. One that's made up or [has gone stale](#when-a-review-code-goes-stale) gets 409 `stale_review` |
 | `POST /edits/:id/reject` | a lead | Ends a held edit |
 | `POST /edits/:id/withdraw` | its author | Ends a held edit |
 
 Architects edit a `building`, planners a `point` or a `stretch`, the tower team a `tower`, and leads any of them. An edit has the item as you last saw it in `from`, and as you want it in `to`. Leave out `from` to add an item, or `to` to remove one. If a colleague has changed other fields meanwhile, both changes are kept. If they've given the same field another value, you get 409 `conflict`. To retry a write safely, send an `idempotency-key` header. If the first reply was too large to keep, the retry gets 409 `already_done`, and you'll find the edit in `GET /edits`.
 
 The model has room for 2,000 buildings, 100 towers, 5,000 points, 500 stretches and 25,000 obstructions (one building in the way of one point or stretch). With all of that in use, a change to a tower takes about 0.6 s, and other writes wait for it.
+
+## When a review code goes stale
+
+As lead, you can read several held edits once, such as the boxes of a new building, and then approve them in any order with the codes that you read. A review shows every building that would be in the way, but its code stands for what that one edit does.
+
+A code stays good when:
+- any lead approves another edit that leaves what this one does as it was, even if both hide the same point or stretch
+- another edit is rejected or withdrawn, or the server restarts
+- someone edits a held building's neighbour, or anything that the edit has no bearing on
+
+It goes stale when:
+- **An edit goes in at once** that alters the held edit's item, or a tower, point or stretch in its review. For a held tower, point or stretch, so does one that alters a building which it hides something further behind. Undoing that edit doesn't bring the code back.
+- **The edit would no longer do what you read,** even if that's because of another approval. It would make a different change, or hide more or less, or its own blockers need another height, or something that it hides has another tower, eye height, position, line, surface or `required`. So if you approve a lowered tower, read the held buildings in its view again, since together they may hide what neither review showed.
+
+On 409 `stale_review`, nothing has changed and the edit is still held. Read it again with `GET /edits/:id`, and approve it with the new code. A code from before codes could outlast an approval needs that once too.
 
 ## Stretches
 
@@ -106,10 +121,11 @@ Holding and approving:
 - No route makes a required point optional or removes it, except as a lead approves a held edit of that point.
 - An edit that fits the model is held if it hides a required point or stretch further or releases one, and otherwise goes in. One that's held or refused leaves the model as it was.
 - After an edit that wasn't held, raising an eye by any amount still sees a required point past every building that it would have before.
-- A review lists just the points that the edit hides further, each as it will be listed afterward, and names just the points that it releases. An approval makes the change that its review shows, and no other. A held edit that still fits the model always has a review, and the current review's code is always accepted.
+- A review lists just the points that the edit hides further, each as it will be listed afterward, and names just the points that it releases. An approval makes the change that its current review shows, and no other, and one that's refused changes nothing. A held edit that still fits the model always has a review, and the current review's code is always accepted.
 - No route hides a required stretch further, except as a lead approves a held edit, or releases one, except as a lead approves a held edit of that stretch. A review lists and names stretches as exactly as it does points.
 - After an edit that wasn't held, a building hides a spot of a required stretch only if it already hid that spot of the same line, which was already required. Raising the eye by any amount still clears a building that it would have before.
-- Different reviews are hashed from different texts, so their codes differ unless SHA-256 collides.
+- Unless SHA-256 collides, an approval with an earlier review's code makes the change that was read, and releases just what was named. Each building that it hides a point or stretch further behind was in that review, with the same spots, eye height and height needed.
+- If two buildings' edits can go in in either order, every building hides the same points and spots afterward.
 
 Merging:
 - An item of any kind is saved with both designers' changes to every field, and none that neither made. No other item is touched. That also holds for a held edit and the work done while it waited.
@@ -126,7 +142,7 @@ The proofs stop at the values that the handlers take and return. That a handler 
 
 ### Checked at run time
 
-An approval has to quote the code of the edit's current review.
+An approval has to quote the code that the edit's review would have now.
 
 At every save, only a lead changes the team, and the team keeps a lead. Separate code also compares the rows before and after. Each changed item has to match an edit's record, and a required point or stretch that's hidden further has to be listed by the approval of the only edit that goes in. Either is released only by an approved edit that goes in alone.
 
@@ -136,7 +152,8 @@ At every save, only a lead changes the team, and the team keeps a lead. Separate
 - That the checks at each save never turn away a fair edit or approval.
 - The order of the lists other than `parts`, and that nothing is in one twice.
 - That only the team can look, and that no role is refused what it may do.
-- The JSON, and that a review which hides no stretch has the code that it had before there were stretches.
+- That a code outlasts other decisions and restarts, and that an edit which goes in at once spoils it even if the figures stay the same.
+- The JSON.
 - That an edit to a tower is answered within 2 s in the largest model.
 - Edits and decisions that arrive at once, and recovery from crashes and disk faults.
 
