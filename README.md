@@ -97,7 +97,9 @@ On a 507, restart the server with more memory, as in `STET_MEMORY=2G tmp/main`, 
 
 ## What's proved, and what's tested
 
-An edit hides a point *further* if it puts a building in its way, or if the point stays hidden and is made required, is moved, or has its eye further below what a blocker needs. A point counts as *required* if it is once the edit has been made, and so does a stretch.
+An edit hides a point *further* if it puts a building in its way, or if the point stays hidden and is made required, is moved, or has its eye further below what a blocker needs. Once a point is in a building or on its surface, neither a lower eye nor enlarging that building hides it further behind that building. A point counts as *required* if it is once the edit has been made, and so does a stretch.
+
+An edit *fits* the model unless it's refused for a conflict, a missing item or tower, a tower in use, or one of the model's limits.
 
 ### Proved
 
@@ -116,19 +118,22 @@ Stretches:
 - A building hides a spot exactly when it's named as a blocker, with that spot from its `first` to its `last`.
 - From the `eye_height_needed`, the tower sees every spot past every building, and from no lower height. If it's null, no height up to 10 km does.
 
-Holding and approving:
-- No route hides a required point further, except as a lead approves a held edit. That's judged against the model as it stands, so a lowered tower and a raised building are checked together in either order.
-- No route makes a required point optional or removes it, except as a lead approves a held edit of that point.
+Holding:
+- Only a lead's approval of a held edit hides a required point or stretch further. That's judged against the model as it stands, so a lowered tower and a raised building are checked together in either order.
+- A required point or stretch is released only when a lead approves a held edit of it. Moving a point doesn't release it, and leaves its old place unwatched.
 - An edit that fits the model is held if it hides a required point or stretch further or releases one, and otherwise goes in. One that's held or refused leaves the model as it was.
-- After an edit that wasn't held, raising an eye by any amount still sees a required point past every building that it would have before.
-- A review lists just the points that the edit hides further, each as it will be listed afterward, and names just the points that it releases. An approval makes the change that its current review shows, and no other, and one that's refused changes nothing. A held edit that still fits the model always has a review, and the current review's code is always accepted.
-- No route hides a required stretch further, except as a lead approves a held edit, or releases one, except as a lead approves a held edit of that stretch. A review lists and names stretches as exactly as it does points.
-- After an edit that wasn't held, a building hides a spot of a required stretch only if it already hid that spot of the same line, which was already required. Raising the eye by any amount still clears a building that it would have before.
-- Unless SHA-256 collides, an approval with an earlier review's code makes the change that was read, and releases just what was named. Each building that it hides a point or stretch further behind was in that review, with the same spots, eye height and height needed.
-- If two buildings' edits can go in in either order, every building hides the same points and spots afterward.
+- After an edit that wasn't held, a building hides a spot of a required stretch only if it already hid that spot of the same line, which was already required.
+- An edit that wasn't held never adds to how far an eye has to rise to see a required point or stretch past a building.
+
+Reviewing and approving:
+- A review lists just the points and stretches that the edit hides further, each as it would be listed if the edit were approved now. It names just those that the edit releases.
+- A held edit that still fits the model always has a review, and that review's code is accepted.
+- An approval makes the change that its current review shows, and no other. One that's refused changes nothing.
+- An approval with an earlier review's code makes the change that was read, and releases just what was named, unless SHA-256 collides. Each obstruction that it adds or makes worse was in that review, with the same eye height, hidden spots and height needed for that building. Other buildings may have been approved since, so more may be hidden in all, and a higher eye needed, than that review showed.
+- Edits to two different buildings hide the same points and spots whichever goes in first, provided that neither order is refused.
 
 Merging:
-- An item of any kind is saved with both designers' changes to every field, and none that neither made. No other item is touched. That also holds for a held edit and the work done while it waited.
+- An item of any kind is saved with both designers' changes to every field, and none that neither made. No other item is touched. A held edit is merged like that when it's sent, and whatever it then still changes is merged again when it's approved.
 - A removal is applied or approved only if its item was in the model, and the item is then gone.
 - An edit is refused as a `conflict` only if both gave a field different values, or one added or removed the item. The refusals for a missing item, a missing tower, a tower in use and too many items are also given only when they're true, and no item is added beyond the limit for its kind.
 
@@ -138,7 +143,7 @@ Who did what:
 - An edit is taken only from a lead or the team that owns its kind of item. Only a lead approves or rejects it, and only its author withdraws it. Otherwise its record never changes.
 - Each `changed_by` field names the edit that last altered that item, and its author. `caused_by` names the edit that put the building in the way of the point or stretch, for as long as it stays there. That edit changed the building, the point or stretch, or its tower.
 
-The proofs stop at the values that the handlers take and return. That a handler passes on the edit that was sent, and replies with the right list or review, is only tested.
+The proofs stop at the values that the handlers take and return. That a handler passes on the edit that was sent, and replies with the right list, review or refusal, is only tested.
 
 ### Checked at run time
 
@@ -152,7 +157,8 @@ At every save, only a lead changes the team, and the team keeps a lead. Separate
 - That the checks at each save never turn away a fair edit or approval.
 - The order of the lists other than `parts`, and that nothing is in one twice.
 - That only the team can look, and that no role is refused what it may do.
-- That a code outlasts other decisions and restarts, and that an edit which goes in at once spoils it even if the figures stay the same.
+- That a code outlasts other decisions and restarts, and so that a lead can read a building's boxes once and approve them in any order.
+- That an edit which goes in at once makes a code stale even if the figures stay the same.
 - The JSON.
 - That an edit to a tower is answered within 2 s in the largest model.
 - Edits and decisions that arrive at once, and recovery from crashes and disk faults.
