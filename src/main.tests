@@ -507,16 +507,6 @@ test "a point can't be made optional as it's moved out of sight, but can be move
   })
 }
 
-test "a required point goes at once to another tower that sees it" {
-  with_server(() => {
-    Airport { pat, tom, .. } = open_airfield()
-    expect submit(tom, set_tower(none, tower(20_000), "ramp")).status() == 201
-
-    handed_over = Point { ..threshold(), tower: "ramp" }
-    expect submit(pat, set_point("threshold", threshold(), handed_over)).status() == 201
-  })
-}
-
 test "a release is judged by the model as it stands, and not by what `from` says" {
   with_server(() => {
     Airport { pat, .. } = open_airfield()
@@ -1087,6 +1077,99 @@ test "of two held versions of one box, the second conflicts once the first is ap
     refused = approve(lea, rival)
     expect refused.status() == 409 and refused.text_at("error") == "conflict"
     expect snapshot(lea) == before and lea.get("/model").int_at("buildings.pier-1.height") == 44_000
+  })
+}
+
+// The runway and the threshold are watched from `main`, and the tower `apron` sees both too.
+fn open_two_towers() -> Airport {
+  airport = open_runway()
+  apron = items.Tower { position: Position { x: 0, y: 700_000 }, eye_height: 20_000 }
+  expect submit(airport.tom, set_tower(none, apron, "apron")).status() == 201
+  expect submit(airport.pat, set_point("threshold", none, threshold())).status() == 201
+  airport
+}
+
+fn hand_over_runway() -> Change {
+  set_stretch("runway", runway(), Stretch { ..runway(), tower: "apron" })
+}
+
+fn lists_nothing(reply: Reply, lists: [Str]) -> Bool {
+  lists.all(list => reply.json_at(list) == "[]")
+}
+
+test "giving a required stretch to another tower is held, and meanwhile its own tower keeps it" {
+  with_server(() => {
+    Airport { lea, ada, pat, .. } = open_two_towers()
+    handover = hold(pat, hand_over_runway())
+    expect handover.json_at("would_release_stretches") == `["runway"]`
+    expect lists_nothing(handover, ["would_release", "would_hide", "would_hide_stretches"])
+
+    held = hold(ada, set_building("pier", none, core()))
+    expect lists_runway(held, "would_hide_stretches", [behind_core], 59_662)
+
+    kill()
+    start([])
+    expect approve(lea, handover).status() == 200
+    expect lea.get("/model").text_at("stretches.runway.tower") == "apron"
+    expect is_stale(approve(lea, held))
+    expect lists_nothing(look_again(lea, held), ["would_hide", "would_hide_stretches"])
+  })
+}
+
+test "giving a required point to another tower is held, and is merged with a later move" {
+  with_server(() => {
+    Airport { lea, pat, .. } = open_two_towers()
+    held = hold(pat, set_point("threshold", threshold(), Point { ..threshold(), tower: "apron" }))
+    expect held.json_at("would_release") == `["threshold"]` and held.json_at("would_hide") == "[]"
+
+    moved = Point { ..threshold(), position: Position { x: 1_000_000, y: 100_000 } }
+    expect submit(pat, set_point("threshold", threshold(), moved)).status() == 201
+    expect pat.get("/model").text_at("points.threshold.tower") == "main"
+
+    expect approve(lea, look_again(lea, held)).status() == 200
+    expect pat.get("/model").json_at("points.threshold")
+      == json.encode(Point { ..moved, tower: "apron" })
+  })
+}
+
+test "an optional point or stretch goes to another tower at once, even as it's made required" {
+  with_server(() => {
+    Airport { pat, .. } = open_two_towers()
+    required = each(false, true)
+    gate = Point { ..threshold(), position: Position { x: 500_000, y: 600_000 }, required: false }
+    edge = Stretch { ..runway(), required: false }
+    for change in [
+      set_point("gate", none, gate),
+      set_point("gate", gate, Point { ..gate, tower: "apron", required }),
+      set_stretch("edge", none, edge),
+      set_stretch("edge", edge, Stretch { ..edge, tower: "apron", required }),
+    ] {
+      expect submit(pat, change).status() == 201
+    }
+  })
+}
+
+test "a second handover of one stretch stays held after the first, with nothing left to release" {
+  with_server(() => {
+    Airport { lea, pat, .. } = open_two_towers()
+    (first, second) = (hold(pat, hand_over_runway()), hold(lea, hand_over_runway()))
+    expect approve(lea, first).status() == 200
+
+    current = look_again(lea, second)
+    expect current.text_at("status") == "held"
+    expect current.json_at("would_release_stretches") == "[]"
+  })
+}
+
+test "a handover is judged by the model as it stands, and not by what `from` says" {
+  with_server(() => {
+    Airport { pat, .. } = open_two_towers()
+    optional = Point { ..threshold(), required: false }
+    held = hold(pat, set_point("threshold", optional, Point { ..optional, tower: "apron" }))
+    expect held.json_at("would_release") == `["threshold"]`
+
+    elsewhere = Point { ..threshold(), tower: "apron" }
+    expect submit(pat, set_point("threshold", elsewhere, threshold())).status() == 201
   })
 }
 
