@@ -142,17 +142,21 @@ fn has_grown(before: Model, after: Model, key: (Text, Text), eye_lowered_by: Int
   not is_within or needs_more(was.clearance, now.clearance, eye_lowered_by)
 }
 
-// Whether every required point is still there, and still required.
+// Whether every required point is still there, and still required of the same tower.
 pub fn keeps_requirements(before: Layout, after: Layout) -> Bool {
   after.points.all_changes(before.points, (_, was, now) => {
-    was?.item.required != true or now?.item.required == true
+    was?.item.required != true
+      or (now?.item.required == true and now?.item.tower == was?.item.tower)
   })
 }
 
-// Whether every required stretch is still there, still required, and on the same line.
+// Whether every required stretch is still there, on the same line and required of the same tower.
 pub fn keeps_required_stretches(before: Layout, after: Layout) -> Bool {
   after.stretches.all_changes(before.stretches, (_, was, now) => {
-    was?.item.required != true or (now?.item.required == true and now?.item.line == was?.item.line)
+    was?.item.required != true
+      or (now?.item.required == true
+        and now?.item.tower == was?.item.tower
+        and now?.item.line == was?.item.line)
   })
 }
 

@@ -105,7 +105,8 @@ pub fn PlainAirport.try_edit(self, wanted: Change, stamp: Stamp) -> Outcome {
   }
 
   next.hidden = next.points.keys().sorted().filter_map(name => next.recheck(name, stamp))
-  would_release = @required_points().filter(name => not next.required_points().has(name))
+  would_release =
+    @required_points().filter(each => not next.required_points().has(each)).map(((name, _)) => name)
 
   next.hidden_stretches =
     next.stretches.keys().sorted().filter_map(name => next.recheck_stretch(name, stamp))
@@ -120,13 +121,14 @@ pub fn PlainAirport.try_edit(self, wanted: Change, stamp: Stamp) -> Outcome {
     would_hide_stretches: next.hidden_stretches.filter(now => harmed.has(now.stretch)),
     would_release_stretches: @required_lines()
       .filter(each => not next.required_lines().has(each))
-      .map(((name, _)) => name),
+      .map(((name, _, _)) => name),
     harms,
   }
 }
 
-fn PlainAirport.required_points(self) -> List<Text> {
-  @points.keys().filter(name => @points[name].required)
+// Each with the tower that has to see it.
+fn PlainAirport.required_points(self) -> List<(Text, Name)> {
+  @points.keys().filter(name => @points[name].required).map(name => (name, @points[name].tower))
 }
 
 // `@hidden` is still the list from before the edit `stamp`, so it has the causes to keep.
@@ -190,10 +192,10 @@ fn shortfall(eye_height_needed: Int?, eye_height: Int) -> Int {
   eye_height_needed.map(needed => needed - eye_height) else Int.max_value()
 }
 
-fn PlainAirport.required_lines(self) -> List<(Text, Line)> {
+fn PlainAirport.required_lines(self) -> List<(Text, Name, Line)> {
   @stretches.keys()
     .filter(name => @stretches[name].required)
-    .map(name => (name, @stretches[name].line))
+    .map(name => (name, @stretches[name].tower, @stretches[name].line))
 }
 
 fn length_of(line: Line) -> Distance {

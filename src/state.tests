@@ -130,8 +130,10 @@ test "only its own approval releases a required point, whether that's seen or hi
   change = each(
     set_point("threshold", point(1000), Point { ..point(1000), required: false }),
     set_point("threshold", point(1000), none),
+    set_point("threshold", point(1000), Point { ..point(1000), tower: "ramp" }),
     set_point("exit", point(600), apron()),
     set_point("exit", point(600), none),
+    set_point("exit", point(600), Point { ..point(600), tower: "ramp" }),
   )
 
   rule = "only its approval lets an edit release a required point"
@@ -176,7 +178,7 @@ test "an edit that shrinks a shadow, or changes only an optional stretch, needs 
 }
 
 test "only its own approval releases a required stretch" {
-  versions: List<Stretch?> = [verge(), edge(-100), none]
+  versions: List<Stretch?> = [verge(), edge(-100), Stretch { ..edge(), tower: "main" }, none]
   change = set_stretch("edge", edge(), each(versions))
   rule = "only its approval lets an edit release a required stretch"
   expect is_allowed("lea", state => enter(edit state, "waiting", change, :approved))

@@ -1,9 +1,9 @@
 // Trying a change on a copy of the model, to see what it would hide or release.
 import ./geometry { Clearance, Height, Sightline }
-import ./items { Change }
+import ./items { Change, Name }
 import ./layout { Layout, Stamp }
 import ./model { fan_to, hides_spot, line_to, Model, rechecked, shadow_on }
-import ./shadows { Fan, Shadow }
+import ./shadows { Fan, Line, Shadow }
 
 part specs/trial, specs/trial_stretches
 

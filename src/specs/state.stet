@@ -48,8 +48,8 @@ spec fn hides_only_with_approval(before: State, after: State, user_id: Text) -> 
   }
 }
 
-// A required point stays in the model, and stays required, unless a lead approves a held edit of
-// that very point.
+// A required point stays in the model, stays required and keeps its tower, unless a lead approves a
+// held edit of that very point.
 spec fn releases_only_with_approval(before: State, after: State, user_id: Text) -> Bool {
   every point: Text {
     if trial.releases(before.model.layout, after.model.layout, point) {

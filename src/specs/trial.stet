@@ -22,9 +22,14 @@ pub spec fn requires(layout: Layout, point: Text) -> Bool {
   layout.points.row(point)?.item.required == true
 }
 
-// The point was required, and is now optional or gone.
+// The name of the tower that has to see the point, if any does.
+pub spec fn required_from(layout: Layout, point: Text) -> Name? {
+  if requires(layout, point) { layout.points.row(point)?.item.tower } else { none }
+}
+
+// A tower had to see the point, and that tower no longer has to.
 pub spec fn releases(before: Layout, after: Layout, point: Text) -> Bool {
-  requires(before, point) and not requires(after, point)
+  requires(before, point) and required_from(after, point) != required_from(before, point)
 }
 
 pub spec fn hides_required_further(before: Layout, after: Layout) -> Bool {

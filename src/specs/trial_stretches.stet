@@ -28,11 +28,16 @@ pub spec fn requires_stretch(layout: Layout, stretch: Text) -> Bool {
   layout.stretches.row(stretch)?.item.required == true
 }
 
-// The stretch was required, and is now optional, gone, or on another line.
+// The tower that has to see the stretch, if any does, and the line that it has to see.
+pub spec fn required_view(layout: Layout, stretch: Text) -> (Name, Line)? {
+  watched = try layout.stretches.row(stretch)?.item
+  if watched.required { (watched.tower, watched.line) } else { none }
+}
+
+// A tower had to see the stretch's line, and that tower no longer has to see that line.
 pub spec fn releases_stretch(before: Layout, after: Layout, stretch: Text) -> Bool {
   requires_stretch(before, stretch)
-    and (not requires_stretch(after, stretch)
-      or after.stretches.row(stretch)?.item.line != before.stretches.row(stretch)?.item.line)
+    and required_view(after, stretch) != required_view(before, stretch)
 }
 
 pub spec fn hides_required_stretch_further(before: Layout, after: Layout) -> Bool {
@@ -94,6 +99,21 @@ pub proof fn no_spot_is_lost(
   }
 
   prove not hides_stretch_further(before, after, stretch, building)
+}
+
+// Nor does such a change relieve a tower of anything. It has to see each point, and each stretch
+// along the same line, that it had to before.
+pub proof fn no_tower_is_relieved(before: Layout, after: Layout, name: Text) {
+  require not needs_lead(before, after)
+  claim if before.points.row(name)?.item is some(was) and was.required {
+    after.points.row(name)?.item is some(now) and now.required and now.tower == was.tower
+  }
+
+  claim if before.stretches.row(name)?.item is some(was) and was.required {
+    after.stretches.row(name)?.item is some(now)
+      and now.required
+      and (now.tower, now.line) == (was.tower, was.line)
+  }
 }
 
 // Nor does such a change cost the tower team any height. If raising the eye by some amount would
