@@ -18,6 +18,7 @@
 12. The eye height that we're told clears the whole stretch, and nothing lower does.
 13. I can read the reviews of a new building's boxes once, and approve them in any order, and the same parts of the runway end up listed.
 14. An approval that's refused changes nothing, and a held edit stays held.
+15. No required point or stretch goes to another tower without the lead's approval, and the review that they approve names it.
 
 ## Other rules that a user would notice
 - A point is a spot on a runway or a taxiway, and names one tower. A spot that two towers have to see is entered as two points.
@@ -29,7 +30,8 @@
 - A lead's own edits are held like anyone's, and they may approve them.
 - Adding or moving a required point to a hidden spot is held, and so is making a hidden point required.
 - An edit that releases a point is held whether the point is seen or already hidden. Until it's approved the point stays required, and other edits are held on its account.
-- Moving a required point to a spot that's seen, giving it to a tower that sees it, and removing an optional point go in at once.
+- Moving a required point to a spot that's seen, and removing an optional point, go in at once.
+- Giving a required point or stretch to another tower releases it, whether or not that tower sees it. One that's optional as the model stands isn't released, even if the same edit makes it required.
 - After an approval, an edit is held again if it adds a blocker to that point, moves it to another hidden spot, or leaves the eye further below what a blocker needs.
 - Once a point is approved as in a building or on its roof or walls, no eye height or change to that building can be worse for it, so none is held on that account.
 - A held edit's `would_hide`, and an edit's `hid`, also list the optional points that it hides or hides further.
@@ -37,7 +39,7 @@
 - Only a stretch's spots are watched, and each is hidden by the same rule as a point. A shadow that falls wholly between two spots hides nothing, and isn't an obstruction.
 - For a stretch, and for each of its blockers, `eye_height_needed` is null if no eye up to and including 10 km would do. Null is further than any number, and no further than null. So once that's approved, a lower eye or a change to that building is held on its account only if it hides another spot.
 - Each building is judged by itself. An edit is held if a building comes to hide a spot of a required stretch, even if another building already hides that spot, or fewer spots are hidden in all.
-- Any change to a required stretch's `line` releases it, even one that lengthens it, raises it or swaps its ends. Changing its `surface`, or giving it to a tower from which it's hidden no further, goes in at once.
+- Any change to a required stretch's `line` releases it, even one that lengthens it, raises it or swaps its ends. Changing its `surface` goes in at once.
 - `would_hide_stretches` and `hid_stretches` also list optional stretches. An edit from before there were stretches has `hid_stretches` `[]`.
 - A stretch's blocker keeps its `caused_by` for as long as it hides any of the stretch, even if the stretch gets another `line` or tower.
 - A held edit isn't part of the model, so later edits aren't checked against it. It's checked against them whenever it's shown or approved. It stays held until someone decides, even if it would no longer hide or release anything, or its author has left.

@@ -2,7 +2,7 @@
 
 An HTTP service where airport designers edit one model of buildings, towers, and points and stretches of runway, and learn whose changes hide which parts of the runways.
 
-Each edit is merged with the others' work, and the lines of sight that it affects are traced again. An edit that would hide a required point is held for the lead designer, with every building in the way and the eye height that would clear them. So is an edit that would *release* a required point, by making it optional or removing it.
+Each edit is merged with the others' work, and the lines of sight that it affects are traced again. An edit that would hide a required point is held for the lead designer, with every building in the way and the eye height that would clear them. So is an edit that would *release* a required point, by making it optional, removing it or giving it to another tower.
 
 A *stretch* is a straight centreline or edge, which is watched at every millimetre and protected in the same way.
 
@@ -83,7 +83,7 @@ A stretch's `length` is the distance between its ends as seen from above, rounde
 
 One that has a hidden spot is listed with its `parts`, which are the unbroken runs of hidden spots, each from its `first` to its `last`. `blocked_by` has each building that hides any, with the `first` and `last` that it hides. `eye_height_needed` is the lowest that sees every spot, or null if none up to 10 km does.
 
-An edit hides a stretch *further* if a building comes to hide a spot that it didn't, if the eye is further below what a blocker needs, or if some of the stretch is hidden and the edit adds it, changes its `line` or makes it required. The edit's record names those in `hid_stretches`. An edit *releases* a required stretch if it makes it optional, removes it, or changes its `line` at all.
+An edit hides a stretch *further* if a building comes to hide a spot that it didn't, if the eye is further below what a blocker needs, or if some of the stretch is hidden and the edit adds it, changes its `line` or makes it required. The edit's record names those in `hid_stretches`. An edit *releases* a required stretch if it makes it optional, removes it, gives it to another tower, or changes its `line` at all.
 
 Data from before there were stretches opens as it is. Once an edit of a stretch has been saved, the older program can't open it.
 
@@ -120,7 +120,7 @@ Stretches:
 
 Holding:
 - Only a lead's approval of a held edit hides a required point or stretch further. That's judged against the model as it stands, so a lowered tower and a raised building are checked together in either order.
-- A required point or stretch is released only when a lead approves a held edit of it. Moving a point doesn't release it, and leaves its old place unwatched.
+- A required point or stretch is released only when a lead approves a held edit of it, so only then does it go to another tower. Moving a point doesn't release it, and leaves its old place unwatched.
 - An edit that fits the model is held if it hides a required point or stretch further or releases one, and otherwise goes in. One that's held or refused leaves the model as it was.
 - After an edit that wasn't held, a building hides a spot of a required stretch only if it already hid that spot of the same line, which was already required.
 - An edit that wasn't held never adds to how far an eye has to rise to see a required point or stretch past a building.

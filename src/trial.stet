@@ -128,17 +128,20 @@ pub fn Trial.needs_approval(self) -> Bool {
     or @worsened_stretches.any(((stretch, _)) => @model.layout.is_stretch_required(stretch))
 }
 
-// The required points that a change makes optional or removes. It has to be a merged change, since
-// only then is `from` the item as it stands.
+// The required points that a change makes optional, removes or gives to another tower. It has to be
+// a merged change, since only then is `from` the item as it stands.
 pub fn released_by(merged: Change) -> List<Text> {
   :point(delta) = merged else return []
-  if delta.from?.required == true and delta.to?.required != true { [delta.name] } else { [] }
+  is_kept = delta.to?.required == true and delta.to?.tower == delta.from?.tower
+  if delta.from?.required == true and not is_kept { [delta.name] } else { [] }
 }
 
 // The same for stretches. Any other line releases one too, since it could drop part of a runway.
 pub fn stretches_released_by(merged: Change) -> List<Text> {
   :stretch(delta) = merged else return []
-  is_kept = delta.to?.required == true and delta.to?.line == delta.from?.line
+  is_kept = delta.to?.required == true
+    and delta.to?.tower == delta.from?.tower
+    and delta.to?.line == delta.from?.line
   if delta.from?.required == true and not is_kept { [delta.name] } else { [] }
 }
 
