@@ -1173,6 +1173,58 @@ test "a handover is judged by the model as it stands, and not by what `from` say
   })
 }
 
+// The last program that took a handover for no release gave these codes. From the ramp tower, the
+// hangar hides the threshold, the exit and the edge, so it held each of these edits.
+test "a code from before a handover was a release is stale, unless its review named the release" {
+  (target, edge) = (point(1000), samples.crossway(1000))
+  exit = Point { ..target, required: false }
+  (change, code, is_good) = each(
+    (
+      set_point("threshold", target, Point { ..target, tower: "ramp" }),
+      "dce768ff76959b24a74213daa1a7139234c14dc37e67e44817de6a5a32d4325e",
+      false,
+    ),
+    (
+      set_stretch("edge", edge, Stretch { ..edge, tower: "ramp" }),
+      "58d4f749574c9426ed4057321c3e9698a7fc2d3c8024cc42e6ac1e25030294ea",
+      false,
+    ),
+    (
+      set_point("threshold", target, Point { ..exit, tower: "ramp" }),
+      "49e89a9f14755fc3da46ec08ca97e38eb08642822f6bd0afc431aee48aa37ce6",
+      true,
+    ),
+    (
+      set_stretch("edge", edge, Stretch { ..edge, tower: "ramp", required: false }),
+      "6929bfd6edc9f08cf91b097c6a5d3287ab27a7304af73af7e16d8da3d747140c",
+      true,
+    ),
+    (
+      set_stretch("edge", edge, Stretch { ..samples.crossway(900), tower: "ramp" }),
+      "d30e0be27c191ccf34d326ef6b5dd5a794e4fa415ef7721ae60caf1f134374cf",
+      true,
+    ),
+    (
+      set_point("exit", exit, Point { ..target, tower: "ramp" }),
+      "930f5e86031ca31500316b056d6ff111c5025c6b7c4f1320345b3032915208a4",
+      true,
+    ),
+    (raise_hangar(30), "4ca086d011cd2c3c789a67786763983fac3744a46374fc432483bdb75802f644", true),
+  )
+
+  with_server(() => {
+    Airport { lea, pat, tom, .. } = open_airport()
+    expect submit(tom, set_tower(none, tower(30), "ramp")).status() == 201
+    expect submit(pat, set_stretch("edge", none, edge)).status() == 201
+    expect submit(pat, set_point("exit", none, exit)).status() == 201
+
+    held = hold(lea, change)
+    body = json.object().put("review_code", code).finish()
+    reply = lea.post("/edits/{held.text_at("id")}/approve", body)
+    expect if is_good { reply.status() == 200 } else { is_stale(reply) }
+  })
+}
+
 type Action =
   | send(tweak: Tweak, is_first: Bool, is_by_lead: Bool, is_out_of_date: Bool)
   | decide(which: Few, looks_again: Bool)
