@@ -66,7 +66,7 @@ It goes stale when:
 - **An edit goes in at once** that alters the held edit's item, or a tower, point or stretch in its review. For a held tower, point or stretch, so does one that alters a building which it hides something further behind. Undoing that edit doesn't bring the code back.
 - **The edit would no longer do what you read,** even if that's because of another approval. It would make a different change, or hide more or less, or its own blockers need another height, or something that it hides has another tower, eye height, position, line, surface or `required`. So if you approve a lowered tower, read the held buildings in its view again, since together they may hide what neither review showed.
 
-On 409 `stale_review`, nothing has changed and the edit is still held. Read it again with `GET /edits/:id`, and approve it with the new code. A code from before codes could outlast an approval needs that once too.
+On 409 `stale_review`, nothing has changed and the edit is still held. Read it again with `GET /edits/:id`, and approve it with the new code. A code from before codes could outlast an approval needs that once too, and so does one whose review didn't yet name another tower as a release.
 
 ## Stretches
 

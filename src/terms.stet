@@ -5,7 +5,7 @@ import json { Json }
 import ./geometry { Position }
 import ./hidden { Blocker, HiddenPoint }
 import ./hidden_stretches { HiddenStretch, StretchBlocker }
-import ./items { Change, ItemId }
+import ./items { Change, Delta, ItemId }
 import ./layout { Layout }
 import ./model { Model }
 import ./shadows { Distance, Line }
@@ -19,6 +19,7 @@ pub data Terms is Json {
   points: List<PointTerms>,
   stretches: List<StretchTerms>,
   direct_edits: Int,  // how many edits have gone in at once to the items that these name
+  handed_to: Text? = none,
 }
 
 pub data PointTerms {
@@ -66,6 +67,20 @@ pub fn Terms.new(
     points: points.map(shown => point_terms(shown, worsened)),
     stretches: stretches.map(shown => stretch_terms(shown, worsened_stretches)),
     direct_edits: items_involved(tried, towers).sum(item => state.direct_edits_to(item)),
+    handed_to: handed_to(tried.change),
+  }
+}
+
+// The new tower, if nothing else about the change releases its item. Reviews once named no such
+// release, so this makes their codes stale. The JSON leaves out a none, so other codes stay good.
+fn handed_to(merged: Change) -> Text? {
+  match merged {
+    :point(Delta { from: some(was), to: some(now), .. })
+      if was.required and now.required and was.tower != now.tower => now.tower
+    :stretch(Delta { from: some(was), to: some(now), .. })
+      if was.required and now.required and was.tower != now.tower and was.line == now.line =>
+        now.tower
+    else => none
   }
 }
 
