@@ -1225,6 +1225,97 @@ test "a code from before a handover was a release is stale, unless its review na
   })
 }
 
+fn is_conflict(reply: Reply) -> Bool {
+  reply.status() == 409 and reply.text_at("error") == "conflict"
+}
+
+fn first_shed() -> Building { box(-9000, -8000, -9000, -8000, 10_000) }
+fn second_shed() -> Building { box(-90_000, -80_000, -90_000, -80_000, 10_000) }
+
+fn raise(name: items.Name, from: Building, height: geometry.Height) -> Change {
+  set_building(name, from, Building { ..from, height })
+}
+
+// Removes a building, and adds one of the same name.
+fn replace_building(architect: TestClient, name: items.Name, was: Building, now: Building) {
+  expect submit(architect, set_building(name, was, none)).status() == 201
+  expect submit(architect, set_building(name, none, now)).status() == 201
+}
+
+// Ada has added the first shed, and Lea has replaced it with the second.
+fn open_with_second_shed() -> Airport {
+  airport = open_two_towers()
+  expect submit(airport.ada, set_building("shed", none, first_shed())).status() == 201
+  replace_building(airport.lea, "shed", first_shed(), second_shed())
+  airport
+}
+
+test "an edit of a removed building doesn't change another that has taken its name" {
+  with_server(() => {
+    Airport { ada, .. } = open_with_second_shed()
+    before = snapshot(ada)
+    expect is_conflict(submit(ada, raise("shed", first_shed(), 15_000)))
+    expect snapshot(ada) == before and ada.get("/model").int_at("buildings.shed.height") == 10_000
+
+    kill()
+    start([])
+    expect is_conflict(submit(ada, raise("shed", first_shed(), 15_000)))
+  })
+}
+
+test "an edit of a reused name is merged if the present item has stood as its `from` has it" {
+  with_server(() => {
+    Airport { lea, ada, .. } = open_with_second_shed()
+    wider = box(-95_000, -80_000, -90_000, -80_000, 10_000)
+    expect submit(lea, set_building("shed", second_shed(), wider)).status() == 201
+
+    kill()
+    start([])
+    both = Building { ..wider, height: 15_000 }
+    expect submit(ada, raise("shed", second_shed(), 15_000)).status() == 201
+    expect ada.get("/model").json_at("buildings.shed") == json.encode(both)
+
+    // The third shed is just like the second as that ended, but has never been as that began.
+    replace_building(lea, "shed", both, both)
+    expect is_conflict(submit(ada, raise("shed", second_shed(), 15_000)))
+    expect submit(ada, raise("shed", both, 16_000)).status() == 201
+  })
+}
+
+test "a held edit of a removed building conflicts with another that has taken its name" {
+  with_server(() => {
+    Airport { lea, ada, .. } = open_two_towers()
+    low = Building { ..hangar(), height: 10_000 }
+    expect submit(ada, set_building("hangar", none, low)).status() == 201
+
+    held = hold(ada, raise("hangar", low, 30_000))
+    expect held.text_at("would_hide.0.point") == "threshold"
+    expect held.int_at("would_hide.0.eye_height_needed") == 60_001
+
+    replace_building(lea, "hangar", low, second_shed())
+    expect look_again(lea, held).text_at("refusal") == "conflict"
+    expect is_conflict(approve(lea, held))
+    expect reject(lea, held).status() == 200
+  })
+}
+
+test "an edit that races with its building's replacement never changes the new one" {
+  with_server(() => {
+    Airport { lea, ada, .. } = open_two_towers()
+    expect submit(ada, set_building("shed", none, first_shed())).status() == 201
+
+    raised = raise("shed", first_shed(), 15_000)
+    edits = [
+      (lea, set_building("shed", first_shed(), none)),
+      (lea, set_building("shed", none, second_shed())),
+      (ada, raised),
+    ]
+    statuses =
+      simulate(only: [], () => tasks.map_index(3, i => submit(edits[i].0, edits[i].1).status()))
+    expect statuses == [201, 201, 409] or statuses == [201, 409, 409] or statuses == [409, 409, 201]
+  })
+}
+
 type Action =
   | send(tweak: Tweak, is_first: Bool, is_by_lead: Bool, is_out_of_date: Bool)
   | decide(which: Few, looks_again: Bool)
