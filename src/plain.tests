@@ -18,6 +18,7 @@ pub data PlainAirport {
   points: Map<Text, Point> = Map(),
   stretches: Map<Text, Stretch> = Map(),
   changed_by: Map<Text, Stamp> = Map(),  // The tests give no two items the same name.
+  history: List<Change> = [],            // every change that has gone in, as it was made
   hidden: List<HiddenPoint> = [],
   hidden_stretches: List<HiddenStretch> = [],
 }
@@ -65,7 +66,32 @@ fn put<T: Equal + Copy + Owned>(
   Delta { name: wanted.name, from: current, to: merged }
 }
 
+// A change's `from` and `to`, in a form that's the same for every kind of item.
+fn ends_of(change: Change) -> (Text?, Text?) {
+  match change {
+    :building(delta) =>
+      (delta.from.map(each => json.encode(each)), delta.to.map(each => json.encode(each)))
+    :tower(delta) =>
+      (delta.from.map(each => json.encode(each)), delta.to.map(each => json.encode(each)))
+    :point(delta) =>
+      (delta.from.map(each => json.encode(each)), delta.to.map(each => json.encode(each)))
+    :stretch(delta) =>
+      (delta.from.map(each => json.encode(each)), delta.to.map(each => json.encode(each)))
+  }
+}
+
+// The name has been removed and used again, and its present item has never been as `from` has it.
+fn PlainAirport.is_of_another_item(self, wanted: Change) -> Bool {
+  from = ends_of(wanted).0 else return false
+  versions = @history.filter(each => each.item() == wanted.item()).map(each => ends_of(each).1)
+  removal = versions.find_last_where(each => each is none) else return false
+  since = versions[removal + 1..]
+  not since.is_empty() and not since.has(from)
+}
+
 pub fn PlainAirport.try_edit(self, wanted: Change, stamp: Stamp) -> Outcome {
+  if @is_of_another_item(wanted) { fail Refusal.conflict }
+
   var next = copy self
   change: Change = match wanted {
     :building(delta) => :building(
@@ -104,6 +130,7 @@ pub fn PlainAirport.try_edit(self, wanted: Change, stamp: Stamp) -> Outcome {
     fail if wanted is :tower(_) { Refusal.tower_in_use } else { Refusal.unknown_tower }
   }
 
+  next.history.push(change)
   next.hidden = next.points.keys().sorted().filter_map(name => next.recheck(name, stamp))
   would_release =
     @required_points().filter(each => not next.required_points().has(each)).map(((name, _)) => name)
