@@ -19,6 +19,7 @@
 13. I can read the reviews of a new building's boxes once, and approve them in any order, and the same parts of the runway end up listed.
 14. An approval that's refused changes nothing, and a held edit stays held.
 15. No required point or stretch goes to another tower without the lead's approval, and the review that they approve names it.
+16. If the item that I read is replaced by one that has never been just like it, my edit doesn't change that one.
 
 ## Other rules that a user would notice
 - A point is a spot on a runway or a taxiway, and names one tower. A spot that two towers have to see is entered as two points.
@@ -47,6 +48,7 @@
 - An edit that goes in at once makes a code stale if it alters one of those items or their towers, even if it's then undone. A review's other blockers never do, whatever kind of edit is held.
 - `caused_by` is the edit that first put that building in that point's way, and names its author, not its approver. The latest edits of the building, the tower and the point are shown beside it.
 - A footprint, a position or a `line` is merged as one field. A removal conflicts with any change that its author hadn't seen. An edit whose `from` and `to` are the same gets 400.
+- A held edit's `from` is the item as it stood when the edit was held, and that's what is compared with an item that has since taken its name. Its `conflict` ends if that item comes to be just so.
 - Removing an item that isn't in the model gets 409 `unknown_item` and leaves no record, even if a colleague has just removed it. A held removal whose item has gone shows that as its `refusal`, and can't be approved. Changing an item that isn't there gets `conflict`.
 - An old record whose `change` has neither `from` nor `to` is of a removal that removed nothing. It stays as it is.
 - A tower can't be removed while it watches a point or a stretch.

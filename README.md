@@ -51,6 +51,8 @@ api /hidden
 
 Architects edit a `building`, planners a `point` or a `stretch`, the tower team a `tower`, and leads any of them. An edit has the item as you last saw it in `from`, and as you want it in `to`. Leave out `from` to add an item, or `to` to remove one. If a colleague has changed other fields meanwhile, both changes are kept. If they've given the same field another value, you get 409 `conflict`. To retry a write safely, send an `idempotency-key` header. If the first reply was too large to keep, the retry gets 409 `already_done`, and you'll find the edit in `GET /edits`.
 
+Once a name has been removed and used again, an edit of it is merged only if its `from` is just how the present item stands, or has stood since it was added. Any other `from` gets 409 `conflict`, or shows that as its `refusal` if the edit is held. An item that's put back just as it was can't be told from the old one, so an edit of the old one is merged into it. Removals that were saved before this rule don't count, and once one that does has been saved, the older program can't open the data.
+
 The model has room for 2,000 buildings, 100 towers, 5,000 points, 500 stretches and 25,000 obstructions (one building in the way of one point or stretch). With all of that in use, a change to a tower takes about 0.6 s, and other writes wait for it.
 
 ## When a review code goes stale

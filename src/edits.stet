@@ -15,6 +15,7 @@ import ./workflow { Review }
 pub fn add_routes(edit router: http.Router<Text>) {
   // A change to a tower may trace every point and stretch against every building.
   router.with(http.Options { cpu: 5s }, group => {
+    // allow(mass-assignment): Every field of an item is its designer's to set.
     group.write("POST /edits", submit)
     group.read("GET /edits/:id", show)
     group.write("POST /edits/:id/approve", approve)

@@ -13,15 +13,15 @@ pub type Coordinate = Int where -100_000_000 <= it <= 100_000_000
 // Above the site's datum, from -1 km to 10 km.
 pub type Height = Int where -1_000_000 <= it <= 10_000_000
 
-pub data Position is Json { x: Coordinate, y: Coordinate }
+pub data Position is Json, Ordered { x: Coordinate, y: Coordinate }
 
 pub data Footprint { west: Coordinate, east: Coordinate, south: Coordinate, north: Coordinate }
   where west < east and south < north, "needs west < east and south < north"
 
-pub Footprint is Json
+pub Footprint is Json, Ordered
 
 // A box, which is solid from its roof down.
-pub data Building is Json { footprint: Footprint, height: Height }
+pub data Building is Json, Ordered { footprint: Footprint, height: Height }
 
 pub data Sightline { eye: Position, eye_height: Height, target: Position, target_height: Height }
 

@@ -13,10 +13,10 @@ pub type Name = Text
 
 pub type Surface = Text where 1 <= it.char_count() <= 80
 
-pub data Tower is Json { position: Position, eye_height: Height }
+pub data Tower is Json, Ordered { position: Position, eye_height: Height }
 
 // A spot on a runway or a taxiway, which `surface` names, and the tower that watches it.
-pub data Point is Json {
+pub data Point is Json, Ordered {
   surface: Surface,
   position: Position,
   height: Height,
@@ -25,7 +25,7 @@ pub data Point is Json {
 }
 
 // A centreline or an edge, all of whose spots are watched.
-pub data Stretch is Json { surface: Surface, line: Line, tower: Name, required: Bool }
+pub data Stretch is Json, Ordered { surface: Surface, line: Line, tower: Name, required: Bool }
 
 // An item as its editor last saw it, and as they want it. None means that it doesn't exist.
 pub data Delta<T> { name: Name, from: T? = none, to: T? = none }
@@ -63,7 +63,8 @@ pub fn Change.item(self) -> ItemId {
 }
 
 // Why a change can't be made. In a `conflict`, someone else has given the same field another value,
-// or has added or removed the item. `unknown_item` is for a removal whose item isn't there.
+// or has added, removed or replaced the item. `unknown_item` is for a removal whose item isn't
+// there.
 pub type Refusal =
   | conflict
   | unknown_item

@@ -3,6 +3,7 @@ import json { Json }
 import server/store
 import ./geometry { Building, Sightline }
 import ./items { Change, Delta, Point, Refusal, Stretch, Tower }
+import ./lives { Lives }
 import ./shadows { Fan }
 
 part specs/layout
@@ -17,12 +18,22 @@ pub data Stamp is Json { edit_id: Text, author: Text }
 
 pub data Stamped<T> { item: T, last_change: Stamp }
 
+pub data Past {
+  buildings: Lives<Building> = Lives(),
+  towers: Lives<Tower> = Lives(),
+  points: Lives<Point> = Lives(),
+  stretches: Lives<Stretch> = Lives(),
+}
+
+pub Past is store.Tables
+
 // Each table is by name.
 pub type Layout {
   pub readonly buildings: store.Table<Text, Stamped<Building>> = store.Table(),
   pub readonly towers: store.Table<Text, Stamped<Tower>> = store.Table(),
   pub readonly points: store.Table<Text, Stamped<Point>> = store.Table(),
   pub readonly stretches: store.Table<Text, Stamped<Stretch>> = store.Table(),
+  pub readonly past: Past = Past {},
 }
 
 pub Layout is store.Tables
@@ -70,30 +81,44 @@ pub fn Layout.apply(edit self, change: Change, stamp: Stamp) -> Change {
     if fails refusal { (old self).has_grounds(change, refusal) }
   }
 
+  if @is_of_another_item(change) { fail Refusal.conflict }
   match change {
     :building(wanted) => {
       made = wanted.rebased(@building(wanted.name), items.merge_building)
       save(edit @buildings, made, stamp, max_buildings)
+      @past.buildings.record(made)
       :building(made)
     }
     :tower(wanted) => {
       made = wanted.rebased(@tower(wanted.name), items.merge_tower)
       if made.to is none and @is_watching(made.name) { fail Refusal.tower_in_use }
       save(edit @towers, made, stamp, max_towers)
+      @past.towers.record(made)
       :tower(made)
     }
     :point(wanted) => {
       made = wanted.rebased(@point(wanted.name), items.merge_point)
       if made.to is some(point) and not @towers.has(point.tower) { fail Refusal.unknown_tower }
       save(edit @points, made, stamp, max_points)
+      @past.points.record(made)
       :point(made)
     }
     :stretch(wanted) => {
       made = wanted.rebased(@stretch(wanted.name), items.merge_stretch)
       if made.to is some(stretch) and not @towers.has(stretch.tower) { fail Refusal.unknown_tower }
       save(edit @stretches, made, stamp, max_stretches)
+      @past.stretches.record(made)
       :stretch(made)
     }
+  }
+}
+
+fn Layout.is_of_another_item(self, change: Change) -> Bool {
+  match change {
+    :building(wanted) => @past.buildings.is_of_another_item(wanted, @building(wanted.name))
+    :tower(wanted) => @past.towers.is_of_another_item(wanted, @tower(wanted.name))
+    :point(wanted) => @past.points.is_of_another_item(wanted, @point(wanted.name))
+    :stretch(wanted) => @past.stretches.is_of_another_item(wanted, @stretch(wanted.name))
   }
 }
 

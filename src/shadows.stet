@@ -12,12 +12,12 @@ part specs/shadows, proofs/shadows
 
 const highest_eye = 10_000_000
 
-pub data End is Json { x: Coordinate, y: Coordinate, height: Height }
+pub data End is Json, Ordered { x: Coordinate, y: Coordinate, height: Height }
 
 pub data Line { start: End, end: End }
   where start.x != end.x or start.y != end.y, "needs ends that differ in x or y"
 
-pub Line is Json
+pub Line is Json, Ordered
 
 // Along a line, as seen from above. The site's diagonal is the longest.
 pub type Distance = Int where 0 <= it <= 282_842_713
