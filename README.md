@@ -137,7 +137,8 @@ Reviewing and approving:
 Merging:
 - An item of any kind is saved with both designers' changes to every field, and none that neither made. No other item is touched. A held edit is merged like that when it's sent, and whatever it then still changes is merged again when it's approved.
 - A removal is applied or approved only if its item was in the model, and the item is then gone.
-- An edit is refused as a `conflict` only if both gave a field different values, or one added or removed the item. The refusals for a missing item, a missing tower, a tower in use and too many items are also given only when they're true, and no item is added beyond the limit for its kind.
+- Once a name has been removed and used again, an edit of it whose `from` isn't how the present item stands or has stood is refused as a `conflict`, and leaves no record. If it's already held, it gets that refusal in place of a review, and can't be approved. Every edit that goes in keeps the record of those removals and versions exact.
+- Otherwise an edit is refused as a `conflict` only if both gave a field different values, or one added or removed the item. The refusals for a missing item, a missing tower, a tower in use and too many items are also given only when they're true, and no item is added beyond the limit for its kind.
 
 Who did what:
 - The model changes only as an edit is applied or approved. That edit's record has the change that was made, and the points and stretches that it hid further.

@@ -74,6 +74,11 @@ pub fn Layout.apply(edit self, change: Change, stamp: Stamp) -> Change {
     (old self).merges(change, result) and @follows(old self, result, stamp)
   }
 
+  claim if (old self).rules_out(change) { fails Refusal.conflict }
+  claim if succeeds and (old @past).is_sound() {
+    @past.is_sound() and @past.follows(old @past, result)
+  }
+
   claim if succeeds { @honors_removal(old self, result) }
   claim if succeeds { not (old self).is_too_full_for(result) }
   claim if succeeds and (old self).has_every_tower() { @has_every_tower() }

@@ -3,6 +3,8 @@
 import server/store
 import ./items { Delta }
 
+part specs/lives
+
 // For one kind of item. A name's lives are numbered by how many times it had been removed, so a
 // removal disowns any number of versions without visiting them.
 pub type Lives<T: store.SavedKey> {

@@ -121,6 +121,11 @@ pub fn submit(edit state: State, change: Change, stamp: Stamp, now: Moment) -> R
     state.model.layout.honors_removal((old state).model.layout, change)
   }
 
+  // An edit of an item that has been replaced by one that was never like it leaves no trace.
+  claim if (old state).model.layout.rules_out(change) {
+    fails Refusal.conflict and identical(state, old state)
+  }
+
   // The review of a held edit shows what it would have done.
   claim if (old state).model.is_current()
       and (old state).model.with_change(change, stamp) returns (after, made) {
@@ -153,6 +158,13 @@ pub fn review(state: State, id: Str) -> Review {
     succeeds
   }
 
+  // One whose item has been replaced by one that was never like it can't.
+  claim if state.edits.row(id) is some(held)
+      and held.status is :held
+      and state.model.layout.rules_out(held.change) {
+    fails Refusal.conflict
+  }
+
   // It shows what the edit would do now.
   claim if state.model.is_current()
       and state.edits.row(id) is some(held)
@@ -167,6 +179,10 @@ pub fn approve(edit state: State, id: Str, review_code: Str, decision: Decision)
   claim if succeeds { review(old state, id).code() == review_code }
   claim if review(old state, id) returns shown { succeeds == (shown.code() == review_code) }
   claim if fails { identical(state, old state) }
+  claim if (old state).edits.row(id) is some(held)
+      and (old state).model.layout.rules_out(held.change) {
+    fails
+  }
 
   // What's saved is what the review showed: the held change merged with the work since, under its
   // author's name.

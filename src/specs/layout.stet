@@ -15,17 +15,17 @@ pub spec fn Layout.merges(self, wanted: Change, made: Change) -> Bool {
   }
 }
 
-// This layout is `before` with one change made to it, and nothing else touched.
+// This layout is `before` with one change made to it, and no other item touched.
 pub spec fn Layout.follows(self, before: Layout, made: Change, stamp: Stamp) -> Bool {
   match made {
     :building(delta) => is_saved(before.buildings, @buildings, delta, stamp)
-      and identical(self, Layout { ..before, buildings: @buildings })
+      and identical(self, Layout { ..before, buildings: @buildings, past: @past })
     :tower(delta) => is_saved(before.towers, @towers, delta, stamp)
-      and identical(self, Layout { ..before, towers: @towers })
+      and identical(self, Layout { ..before, towers: @towers, past: @past })
     :point(delta) => is_saved(before.points, @points, delta, stamp)
-      and identical(self, Layout { ..before, points: @points })
+      and identical(self, Layout { ..before, points: @points, past: @past })
     :stretch(delta) => is_saved(before.stretches, @stretches, delta, stamp)
-      and identical(self, Layout { ..before, stretches: @stretches })
+      and identical(self, Layout { ..before, stretches: @stretches, past: @past })
   }
 }
 
@@ -43,6 +43,34 @@ spec fn is_saved<T: Equal + Copy + Owned>(
     } else {
       now.row(name) == was.row(name)
     }
+  }
+}
+
+pub spec fn Past.is_sound(self) -> Bool {
+  @buildings.is_sound() and @towers.is_sound() and @points.is_sound() and @stretches.is_sound()
+}
+
+// It's `before` with one more change remembered.
+pub spec fn Past.follows(self, before: Past, made: Change) -> Bool {
+  match made {
+    :building(delta) => @buildings.follows(before.buildings, delta)
+      and identical(self, Past { ..before, buildings: @buildings })
+    :tower(delta) =>
+      @towers.follows(before.towers, delta) and identical(self, Past { ..before, towers: @towers })
+    :point(delta) =>
+      @points.follows(before.points, delta) and identical(self, Past { ..before, points: @points })
+    :stretch(delta) => @stretches.follows(before.stretches, delta)
+      and identical(self, Past { ..before, stretches: @stretches })
+  }
+}
+
+// The change's name now belongs to an item that has never been as its `from` has it.
+pub spec fn Layout.rules_out(self, wanted: Change) -> Bool {
+  match wanted {
+    :building(asked) => @past.buildings.rules_out(asked, @buildings.row(asked.name)?.item)
+    :tower(asked) => @past.towers.rules_out(asked, @towers.row(asked.name)?.item)
+    :point(asked) => @past.points.rules_out(asked, @points.row(asked.name)?.item)
+    :stretch(asked) => @past.stretches.rules_out(asked, @stretches.row(asked.name)?.item)
   }
 }
 
@@ -67,6 +95,7 @@ spec fn is_removed<T: Copy + Owned>(
 // The only grounds on which a layout refuses a change.
 pub spec fn Layout.has_grounds(self, wanted: Change, refusal: Refusal) -> Bool {
   match (wanted, refusal) {
+    (_, :conflict) if @rules_out(wanted) => true
     (:building(asked), :conflict) =>
       asked.conflicts(@buildings.row(asked.name)?.item, items.buildings_clash)
     (:tower(asked), :conflict) => asked.conflicts(@towers.row(asked.name)?.item, items.towers_clash)

@@ -2,8 +2,8 @@
 // and not through the layout's methods, so that a slip in one of those can't hide in both.
 part of model
 
-// Every point and stretch has its tower, and the stored obstructions are just those that a complete
-// recheck would find.
+// Every point and stretch has its tower, what's remembered of removed names is sound, and the
+// stored obstructions are just those that a complete recheck would find.
 pub spec fn Model.is_current(self) -> Bool {
   for_points = every point: Text, building: Text {
     stored(@obstructions, point, building) == rechecked(@layout, point, building)
@@ -13,7 +13,7 @@ pub spec fn Model.is_current(self) -> Bool {
     @stretch_obstructions.row((stretch, building))?.shadow == shadow_on(@layout, stretch, building)
   }
 
-  @layout.has_every_tower() and for_points and for_stretches
+  @layout.has_every_tower() and @layout.past.is_sound() and for_points and for_stretches
 }
 
 pub spec fn Model.hides_required(self, point: Text, building: Text) -> Bool {

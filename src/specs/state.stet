@@ -15,6 +15,7 @@ spec fn records_every_change(before: State, after: State) -> Bool {
     if enters(before, after, id) and after.edits.row(id) is some(record) {
       stamp = Stamp { edit_id: id, author: record.author }
       after.model.layout.follows(before.model.layout, record.change, stamp)
+        and after.model.layout.past.follows(before.model.layout.past, record.change)
         and after.model.blames_fairly(before.model, stamp)
         and trial.lists_hidden_further(record.hid, before.model, after.model)
         and after.model.blames_fairly_for_stretches(before.model, stamp)
