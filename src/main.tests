@@ -4,7 +4,9 @@ import sim
 import tasks
 import server/access_test { Customer }
 import server/request_search
-import server/scenarios { Reply, TestClient, anonymous, as_user, kill, start }
+import server/scenarios {
+  Checkpoint, Reply, TestClient, anonymous, as_user, checkpoint, kill, start,
+}
 import ./hidden { HiddenPoint }
 import ./items { Change, Point, Stretch }
 import ./layout { Stamp }
@@ -116,6 +118,42 @@ test "a lost lead is replaced by naming a new one in the settings" {
     kill()
     start(["LEAD_NAME=leo", "LEAD_PASSWORD=leo password"])
     expect log_in("leo").delete("/team/lea").status() == 204
+  })
+}
+
+fn try_log_in(name: Str, password: Str) -> Reply {
+  anonymous().post("/login", json.object().put("name", name).put("password", password).finish())
+}
+
+fn warns_of_password(since: Checkpoint) -> Bool {
+  since.log_lines().any(line => {
+    line.lower_ascii().contains("warn")
+      and line.contains("LEAD_PASSWORD")
+      and line.contains("changed nothing")
+  })
+}
+
+test "a new password for a lead is ignored with a warning, and a new lead can dismiss them" {
+  scenarios.run(main, autostart: false, () => {
+    first = checkpoint()
+    start(["LEAD_NAME=lea", "LEAD_PASSWORD=lea password"])
+    expect not first.was_logged("LEAD_PASSWORD")
+
+    second = checkpoint()
+    start(["LEAD_NAME=lea", "LEAD_PASSWORD=another secret"])
+    expect warns_of_password(second)
+    expect try_log_in("lea", "another secret").status() == 401
+
+    (lea, third) = (log_in("lea"), checkpoint())
+    start(["LEAD_NAME=leo", "LEAD_PASSWORD=leo password"])
+    expect not third.was_logged("LEAD_PASSWORD")
+    expect log_in("leo").delete("/team/lea").status() == 204
+
+    refused = lea.get("/model")
+    expect refused.status() == 403 and refused.text_at("error") == "not_on_team"
+    for password in ["lea password", "another secret", "leo password"] {
+      expect not first.was_logged(password)
+    }
   })
 }
 
