@@ -2,6 +2,7 @@
 import json { Json }
 import sim
 import tasks
+import unicode
 import server/access_test { Customer }
 import server/request_search
 import server/scenarios {
@@ -154,6 +155,29 @@ test "a new password for a lead is ignored with a warning, and a new lead can di
     for password in ["lea password", "another secret", "leo password"] {
       expect not first.was_logged(password)
     }
+  })
+}
+
+test "a start warns just when LEAD_NAME is an account's, however it's spelled and whoever has it" {
+  account = each("lea", "leo", "ada", "éve", "nobody")
+  name = each(account, unicode.upper(account), " {account} ")
+  password = each("another secret", "{account} password", "sh0rt", "")
+  with_server(() => {
+    // Lea is a lead who has been dismissed, Ada is an architect, and Éve has no role.
+    start(["LEAD_NAME=leo", "LEAD_PASSWORD=leo password"])
+    leo = log_in("leo")
+    expect leo.delete("/team/lea").status() == 204
+    _ = hire(leo, "ada", "architect")
+    _ = sign_up("éve")
+
+    (team, since) = (leo.get("/team").body, checkpoint())
+    start(["LEAD_NAME={name}", "LEAD_PASSWORD={password}"])
+    expect warns_of_password(since) == (account != "nobody")
+    expect password.is_empty() or not since.was_logged(password)
+    if account == "nobody" { return }
+
+    expect leo.get("/team").body == team
+    expect try_log_in(name, "{account} password").status() == 200
   })
 }
 
