@@ -56,4 +56,4 @@
 - Every edit is kept for good, with no quota, since the lead chooses who has a role.
 - Anyone can make an account, but it shows nothing until a lead gives it a role. Accounts can't be renamed or deleted, and passwords can't be changed.
 - Signing up with an @ in the name gets 400, since the service can't confirm whose email address that is.
-- The last lead can't step down. A lost lead is replaced by starting the server with a new `LEAD_NAME` and `LEAD_PASSWORD`. If any account already has that name, the server logs a warning and adds no lead.
+- The last lead can't step down. A lost lead is replaced by starting the server with a new `LEAD_NAME` and `LEAD_PASSWORD`. If any account already has that name, in any case of letters, the server adds no lead. It warns that `LEAD_PASSWORD` changed nothing, even if that's unset or is the account's own.

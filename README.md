@@ -11,7 +11,7 @@ A *stretch* is a straight centreline or edge, which is watched at every millimet
     stet build
     LEAD_NAME=lea LEAD_PASSWORD='a long password' tmp/main
 
-It listens on `HOST` and `PORT` (127.0.0.1:8080), and saves its data in the folder `DATA` (data/). The lead's name and password are only needed at the first start.
+It listens on `HOST` and `PORT` (127.0.0.1:8080), and saves its data in the folder `DATA` (data/). The lead's name and password are only needed at the first start. Passwords can't be changed, so if `LEAD_NAME` names an account that's already there, the server warns that `LEAD_PASSWORD` changed nothing, and serves as usual.
 
 Lengths are whole millimetres. x runs east and y north on the site's grid, and every height is above one datum. In another shell, with `jq`:
 
@@ -32,6 +32,14 @@ echo "$held" | jq .would_hide
 api "/edits/$(echo "$held" | jq -r .id)/approve" --json "$(echo "$held" | jq '{review_code}')"
 api /hidden
 ```
+
+## If a lead's password leaks
+
+Replace the lead with a new account, since the old password will always log in.
+
+1. Restart with a name that no account has, as in `LEAD_NAME=leo LEAD_PASSWORD='a new password' tmp/main`. Until the next step the old lead can dismiss the new one, so use a `HOST` and `PORT` that only you can reach.
+2. Log in as `leo`, and send `DELETE /team/lea`. From then on `lea`'s tokens, old or new, get 403 `not_on_team`.
+3. Look in `GET /team` for anyone whom the intruder gave a role, and in `GET /edits` for what was sent or approved as `lea`.
 
 ## Routes
 
@@ -163,6 +171,7 @@ At every save, only a lead changes the team, and the team keeps a lead. Separate
 - That a code outlasts other decisions and restarts, and so that a lead can read a building's boxes once and approve them in any order.
 - That an edit which goes in at once makes a code stale even if the figures stay the same.
 - The JSON.
+- The warning about `LEAD_PASSWORD`, that a start logs no password, and replacing a lead.
 - That an edit to a tower is answered within 2 s in the largest model.
 - Edits and decisions that arrive at once, and recovery from crashes and disk faults.
 

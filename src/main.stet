@@ -2,6 +2,7 @@
 // the control tower. NOTES.md has the rules that must always hold.
 
 import cores
+import logging
 import settings
 import system
 import server/auth
@@ -28,6 +29,13 @@ fn sign_in(request: http.SignInRequest) -> auth.SignIn<Text> {
 }
 
 fn add_lead_from_settings() {
+  // Early accounts may be named by an email address, which `by_name` wouldn't find.
+  if settings.text("LEAD_NAME") is some(name) and database.members().any_by_name(name) is not none {
+    logging.warn(
+      "LEAD_PASSWORD changed nothing, since an account already has the name in LEAD_NAME. To replace a lead, start with a new name, and take the old one off the team"
+    )
+  }
+
   members.add_admin_from_env_with("LEAD_NAME", "LEAD_PASSWORD", database, (draft, lead) => {
     draft.state.team.insert(lead.id, Designer { name: lead.name, role: :lead })
   })
