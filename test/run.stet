@@ -15,7 +15,7 @@ data HiddenPoint is Json { point: Text, eye_height_needed: Int, blocked_by: List
 data HiddenStretch is Json { parts: List<Part>, eye_height_needed: Int, blocked_by: List<Blocker> }
 data Hidden is Json { hidden: List<HiddenPoint>, hidden_stretches: List<HiddenStretch> }
 
-data Edit is Json {
+pub data Edit is Json {
   id: Text,
   status: Text,
   review_code: Text = "",
@@ -25,9 +25,9 @@ data Edit is Json {
 }
 
 // Starts the server, and waits until it says that it's ready.
-fn start() -> exec.Child {
+pub fn start(memory: Literal? = none) -> exec.Child {
   program = settings.program("PROGRAM") else panic("PROGRAM isn't set")
-  options = exec.Start {
+  var options = exec.Start {
     output: :pipe,
     error: :inherit,
     settings: [
@@ -37,25 +37,34 @@ fn start() -> exec.Child {
     overrides: exec.any_environment(),
   }
 
+  if memory is some(limit) { options.settings.push(exec.EnvVar { name: "STET_MEMORY", value: "{limit}" }) }
   :started(server) = exec.start(program, options) else panic("the server didn't start")
   if Exec.stream(server, :output)?.next() is none { panic("the server didn't start") }
   server
 }
 
-fn longest_name(number: Int) -> Name { number.zero_pad(64) }
+pub fn log_in() -> web.Client {
+  url = settings.url("URL") else panic("URL isn't set")
+  var api = web.Client { site: web.site(url) }
+  session = api.post_json<Session>("/login", `{"name":"lea","password":"a long password"}`)
+  api.auth = web.bearer_from_secret(copy session.token, url)
+  api
+}
+
+pub fn longest_name(number: Int) -> Name { number.zero_pad(64) }
 
 fn tower(eye_height: Height) -> Tower { Tower { position: Position { x: 0, y: 0 }, eye_height } }
 
-fn building(height: Height) -> Building {
+pub fn building(height: Height) -> Building {
   footprint = Footprint { west: 400_000, east: 500_000, south: -900_000, north: 900_000 }
   Building { footprint, height }
 }
 
-fn set_eye(api: web.Client, from: Height?, to: Height) -> Edit {
+pub fn set_eye(api: web.Client, from: Height?, to: Height) -> Edit {
   submit(api, :tower(Delta { name: longest_name(0), from: from.map(tower), to: tower(to) }))
 }
 
-fn set_roof(api: web.Client, number: Int, from: Height?, to: Height) -> Edit {
+pub fn set_roof(api: web.Client, number: Int, from: Height?, to: Height) -> Edit {
   name = longest_name(number)
   submit(api, :building(Delta { name, from: from.map(building), to: building(to) }))
 }
@@ -70,7 +79,7 @@ fn point(number: Int) -> Point {
   }
 }
 
-fn add_point(api: web.Client, number: Int) -> Edit {
+pub fn add_point(api: web.Client, number: Int) -> Edit {
   submit(api, :point(Delta { name: longest_name(number), to: point(number) }))
 }
 
@@ -91,7 +100,7 @@ fn is_refused(api: web.Client, change: Change) -> Bool {
   api.send("/edits", request).status() == 409
 }
 
-fn approve(api: web.Client, held: Edit) -> Edit {
+pub fn approve(api: web.Client, held: Edit) -> Edit {
   approval = json.object().put("review_code", held.review_code).finish()
   api.post_json<Edit>("/edits/{held.id}/approve", approval)
 }
@@ -151,11 +160,8 @@ fn verify_stretches(api: web.Client) {
 }
 
 fn main() {
-  url = settings.url("URL") else panic("URL isn't set")
-  var api = web.Client { site: web.site(url) }, server = start()
-  session = api.post_json<Session>("/login", `{"name":"lea","password":"a long password"}`)
-  api.auth = web.bearer_from_secret(copy session.token, url)
-
+  var server = start()
+  api = log_in()
   _ = set_eye(api, none, 50_000)
   for i in 0..2_000 {
     _ = set_roof(api, i, none, if i < 5 { 20_000 } else { 10_000 })
