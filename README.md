@@ -97,13 +97,23 @@ An edit hides a stretch *further* if a building comes to hide a spot that it did
 
 Data from before there were stretches opens as it is. Once an edit of a stretch has been saved, the older program can't open it.
 
-## Memory, and what to do on a 507
+## Memory, and what to do on a 500, 503 or 507
 
-Every edit is kept for good, in memory as well as on disk. An ordinary one takes a few hundred bytes. One that goes in also keeps the name of each point and stretch that it hid, which is about 0.5 MB if it hid all 5,000 points. About 800 of those fill a server that has 512 MB.
+Every edit is kept for good, in memory as well as on disk. An ordinary one takes a few hundred bytes, and so does each earlier version of an item whose name was used before. One that goes in also keeps the name of each point and stretch that it hid, which is about 0.5 MB if it hid all 5,000 points. About 800 of those fill a server that has 512 MB.
 
-The server's limit is `STET_MEMORY`, or else all that its container or machine has. It logs a warning once half of that is in use. At three quarters, edits start to get 507 and save nothing. Nothing that was saved is lost, and reads go on, though a very large one may get 507 too.
+The server's limit is `STET_MEMORY`, or else all that its container or machine has. It logs a warning once half of that is in use. As it fills, an edit or a decision can get any of these. Nothing that was saved earlier is lost, and reads go on, though a very large one may be refused too.
 
-On a 507, restart the server with more memory, as in `STET_MEMORY=2G tmp/main`, and send the edit again. A restart alone frees no history. A full disk also gives 507, so if the log doesn't say that memory is full, make room on the disk that holds `DATA`.
+| Reply | When | Was it saved? |
+|-|-|-|
+| 500 `unsure` | Memory ran out partway. A large edit may get this well before any 507 | **It may have been** |
+| 503 `unavailable` | Memory is low just now | Not if the reply has a `Retry-After` header. Otherwise it may have been |
+| 507 | Three quarters of the limit is in use | No |
+
+First restart the server with more memory, as in `STET_MEMORY=2G tmp/main`. A restart alone frees no history. A full disk also gives 507, so if the log doesn't say that memory is full, make room on the disk that holds `DATA`.
+
+Don't just send an edit again if it may have been saved, since it could be recorded twice, or undo a colleague's later change.
+- **If it had an `idempotency-key` header,** send the same request with the same key, from the same account and within a day. It's done only if it wasn't before. Otherwise you get the first reply, or 409 `already_done`. So give each write a key of its own from the first try.
+- **Otherwise, look first.** `GET /edits?limit=10` lists the newest edits, and `next` leads to older ones. If yours is there, with your name, its item and its `submitted_at`, it was saved, and its `status` says whether it's held. If it isn't, send it again. For an approval or another decision, read the `status` in `GET /edits/:id`.
 
 ## What's proved, and what's tested
 
@@ -175,4 +185,4 @@ At every save, only a lead changes the team, and the team keeps a lead. Separate
 - That an edit to a tower is answered within 2 s in the largest model.
 - Edits and decisions that arrive at once, and recovery from crashes and disk faults.
 
-One test sends generated edits, approvals and crashes to the server, and compares each reply with a plain airport that rechecks everything, and traces each spot of a stretch by itself. Another runs the largest model through the built program.
+One test sends generated edits, approvals and crashes to the server, and compares each reply with a plain airport that rechecks everything, and traces each spot of a stretch by itself. Another runs the largest model through the built program. slow/full_memory.stet, which is run by hand, fills its memory, and checks that the refusals are those named above and that a retry by key is recorded once.
