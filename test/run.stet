@@ -37,7 +37,10 @@ pub fn start(memory: Literal? = none) -> exec.Child {
     overrides: exec.any_environment(),
   }
 
-  if memory is some(limit) { options.settings.push(exec.EnvVar { name: "STET_MEMORY", value: "{limit}" }) }
+  if memory is some(limit) {
+    options.settings.push(exec.EnvVar { name: "STET_MEMORY", value: "{limit}" })
+  }
+
   :started(server) = exec.start(program, options) else panic("the server didn't start")
   if Exec.stream(server, :output)?.next() is none { panic("the server didn't start") }
   server
@@ -132,6 +135,28 @@ fn verify_one_reading(api: web.Client) {
   for i in 0..5 { _ = set_roof(api, i, 21_000, 20_000) }
 }
 
+// The first point has been removed. Another takes its name, and is given to a second tower.
+fn verify_reused_name(api: web.Client) {
+  (name, other_tower) = (longest_name(0), longest_name(1))
+  newcomer = Point { ..point(1), surface: "🛬".repeat(80) }
+  _ = submit(api, :tower(Delta { name: other_tower, to: tower(50_000) }))
+  _ = submit(api, :point(Delta { name, to: newcomer }))
+  verify("an edit of the removed point is refused", () => {
+    is_refused(api, :point(Delta { name, from: point(0), to: Point { ..point(0), height: 1 } }))
+  })
+
+  verify("the new point goes to another tower with approval", () => {
+    to = Point { ..newcomer, tower: other_tower }
+    held = submit(api, :point(Delta { name, from: newcomer, to }))
+    held.would_release == [name] and approve(api, held).status == "approved"
+  })
+
+  verify("an edit of the new point as it was added is merged", () => {
+    to = Point { ..newcomer, height: 1 }
+    submit(api, :point(Delta { name, from: newcomer, to })).status == "applied"
+  })
+}
+
 // Goes on from a full model that hides nothing, whose eye is at 40,001.
 fn verify_stretches(api: web.Client) {
   _ = set_eye(api, 40_001, 50_000)
@@ -209,5 +234,6 @@ fn main() {
 
   verify_one_reading(api)
   verify_stretches(api)
+  verify_reused_name(api)
   if exec.stop(server, :term, 10s) is not :exited(0) { panic("the server didn't stop cleanly") }
 }
