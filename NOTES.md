@@ -1,7 +1,7 @@
 # Notes
 
 ## Open questions for the owner
-- Should a code outlast an approval that changes what its own edit would do? A lead may approve held edits in any order with the codes that they read, but a lowered tower and a raised building can together hide what neither review showed. Rule 6 wins for now, so the second gets `stale_review`. So does an edit that would now hide less than was shown.
+None.
 
 ## Rules that must always hold
 1. Nobody hides a required point without the lead designer's approval.
@@ -44,7 +44,7 @@
 - `would_hide_stretches` and `hid_stretches` also list optional stretches. An edit from before there were stretches has `hid_stretches` `[]`.
 - A stretch's blocker keeps its `caused_by` for as long as it hides any of the stretch, even if the stretch gets another `line` or tower.
 - A held edit isn't part of the model, so later edits aren't checked against it. It's checked against them whenever it's shown or approved. It stays held until someone decides, even if it would no longer hide or release anything, or its author has left.
-- A review code stands for what its own edit does: the change, each point and stretch that it hides further, and the buildings that it hides them further behind. Another approval makes it stale only by changing what the review shows of those, other than who edited them.
+- A review code stands for what its own edit does: the change, each point and stretch that it hides further, and the buildings that it hides them further behind. Another approval makes it stale only by changing what the review shows of those, other than who edited them. Rule 6 outranks rule 13, so that includes the eye height shown, and holds even if the edit would now hide less.
 - An edit that goes in at once makes a code stale if it alters one of those items or their towers, even if it's then undone. A review's other blockers never do, whatever kind of edit is held.
 - `caused_by` is the edit that first put that building in that point's way, and names its author, not its approver. The latest edits of the building, the tower and the point are shown beside it.
 - A footprint, a position or a `line` is merged as one field. A removal conflicts with any change that its author hadn't seen. An edit whose `from` and `to` are the same gets 400.
@@ -54,6 +54,6 @@
 - A tower can't be removed while it watches a point or a stretch.
 - An edit that would go over one of the model's limits gets 409, and isn't held. That includes the limit of 25,000 obstructions, which points and stretches share, and which counts those of optional ones too.
 - Every edit is kept for good, with no quota, since the lead chooses who has a role.
-- Anyone can make an account, but it shows nothing until a lead gives it a role. Accounts can't be renamed or deleted, and passwords can't be changed.
+- Anyone can make an account, but it shows nothing until a lead gives it a role. Names that look alike are allowed. Accounts can't be renamed or deleted, and passwords can't be changed.
 - Signing up with an @ in the name gets 400, since the service can't confirm whose email address that is.
 - The last lead can't step down. A lost lead is replaced by starting the server with a new `LEAD_NAME` and `LEAD_PASSWORD`. If any account already has that name, in any case of letters, the server adds no lead. It warns that `LEAD_PASSWORD` changed nothing, even if that's unset or is the account's own.
