@@ -180,6 +180,7 @@ At every save, only a lead changes the team, and the team keeps a lead. Separate
 - That only the team can look, and that no role is refused what it may do.
 - That a code outlasts other decisions and restarts, and so that a lead can read a building's boxes once and approve them in any order.
 - That an edit which goes in at once makes a code stale even if the figures stay the same.
+- That a code from the older program is stale if its review didn't name a release that the edit now makes. The proofs compare only this program's reviews.
 - The JSON.
 - The warning about `LEAD_PASSWORD`, that a start logs no password, and replacing a lead.
 - That an edit to a tower is answered within 2 s in the largest model.
