@@ -4,22 +4,19 @@
 None.
 
 ## Rules that must always hold
-1. Nobody hides a required point without the lead designer's approval.
-2. A lowered tower and a raised building are always checked together, whichever edit arrives first.
-3. The list of hidden points is what a complete recheck would give.
-4. Every building that blocks a point is named, including ones behind the first, and no other is.
-5. The eye height that we're told will clear a point does clear it, and nothing lower does.
+README.md says what it means to hide something *further*, and to *release* it.
+
+1. No required point or stretch is hidden further or released without the lead designer's approval, and the review that they approve names it.
+2. Edits are always checked together, such as a lowered tower and a raised building, whichever arrives first.
+3. What's listed as hidden is what a complete recheck would give. A spot of a stretch is in a listed part exactly when it's hidden, however narrow the shadow.
+4. Every building that hides a point or a spot is named, including ones behind the first, and no other is.
+5. The eye height that's given for a point or a stretch clears all of it, and nothing lower does.
 6. The lead never approves something other than what they were shown.
-7. Nobody's edit is lost, whether to a colleague's edit or to a crash.
-8. No required point is made optional or removed without the lead's approval, and the review that they approve names it.
-9. When I'm told that my removal went in, the item was there and now it's gone.
-10. A spot of a stretch is in a listed part exactly when it's hidden, however narrow the shadow, and every building that hides it is named.
-11. No more of a required stretch is hidden or released without the lead's approval, whichever edit arrives first.
-12. The eye height that we're told clears the whole stretch, and nothing lower does.
-13. I can read the reviews of a new building's boxes once, and approve them in any order, and the same parts of the runway end up listed.
-14. An approval that's refused changes nothing, and a held edit stays held.
-15. No required point or stretch goes to another tower without the lead's approval, and the review that they approve names it.
-16. If the item that I read is replaced by one that has never been just like it, my edit doesn't change that one.
+7. The lead can read the reviews of a new building's boxes once and approve them in any order, and the same parts of the runway end up listed. Rule 6 outranks this one.
+8. An approval that's refused changes nothing, and the edit stays held.
+9. Nobody's edit is lost, whether to a colleague's edit or to a crash.
+10. When a designer is told that their removal went in, the item was there and now it's gone.
+11. If the item that a designer read is replaced by one that has never been just like it, their edit doesn't change that one.
 
 ## Other rules that a user would notice
 - A point is a spot on a runway or a taxiway, and names one tower. A spot that two towers have to see is entered as two points.
@@ -44,7 +41,7 @@ None.
 - `would_hide_stretches` and `hid_stretches` also list optional stretches. An edit from before there were stretches has `hid_stretches` `[]`.
 - A stretch's blocker keeps its `caused_by` for as long as it hides any of the stretch, even if the stretch gets another `line` or tower.
 - A held edit isn't part of the model, so later edits aren't checked against it. It's checked against them whenever it's shown or approved. It stays held until someone decides, even if it would no longer hide or release anything, or its author has left.
-- A review code stands for what its own edit does: the change, each point and stretch that it hides further, and the buildings that it hides them further behind. Another approval makes it stale only by changing what the review shows of those, other than who edited them. Rule 6 outranks rule 13, so that includes the eye height shown, and holds even if the edit would now hide less.
+- A review code stands for what its own edit does: the change, each point and stretch that it hides further, and the buildings that it hides them further behind. Another approval makes it stale only by changing what the review shows of those, other than who edited them. Rule 6 outranks rule 7, so that includes the eye height shown, and holds even if the edit would now hide less.
 - An edit that goes in at once makes a code stale if it alters one of those items or their towers, even if it's then undone. A review's other blockers never do, whatever kind of edit is held.
 - `caused_by` is the edit that first put that building in that point's way, and names its author, not its approver. The latest edits of the building, the tower and the point are shown beside it.
 - A footprint, a position or a `line` is merged as one field. A removal conflicts with any change that its author hadn't seen. An edit whose `from` and `to` are the same gets 400.
