@@ -1,47 +1,69 @@
 # Control Tower Sightline Model
 
-An HTTP service where airport designers edit one model of buildings, towers, and points and stretches of runway, and learn whose changes hide which parts of the runways.
+A control tower has to see the runways and taxiways, while separate teams keep changing the buildings around it. This is an HTTP service where those teams edit one model of the airport, and learn whose changes hide which parts of the runways.
 
-Each edit is merged with the others' work, and the lines of sight that it affects are traced again. An edit that would hide a required point is held for the lead designer, with every building in the way and the eye height that would clear them. So is an edit that would *release* a required point, by making it optional, removing it or giving it to another tower.
+The service merges each edit with the others' work, and traces the lines of sight that it affects. If the edit would hide something that a tower has to see, it's held for the lead designer, who is shown every building in the way and the eye height that would clear them.
 
-A *stretch* is a straight centreline or edge, which is watched at every millimetre and protected in the same way.
+## An example
 
-## Running it
+Build the server, and start it with a name and a password for the first lead.
 
     stet build
     LEAD_NAME=lea LEAD_PASSWORD='a long password' tmp/main
 
-It listens on `HOST` and `PORT` (127.0.0.1:8080), and saves its data in the folder `DATA` (data/). The lead's name and password are only needed at the first start. Passwords can't be changed, so if `LEAD_NAME` names an account that's already there, the server warns that `LEAD_PASSWORD` changed nothing, and serves as usual.
-
-Lengths are whole millimetres. x runs east and y north on the site's grid, and every height is above one datum. In another shell, with `jq`:
+Then run this in another shell. It needs `curl` and `jq`, and its lengths are in millimetres.
 
 ```sh
 url=127.0.0.1:8080
 token=$(curl -s $url/login --json '{"name":"lea","password":"a long password"}' | jq -r .token)
 api() { route=$1; shift; curl -s -H "Authorization: Bearer $token" "$url$route" "$@"; }
 
-api /edits --json '{"kind":"tower","name":"main","to":{"position":{"x":0,"y":0},"eye_height":50000}}'
+# Add a tower whose eye is 50 m up, and a point 1 km away that it has to see.
+api /edits --json '{"kind":"tower","name":"main",
+  "to":{"position":{"x":0,"y":0},"eye_height":50000}}' | jq .status
 api /edits --json '{"kind":"point","name":"threshold-09","to":{"surface":"Runway 09",
-  "position":{"x":1000000,"y":0},"height":0,"tower":"main","required":true}}'
+  "position":{"x":1000000,"y":0},"height":0,"tower":"main","required":true}}' | jq .status
 
-# A 30 m hangar halfway to the threshold is held: the eye would have to be at 60001.
+# A 30 m hangar halfway between them would hide the point, so it's held.
 held=$(api /edits --json '{"kind":"building","name":"hangar","to":{"height":30000,
   "footprint":{"west":400000,"east":500000,"south":-50000,"north":50000}}}')
-echo "$held" | jq .would_hide
+echo "$held" | jq .status
 
-api "/edits/$(echo "$held" | jq -r .id)/approve" --json "$(echo "$held" | jq '{review_code}')"
-api /hidden
+# The lead approves it. The point is now listed as hidden, with the eye height that would see it.
+api "/edits/$(echo "$held" | jq -r .id)/approve" --json "$(echo "$held" | jq '{review_code}')" | jq .status
+api /hidden | jq -c '.hidden[] | {point, eye_height_needed, behind: [.blocked_by[].building]}'
 ```
 
-## If a lead's password leaks
+It prints:
 
-Replace the lead with a new account, since the old password will always log in.
+    "applied"
+    "applied"
+    "held"
+    "approved"
+    {"point":"threshold-09","eye_height_needed":60001,"behind":["hangar"]}
 
-1. Restart with a name that no account has, as in `LEAD_NAME=leo LEAD_PASSWORD='a new password' tmp/main`. Until the next step the old lead can dismiss the new one, so use a `HOST` and `PORT` that only you can reach.
-2. Log in as `leo`, and send `DELETE /team/lea`. From then on `lea`'s tokens, old or new, get 403 `not_on_team`.
-3. Look in `GET /team` for anyone whom the intruder gave a role, and in `GET /edits` for what was sent or approved as `lea`.
+## For designers
 
-## Routes
+### The model
+
+The model has four kinds of item. Each belongs to one team, and a lead may edit any of them.
+
+| Kind | Who edits it | What it is |
+|-|-|-|
+| `building` | architects | A box, with a `footprint` and a `height` |
+| `tower` | the tower team | A `position` and an `eye_height` |
+| `point` | planners | One place on a runway or a taxiway, with a `position` and a `height` |
+| `stretch` | planners | A straight centreline or edge, whose `line` is watched at every millimetre |
+
+A point or a stretch also names its `surface` and the `tower` that watches it, and says whether it's `required`. A required one can't be hidden without a lead's approval. An optional one can, and is still listed when it is.
+
+Lengths are whole millimetres. x runs east and y north on the site's grid, and every height is above one datum. A stretch's `length` is the distance between its ends as seen from above, rounded up. It has a *spot* for each whole number from 0 to `length`, evenly spaced from its `start` to its `end`.
+
+A building that's in the way of a point or a stretch is its *blocker*, and each such pair is one *obstruction*. The model has room for 2,000 buildings, 100 towers, 5,000 points, 500 stretches and 25,000 obstructions.
+
+### Routes
+
+Anyone can make an account, but it gives no access until a lead gives it a role.
 
 | Route | Who | What it does |
 |-|-|-|
@@ -50,20 +72,58 @@ Replace the lead with a new account, since the old password will always log in.
 | `GET /team` | any role | Lists the team |
 | `GET /model` | any role | Shows the buildings, towers, points and stretches |
 | `GET /hidden` | any role | Lists the `hidden` points and the `hidden_stretches`, with their blockers, the eye height needed, and who made the edits involved |
-| `POST /edits` | see below | Applies an edit (201), or holds it (202) |
-| `GET /edits` | any role | Lists edits, newest first. Takes `status` (`applied`, `held`, `approved`, `rejected` or `withdrawn`), `limit`, and the last page's `next` as `from` |
-| `GET /edits/:id` | any role | Shows an edit. A held one has what it `would_hide` now, the names of the points that it `would_release`, the same in `would_hide_stretches` and `would_release_stretches`, and a `review_code`, or a `refusal` if it no longer fits the model |
+| `POST /edits` | the item's team, or a lead | Applies an edit (201), or holds it (202) |
+| `GET /edits` | any role | Lists edits, newest first. Takes `status` (`applied`, `held`, `approved`, `rejected` or `withdrawn`), a `limit` from 1 to 200, and the last page's `next` as `from` |
+| `GET /edits/:id` | any role | Shows an edit, with its [review](#reviewing-a-held-edit) if it's held |
 | `POST /edits/:id/approve` | a lead | Takes the `review_code`. One that's made up or [has gone stale](#when-a-review-code-goes-stale) gets 409 `stale_review` |
 | `POST /edits/:id/reject` | a lead | Ends a held edit |
 | `POST /edits/:id/withdraw` | its author | Ends a held edit |
 
-Architects edit a `building`, planners a `point` or a `stretch`, the tower team a `tower`, and leads any of them. An edit has the item as you last saw it in `from`, and as you want it in `to`. Leave out `from` to add an item, or `to` to remove one. If a colleague has changed other fields meanwhile, both changes are kept. If they've given the same field another value, you get 409 `conflict`. To retry a write safely, send an `idempotency-key` header. If the first reply was too large to keep, the retry gets 409 `already_done`, and you'll find the edit in `GET /edits`.
+### Editing
 
-Once a name has been removed and used again, an edit of it is merged only if its `from` is just how the present item stands, or has stood since it was added. Any other `from` gets 409 `conflict`, or shows that as its `refusal` if the edit is held. An item that's put back just as it was can't be told from the old one, so an edit of the old one is merged into it. Removals that were saved before this rule don't count, and once one that does has been saved, the older program can't open the data.
+An edit has the item as you last saw it in `from`, and as you want it in `to`. Leave out `from` to add an item, or `to` to remove one. If a colleague has changed other fields meanwhile, both changes are kept. If they've given the same field another value, you get 409 `conflict`.
 
-The model has room for 2,000 buildings, 100 towers, 5,000 points, 500 stretches and 25,000 obstructions (one building in the way of one point or stretch). With all of that in use, a change to a tower takes about 0.6 s, and other writes wait for it.
+Once a name has been removed and used again, an edit of it is merged only if its `from` is just how the present item stands, or has stood since it was added. Any other `from` gets 409 `conflict`. An item that's put back just as it was can't be told from the old one, so an edit of the old one is merged into it.
 
-## When a review code goes stale
+To retry a write safely, send an `idempotency-key` header. If the first reply was too large to keep, the retry gets 409 `already_done`, and you'll find the edit in `GET /edits`. After a 500 or a 503, [find out whether it was saved](#memory-and-what-to-do-on-a-500-503-or-507) before you send it again without a key.
+
+### Which edits are held
+
+An edit is held if it hides a required point or stretch further, or if it releases one. Any other edit *goes in at once*.
+
+- An edit hides a point *further* if it puts a building in its way, or if the point stays hidden and is made required, is moved, or has its eye further below what a blocker needs. Once a point is in a building or on its surface, neither a lower eye nor a change to that building hides it further behind that building.
+- An edit hides a stretch *further* if a building comes to hide a spot that it didn't, if the eye is further below what a blocker needs, or if some of the stretch is hidden and the edit adds it, changes its `line` or makes it required.
+- An edit *releases* a required point or stretch if it makes it optional, removes it or gives it to another tower. It also releases a required stretch if it changes its `line` at all.
+
+For hiding, what counts is whether the point or stretch is required once the edit has been made. For releasing, it's whether it was required before.
+
+### Seeing what's hidden
+
+`GET /hidden` lists each hidden point, and each stretch that has a hidden spot. In both, `blocked_by` has every building in the way, and `eye_height_needed` is the lowest that sees past them all. For a point, that's null if no height would do, and for a stretch, if none up to 10 km would.
+
+A stretch is also listed with its `parts`, which are the unbroken runs of hidden spots, each from its `first` to its `last`. Each of its blockers has the `first` and `last` spots that it hides. This goes on from the example above:
+
+```sh
+api /edits --json '{"kind":"stretch","name":"runway","to":{"surface":"Runway 09","tower":"main","required":true,
+  "line":{"start":{"x":-1500000,"y":800000,"height":0},"end":{"x":1500000,"y":800000,"height":0}}}}' | jq .status
+
+# A core that's 13 m wide is held, since it would hide 53 m of the runway.
+api /edits --json '{"kind":"building","name":"core","to":{"height":44000,
+  "footprint":{"west":6000,"east":19000,"south":200000,"north":210000}}}' | jq -c '.would_hide_stretches[].parts'
+```
+
+It prints:
+
+    "applied"
+    [{"first":1522858,"last":1576000}]
+
+### Reviewing a held edit
+
+A held edit is shown with its *review*, which says what it would do to the model as it stands now. `would_hide` and `would_hide_stretches` have what it would hide further, as `GET /hidden` would list that. `would_release` and `would_release_stretches` name what it would release. A lead approves the edit by quoting its `review_code`, and its record then names what it hid further in `hid` and `hid_stretches`.
+
+An edit *fits* the model unless it's refused for a conflict, a missing item or tower, a tower in use, or one of the model's limits. A held edit that no longer fits has that `refusal` in place of a review, and can't be approved until it fits again.
+
+### When a review code goes stale
 
 As lead, you can read several held edits once, such as the boxes of a new building, and then approve them in any order with the codes that you read. A review shows every building that would be in the way, but its code stands for what that one edit does.
 
@@ -76,28 +136,25 @@ It goes stale when:
 - **An edit goes in at once** that alters the held edit's item, or a tower, point or stretch in its review. For a held tower, point or stretch, so does one that alters a building which it hides something further behind. Undoing that edit doesn't bring the code back.
 - **The edit would no longer do what you read,** even if that's because of another approval. It would make a different change, or hide more or less, or its own blockers need another height, or something that it hides has another tower, eye height, position, line, surface or `required`. So if you approve a lowered tower, read the held buildings in its view again, since together they may hide what neither review showed.
 
-On 409 `stale_review`, nothing has changed and the edit is still held. Read it again with `GET /edits/:id`, and approve it with the new code. A code from before codes could outlast an approval needs that once too, and so does one whose review didn't yet name another tower as a release.
+On 409 `stale_review`, nothing has changed and the edit is still held. Read it again with `GET /edits/:id`, and approve it with the new code.
 
-## Stretches
+## For operators
 
-```sh
-api /edits --json '{"kind":"stretch","name":"runway","to":{"surface":"Runway 09","tower":"main","required":true,
-  "line":{"start":{"x":-1500000,"y":800000,"height":0},"end":{"x":1500000,"y":800000,"height":0}}}}'
+### Running the server
 
-# A core that's 13 m wide is held: it would hide the spots from 1522858 to 1576000.
-api /edits --json '{"kind":"building","name":"core","to":{"height":44000,
-  "footprint":{"west":6000,"east":19000,"south":200000,"north":210000}}}' | jq .would_hide_stretches
-```
+The server listens on `HOST` and `PORT` (127.0.0.1:8080), and saves its data in the folder `DATA` (data/). `LEAD_NAME` and `LEAD_PASSWORD` are only needed at the first start. Passwords can't be changed, so if `LEAD_NAME` names an account that's already there, the server warns that `LEAD_PASSWORD` changed nothing, and serves as usual.
 
-A stretch's `length` is the distance between its ends as seen from above, rounded up. It has a *spot* for each whole number from 0 to `length`, evenly spaced from `start` to `end`.
+When the model is full, a change to a tower takes about 0.6 s, and other writes wait for it.
 
-One that has a hidden spot is listed with its `parts`, which are the unbroken runs of hidden spots, each from its `first` to its `last`. `blocked_by` has each building that hides any, with the `first` and `last` that it hides. `eye_height_needed` is the lowest that sees every spot, or null if none up to 10 km does.
+### If a lead's password leaks or is lost
 
-An edit hides a stretch *further* if a building comes to hide a spot that it didn't, if the eye is further below what a blocker needs, or if some of the stretch is hidden and the edit adds it, changes its `line` or makes it required. The edit's record names those in `hid_stretches`. An edit *releases* a required stretch if it makes it optional, removes it, gives it to another tower, or changes its `line` at all.
+Replace the lead with a new account, since the old password will always log in.
 
-Data from before there were stretches opens as it is. Once an edit of a stretch has been saved, the older program can't open it.
+1. Restart with a name that no account has, as in `LEAD_NAME=leo LEAD_PASSWORD='a new password' tmp/main`. Until the next step the old lead can dismiss the new one, so use a `HOST` and `PORT` that only you can reach.
+2. Log in as `leo`, and send `DELETE /team/lea`. From then on `lea`'s tokens, old or new, get 403 `not_on_team`.
+3. Look in `GET /team` for anyone whom the intruder gave a role, and in `GET /edits` for what was sent or approved as `lea`.
 
-## Memory, and what to do on a 500, 503 or 507
+### Memory, and what to do on a 500, 503 or 507
 
 Every edit is kept for good, in memory as well as on disk. An ordinary one takes a few hundred bytes, and so does each earlier version of an item whose name was used before. One that goes in also keeps the name of each point and stretch that it hid, which is about 0.5 MB if it hid all 5,000 points. About 800 of those fill a server that has 512 MB.
 
@@ -115,11 +172,17 @@ Don't just send an edit again if it may have been saved, since it could be recor
 - **If it had an `idempotency-key` header,** send the same request with the same key, from the same account and within a day. It's done only if it wasn't before. Otherwise you get the first reply, or 409 `already_done`. So give each write a key of its own from the first try.
 - **Otherwise, look first.** `GET /edits?limit=10` lists the newest edits, and `next` leads to older ones. If yours is there, with your name, its item and its `submitted_at`, it was saved, and its `status` says whether it's held. If it isn't, send it again. For an approval or another decision, read the `status` in `GET /edits/:id`.
 
+### Upgrading
+
+Data that any earlier version saved opens as it is, with its held edits. What else you'll notice depends on how old that version was. If one of these applies, so do those above it.
+
+- **Before removed names were remembered.** The removals that it saved don't count as an earlier use of a name. It can't open the data again once a new removal has been saved.
+- **Before another tower counted as a release.** A code that it gave is stale if its review didn't name a release that the edit now makes. Read that edit again.
+- **Before a code could outlast an approval.** Every code that it gave is stale, so read each held edit again.
+- **Before there were stretches.** Its edits have an empty `hid_stretches`. It can't open the data again once an edit of a stretch has been saved.
+- **Before a removal had to name a real item.** It may have left records whose `change` has neither `from` nor `to`. Those are of removals that removed nothing.
+
 ## What's proved, and what's tested
-
-An edit hides a point *further* if it puts a building in its way, or if the point stays hidden and is made required, is moved, or has its eye further below what a blocker needs. Once a point is in a building or on its surface, neither a lower eye nor enlarging that building hides it further behind that building. A point counts as *required* if it is once the edit has been made, and so does a stretch.
-
-An edit *fits* the model unless it's refused for a conflict, a missing item or tower, a tower in use, or one of the model's limits.
 
 ### Proved
 
@@ -180,8 +243,8 @@ At every save, only a lead changes the team, and the team keeps a lead. Separate
 - That only the team can look, and that no role is refused what it may do.
 - That a code outlasts other decisions and restarts, and so that a lead can read a building's boxes once and approve them in any order.
 - That an edit which goes in at once makes a code stale even if the figures stay the same.
-- That a code from the older program is stale if its review didn't name a release that the edit now makes. The proofs compare only this program's reviews.
-- The JSON.
+- That a code from [before another tower counted as a release](#upgrading) is stale if its review didn't name that release. The proofs compare only this version's reviews.
+- The form of the JSON, and that a review gets the same code from one version to the next.
 - The warning about `LEAD_PASSWORD`, that a start logs no password, and replacing a lead.
 - That an edit to a tower is answered within 2 s in the largest model.
 - Edits and decisions that arrive at once, and recovery from crashes and disk faults.
