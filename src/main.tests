@@ -24,6 +24,15 @@ fn with_server(scene: fn()) {
   scenarios.run(main, settings: ["LEAD_NAME=lea", "LEAD_PASSWORD=lea password"], scene)
 }
 
+fn kill_and_restart() {
+  kill()
+  start([])
+}
+
+fn is_refused(reply: Reply, status: Int, code: Str) -> Bool {
+  reply.status() == status and reply.text_at("error") == code
+}
+
 fn sign_up(name: Str) -> TestClient {
   as_user(name).with_login(anonymous().post("/join", "name={name}&password={name}+password", :form))
 }
@@ -45,8 +54,7 @@ fn hire(lead: TestClient, name: Str, role: Str) -> TestClient {
 
 test "the first lead comes from the settings, and is added once" {
   with_server(() => {
-    kill()
-    start([])
+    kill_and_restart()
     expect log_in("lea").get("/team").body == `{"team":[{"name":"lea","role":"lead"}]}`
   })
 }
@@ -54,7 +62,7 @@ test "the first lead comes from the settings, and is added once" {
 test "signing up gives no access" {
   with_server(() => {
     expect anonymous().get("/team").status() == 401
-    expect sign_up("eve").get("/team").text_at("error") == "not_on_team"
+    expect is_refused(sign_up("eve").get("/team"), 403, "not_on_team")
   })
 }
 
@@ -65,8 +73,7 @@ fn try_sign_up(name: Str) -> Reply {
 
 test "an email address isn't accepted as a name, since no lead could give it a role" {
   with_server(() => {
-    reply = try_sign_up("ada@example.com")
-    expect reply.status() == 400 and reply.text_at("error") == "bad_name"
+    expect is_refused(try_sign_up("ada@example.com"), 400, "bad_name")
   })
 }
 
@@ -108,8 +115,7 @@ test "the last lead has to appoint another before stepping down" {
 
     _ = hire(lea, "leo", "lead")
     expect appoint(lea, "lea", "planner").status() == 200
-    kill()
-    start([])
+    kill_and_restart()
     expect appoint(lea, "lea", "lead").status() == 403
   })
 }
@@ -150,8 +156,7 @@ test "a new password for a lead is ignored with a warning, and a new lead can di
     expect not third.was_logged("LEAD_PASSWORD")
     expect log_in("leo").delete("/team/lea").status() == 204
 
-    refused = lea.get("/model")
-    expect refused.status() == 403 and refused.text_at("error") == "not_on_team"
+    expect is_refused(lea.get("/model"), 403, "not_on_team")
     for password in ["lea password", "another secret", "leo password"] {
       expect not first.was_logged(password)
     }
@@ -185,23 +190,33 @@ fn submit(designer: TestClient, change: Change) -> Reply {
   designer.post("/edits", json.encode(change))
 }
 
-data Airport { lea: TestClient, ada: TestClient, pat: TestClient, tom: TestClient }
+// Sends these edits at the same time, and returns their statuses. The test runs in many orders.
+fn race(edits: [(TestClient, Change)]) -> List<Int> {
+  simulate(
+    only: [],
+    () => tasks.map_index(edits.size, i => submit(edits[i].0, edits[i].1).status()),
+  )
+}
 
-fn hire_team() -> Airport {
+// Lea is the lead, Ada an architect, Pat a planner, and Tom is on the tower team.
+data Team { lea: TestClient, ada: TestClient, pat: TestClient, tom: TestClient }
+
+fn hire_team() -> Team {
   lea = log_in("lea")
   ada = hire(lea, "ada", "architect")
   pat = hire(lea, "pat", "planner")
   tom = hire(lea, "tom", "tower_team")
-  Airport { lea, ada, pat, tom }
+  Team { lea, ada, pat, tom }
 }
 
-// An eye at 50 sees the threshold over a hangar of 20, and would down to 41.
-fn open_airport() -> Airport {
-  airport = hire_team()
-  expect submit(airport.tom, set_tower(none, tower(50))).status() == 201
-  expect submit(airport.pat, set_point("threshold", none, point(1000))).status() == 201
-  expect submit(airport.ada, set_building("hangar", none, block(500, 20))).status() == 201
-  airport
+// It has a tower, a required point and a building. The eye at 50 sees the threshold over a hangar
+// of 20, and would down to 41.
+fn open_small_airport() -> Team {
+  team = hire_team()
+  expect submit(team.tom, set_tower(none, tower(50))).status() == 201
+  expect submit(team.pat, set_point("threshold", none, point(1000))).status() == 201
+  expect submit(team.ada, set_building("hangar", none, block(500, 20))).status() == 201
+  team
 }
 
 fn raise_hangar(height: geometry.Height) -> Change {
@@ -210,7 +225,7 @@ fn raise_hangar(height: geometry.Height) -> Change {
 
 test "each team edits only its own kind of item" {
   with_server(() => {
-    Airport { ada, pat, tom, .. } = open_airport()
+    Team { ada, pat, tom, .. } = open_small_airport()
     for other in [pat, tom] { expect submit(other, raise_hangar(21)).status() == 403 }
     for other in [ada, pat] {
       expect submit(other, set_tower(tower(50), tower(51))).status() == 403
@@ -224,23 +239,22 @@ test "each team edits only its own kind of item" {
 
 test "two architects' changes to one building are merged, and a clash is refused" {
   with_server(() => {
-    Airport { lea, ada, .. } = open_airport()
+    Team { lea, ada, .. } = open_small_airport()
     abe = hire(lea, "abe", "architect")
     expect submit(ada, raise_hangar(22)).status() == 201
     expect submit(abe, set_building("hangar", block(500, 20), block(400, 20))).status() == 201
-    expect submit(abe, raise_hangar(21)).text_at("error") == "conflict"
+    expect is_refused(submit(abe, raise_hangar(21)), 409, "conflict")
     expect abe.get("/model").json_at("buildings.hangar") == json.encode(block(400, 22))
   })
 }
 
 test "of three changes to one building that arrive at once, only a clashing one is turned away" {
   with_server(() => {
-    Airport { lea, ada, .. } = open_airport()
+    Team { lea, ada, .. } = open_small_airport()
     abe = hire(lea, "abe", "architect")
     moved = set_building("hangar", block(500, 20), block(400, 20))
     edits = [(ada, raise_hangar(21)), (abe, raise_hangar(22)), (lea, moved)]
-    statuses =
-      simulate(only: [], () => tasks.map_index(3, i => submit(edits[i].0, edits[i].1).status()))
+    statuses = race(edits)
     expect statuses == [201, 409, 201] or statuses == [409, 201, 201]
 
     height = if statuses[0] == 201 { 21 } else { 22 }
@@ -266,14 +280,14 @@ test "a malformed edit is refused" {
 
 test "a removal that forgets its `from` isn't reported as done" {
   with_server(() => {
-    reply = open_airport().ada.post("/edits", `{"kind":"building","name":"hangar","to":null}`)
-    expect reply.status() == 400 and reply.text_at("error") == "empty_change"
+    reply = open_small_airport().ada.post("/edits", `{"kind":"building","name":"hangar","to":null}`)
+    expect is_refused(reply, 400, "empty_change")
   })
 }
 
 test "an edit whose `to` is misspelled isn't taken for a removal" {
   with_server(() => {
-    Airport { ada, .. } = open_airport()
+    Team { ada, .. } = open_small_airport()
     misspelled = json.encode(raise_hangar(21)).replace(`"to"`, `"too"`)
     expect ada.post("/edits", misspelled).status() == 400
     expect ada.get("/model").int_at("buildings.hangar.height") == 20
@@ -282,13 +296,12 @@ test "an edit whose `to` is misspelled isn't taken for a removal" {
 
 test "hidden points are listed with whoever hid them, and outlast a crash" {
   with_server(() => {
-    Airport { ada, pat, .. } = open_airport()
+    Team { ada, pat, .. } = open_small_airport()
     _ = submit(pat, set_point("apron", none, Point { ..point(300), required: false }))
     expect pat.get("/hidden").body == `{"hidden":[],"hidden_stretches":[]}`
     expect submit(ada, set_building("shed", none, block(200, 20))).status() == 201
 
-    kill()
-    start([])
+    kill_and_restart()
     listed = pat.get("/hidden")
     expect listed.int_at("hidden.size") == 1 and listed.text_at("hidden.0.point") == "apron"
     expect listed.int_at("hidden.0.eye_height_needed") == 61
@@ -298,7 +311,7 @@ test "hidden points are listed with whoever hid them, and outlast a crash" {
 
 test "an edit that hides a required point is held, with its blockers and the eye height needed" {
   with_server(() => {
-    Airport { ada, .. } = open_airport()
+    Team { ada, .. } = open_small_airport()
     held = submit(ada, raise_hangar(30))
     expect held.status() == 202 and held.text_at("status") == "held"
     expect held.text_at("would_hide.0.point") == "threshold"
@@ -310,10 +323,9 @@ test "an edit that hides a required point is held, with its blockers and the eye
 
 test "of a lowered tower and a raised building that arrive at once, exactly one is held" {
   with_server(() => {
-    Airport { ada, tom, .. } = open_airport()
+    Team { ada, tom, .. } = open_small_airport()
     edits = [(tom, set_tower(tower(50), tower(45))), (ada, raise_hangar(24))]
-    statuses =
-      simulate(only: [], () => tasks.map_index(2, i => submit(edits[i].0, edits[i].1).status()))
+    statuses = race(edits)
     expect statuses.has(201) and statuses.has(202)
     expect ada.get("/hidden").int_at("hidden.size") == 0
   })
@@ -321,7 +333,7 @@ test "of a lowered tower and a raised building that arrive at once, exactly one 
 
 test "a held edit is shown against the model as it stands" {
   with_server(() => {
-    Airport { lea, ada, tom, .. } = open_airport()
+    Team { lea, ada, tom, .. } = open_small_airport()
     id = submit(ada, raise_hangar(30)).text_at("id")
     expect lea.get("/edits/{id}").int_at("would_hide.size") == 1
 
@@ -336,7 +348,7 @@ test "a held edit is shown against the model as it stands" {
 
 test "edits are listed newest first, in pages or by status" {
   with_server(() => {
-    Airport { lea, ada, .. } = open_airport()
+    Team { lea, ada, .. } = open_small_airport()
     id = submit(ada, raise_hangar(30)).text_at("id")
     held = lea.get("/edits?status=held")
     expect held.int_at("edits.size") == 1 and held.text_at("edits.0.id") == id
@@ -348,15 +360,18 @@ test "edits are listed newest first, in pages or by status" {
   })
 }
 
-// Approves the edit that `shown` describes.
+// Approves the edit that `shown` describes, with the code that it shows.
 fn approve(lead: TestClient, shown: Reply) -> Reply {
-  body = json.object().put("review_code", shown.text_at("review_code")).finish()
-  lead.post("/edits/{shown.text_at("id")}/approve", body)
+  approve_with_code(lead, shown, shown.text_at("review_code"))
+}
+
+fn approve_with_code(lead: TestClient, shown: Reply, code: Str) -> Reply {
+  lead.post("/edits/{shown.text_at("id")}/approve", json.object().put("review_code", code).finish())
 }
 
 test "only a lead approves an edit, and unrelated work doesn't spoil their review" {
   with_server(() => {
-    Airport { lea, ada, .. } = open_airport()
+    Team { lea, ada, .. } = open_small_airport()
     held = submit(ada, raise_hangar(30))
     expect approve(ada, held).status() == 403
     expect submit(ada, set_building("shed", none, block(200, 5))).status() == 201
@@ -365,16 +380,16 @@ test "only a lead approves an edit, and unrelated work doesn't spoil their revie
     expect approved.text_at("status") == "approved" and approved.text_at("decision.by") == "lea"
     expect approved.json_at("hid") == `["threshold"]`
     expect lea.get("/hidden").json_at("hidden") == held.json_at("would_hide")
-    expect approve(lea, held).text_at("error") == "not_held"
+    expect is_refused(approve(lea, held), 409, "not_held")
   })
 }
 
 test "an approval is refused if the edit would now do something else" {
   with_server(() => {
-    Airport { lea, ada, tom, .. } = open_airport()
+    Team { lea, ada, tom, .. } = open_small_airport()
     held = submit(ada, raise_hangar(30))
     expect submit(tom, set_tower(tower(50), tower(45))).status() == 201
-    expect approve(lea, held).text_at("error") == "stale_review"
+    expect is_refused(approve(lea, held), 409, "stale_review")
     expect lea.get("/hidden").int_at("hidden.size") == 0
     expect approve(lea, lea.get("/edits/{held.text_at("id")}")).status() == 200
   })
@@ -382,17 +397,17 @@ test "an approval is refused if the edit would now do something else" {
 
 test "an approval doesn't overwrite a later edit" {
   with_server(() => {
-    Airport { lea, ada, .. } = open_airport()
+    Team { lea, ada, .. } = open_small_airport()
     held = submit(ada, raise_hangar(30))
     _ = submit(ada, raise_hangar(21))
-    expect approve(lea, held).text_at("error") == "conflict"
+    expect is_refused(approve(lea, held), 409, "conflict")
     expect lea.get("/model").int_at("buildings.hangar.height") == 21
   })
 }
 
 test "a lead's rejection or its author's withdrawal ends a held edit" {
   with_server(() => {
-    Airport { lea, ada, .. } = open_airport()
+    Team { lea, ada, .. } = open_small_airport()
     for (verb, status, allowed, other) in [
       ("reject", "rejected", lea, ada),
       ("withdraw", "withdrawn", ada, lea),
@@ -401,7 +416,7 @@ test "a lead's rejection or its author's withdrawal ends a held edit" {
       path = "/edits/{held.text_at("id")}/{verb}"
       expect other.post(path, "").status() == 403
       expect allowed.post(path, "").text_at("status") == status
-      expect approve(lea, held).text_at("error") == "not_held"
+      expect is_refused(approve(lea, held), 409, "not_held")
       expect allowed.post("/edits/unknown/{verb}", "").status() == 404
     }
 
@@ -412,7 +427,7 @@ test "a lead's rejection or its author's withdrawal ends a held edit" {
 
 test "no colleague but a lead ends someone's held edit, or changes the team" {
   with_server(() => {
-    Airport { lea, ada, .. } = open_airport()
+    Team { lea, ada, .. } = open_small_airport()
     colleague = hire(lea, "col", each("architect", "planner", "tower_team"))
     held = submit(ada, raise_hangar(30))
     path = "/edits/{held.text_at("id")}"
@@ -427,7 +442,7 @@ test "no colleague but a lead ends someone's held edit, or changes the team" {
 
 test "an approval that races with a lowered tower never takes it in unseen" {
   with_server(() => {
-    Airport { lea, ada, tom, .. } = open_airport()
+    Team { lea, ada, tom, .. } = open_small_airport()
     held = submit(ada, raise_hangar(30))
     statuses = simulate(only: [], () => tasks.map_index(2, i => {
       reply = if i == 0 { approve(lea, held) } else { submit(tom, set_tower(tower(50), tower(45))) }
@@ -440,7 +455,7 @@ test "an approval that races with a lowered tower never takes it in unseen" {
 
 test "of an approval and a withdrawal that arrive at once, exactly one takes effect" {
   with_server(() => {
-    Airport { lea, ada, .. } = open_airport()
+    Team { lea, ada, .. } = open_small_airport()
     held = submit(ada, raise_hangar(30))
     path = "/edits/{held.text_at("id")}/withdraw"
     statuses = simulate(only: [], () => tasks.map_index(2, i => {
@@ -454,7 +469,7 @@ test "of an approval and a withdrawal that arrive at once, exactly one takes eff
 
 test "whatever fails, acknowledged work is kept, and a retry doesn't repeat it" {
   with_server(() => {
-    Airport { lea, ada, .. } = open_airport()
+    Team { lea, ada, .. } = open_small_airport()
     held = submit(ada, raise_hangar(30))
     (lead, architect) =
       (lea.with_header("idempotency-key", "a"), ada.with_header("idempotency-key", "b"))
@@ -475,7 +490,7 @@ test "whatever fails, acknowledged work is kept, and a retry doesn't repeat it" 
 
 test "someone who has left the team can't see a review again by repeating their edit" {
   with_server(() => {
-    Airport { lea, ada, .. } = open_airport()
+    Team { lea, ada, .. } = open_small_airport()
     architect = ada.with_header("idempotency-key", "a")
     expect submit(architect, raise_hangar(30)).contains("threshold")
     expect lea.delete("/team/ada").status() == 204
@@ -498,18 +513,17 @@ fn hangar() -> Building {
 
 fn add_hangar() -> Change { set_building("hangar", none, hangar()) }
 
-// A full-size airport with no buildings. Its eye is at 50 m, and the hangar would hide its
-// threshold.
-fn open_airfield() -> Airport {
-  airport = hire_team()
-  expect submit(airport.tom, set_tower(none, tower(50_000))).status() == 201
-  expect submit(airport.pat, set_point("threshold", none, threshold())).status() == 201
-  airport
+// It has just a tower whose eye is at 50 m, and the required point `threshold`.
+fn open_full_size_with_point() -> Team {
+  team = hire_team()
+  expect submit(team.tom, set_tower(none, tower(50_000))).status() == 201
+  expect submit(team.pat, set_point("threshold", none, threshold())).status() == 201
+  team
 }
 
 test "making a point optional is held, and meanwhile other edits are held on its account" {
   with_server(() => {
-    Airport { ada, pat, .. } = open_airfield()
+    Team { ada, pat, .. } = open_full_size_with_point()
     release = submit(pat, make_optional())
     expect release.status() == 202
     expect release.json_at("would_release") == `["threshold"]`
@@ -532,15 +546,18 @@ fn reject(lead: TestClient, shown: Reply) -> Reply {
   lead.post("/edits/{shown.text_at("id")}/reject", "")
 }
 
+fn withdraw(author: TestClient, shown: Reply) -> Reply {
+  author.post("/edits/{shown.text_at("id")}/withdraw", "")
+}
+
 test "an approved release spoils the reviews that counted on the point, and frees it for removal" {
   with_server(() => {
-    Airport { lea, ada, pat, .. } = open_airfield()
+    Team { lea, ada, pat, .. } = open_full_size_with_point()
     (release, held) = (submit(pat, make_optional()), submit(ada, add_hangar()))
     expect approve(lea, release).status() == 200
     expect pat.get("/model").json_at("points.threshold.required") == "false"
 
-    stale = approve(lea, held)
-    expect stale.status() == 409 and stale.text_at("error") == "stale_review"
+    expect is_refused(approve(lea, held), 409, "stale_review")
 
     optional = Point { ..threshold(), required: false }
     expect submit(pat, set_point("threshold", optional, none)).status() == 201
@@ -549,7 +566,7 @@ test "an approved release spoils the reviews that counted on the point, and free
 
 test "a point can't be made optional as it's moved out of sight, but can be moved within sight" {
   with_server(() => {
-    Airport { ada, pat, .. } = open_airfield()
+    Team { ada, pat, .. } = open_full_size_with_point()
     footprint = Footprint { ..hangar().footprint, south: 200_000, north: 300_000 }
     shed = Building { footprint, height: 30_000 }
     expect submit(ada, set_building("shed", none, shed)).status() == 201
@@ -562,7 +579,7 @@ test "a point can't be made optional as it's moved out of sight, but can be move
     expect held.json_at("would_hide.0.required") == "false"
     expect held.text_at("would_hide.0.blocked_by.0.building") == "shed"
     expect held.int_at("would_hide.0.eye_height_needed") == 60_001
-    expect pat.post("/edits/{held.text_at("id")}/withdraw", "").status() == 200
+    expect withdraw(pat, held).status() == 200
 
     seen = Point { ..threshold(), position: Position { x: 1_000_000, y: 100_000 } }
     expect submit(pat, set_point("threshold", threshold(), seen)).status() == 201
@@ -571,10 +588,10 @@ test "a point can't be made optional as it's moved out of sight, but can be move
 
 test "a release is judged by the model as it stands, and not by what `from` says" {
   with_server(() => {
-    Airport { pat, .. } = open_airfield()
+    Team { pat, .. } = open_full_size_with_point()
     optional = Point { ..threshold(), required: false }
-    expect submit(pat, set_point("threshold", optional, none)).text_at("error") == "conflict"
-    expect submit(pat, set_point("threshold", none, optional)).text_at("error") == "conflict"
+    expect is_refused(submit(pat, set_point("threshold", optional, none)), 409, "conflict")
+    expect is_refused(submit(pat, set_point("threshold", none, optional)), 409, "conflict")
 
     raised = Point { ..optional, height: 1 }
     expect submit(pat, set_point("threshold", optional, raised)).status() == 201
@@ -584,7 +601,7 @@ test "a release is judged by the model as it stands, and not by what `from` says
 
 test "a second release of one point stays held after the first, with nothing left to release" {
   with_server(() => {
-    Airport { lea, pat, .. } = open_airfield()
+    Team { lea, pat, .. } = open_full_size_with_point()
     pia = hire(lea, "pia", "planner")
     (first, second) = (submit(pat, make_optional()), submit(pia, make_optional()))
     expect first.status() == 202 and second.status() == 202
@@ -593,8 +610,7 @@ test "a second release of one point stays held after the first, with nothing lef
     current = look_again(lea, second)
     expect current.text_at("status") == "held" and current.json_at("would_release") == "[]"
 
-    stale = approve(lea, second)
-    expect stale.status() == 409 and stale.text_at("error") == "stale_review"
+    expect is_refused(approve(lea, second), 409, "stale_review")
   })
 }
 
@@ -602,7 +618,7 @@ fn remove_threshold() -> Change { set_point("threshold", threshold(), none) }
 
 test "removing a required point is held even if it's already hidden" {
   with_server(() => {
-    Airport { lea, ada, pat, .. } = open_airfield()
+    Team { lea, ada, pat, .. } = open_full_size_with_point()
     expect approve(lea, submit(ada, add_hangar())).status() == 200
 
     held = submit(pat, remove_threshold())
@@ -618,7 +634,7 @@ test "removing a required point is held even if it's already hidden" {
 
 test "a removal that races with making its point required never takes a required point" {
   with_server(() => {
-    Airport { lea, pat, .. } = open_airfield()
+    Team { lea, pat, .. } = open_full_size_with_point()
     optional = Point { ..threshold(), required: false }
     expect submit(pat, set_point("exit", none, optional)).status() == 201
 
@@ -626,49 +642,43 @@ test "a removal that races with making its point required never takes a required
       (pat, set_point("exit", optional, none)),
       (lea, set_point("exit", optional, threshold())),
     ]
-    statuses =
-      simulate(only: [], () => tasks.map_index(2, i => submit(edits[i].0, edits[i].1).status()))
+    statuses = race(edits)
     expect statuses == [201, 409] or statuses == [409, 201]
     expect lea.get("/model").contains("exit") == (statuses[1] == 201)
   })
 }
 
-fn is_unknown_item(reply: Reply) -> Bool {
-  reply.status() == 409 and reply.text_at("error") == "unknown_item"
-}
-
 test "a removal has to name an item that's there, unless it's a retry" {
   with_server(() => {
-    Airport { lea, ada, pat, .. } = open_airfield()
+    Team { lea, ada, pat, .. } = open_full_size_with_point()
     expect approve(lea, submit(ada, add_hangar())).status() == 200
     expect reject(lea, submit(pat, remove_threshold())).status() == 200
 
     history = ada.get("/edits").body
-    expect is_unknown_item(submit(ada, set_building("hanger", hangar(), none)))
+    expect is_refused(submit(ada, set_building("hanger", hangar(), none)), 409, "unknown_item")
     expect ada.get("/edits").body == history
 
     removal = set_building("hangar", hangar(), none)
     architect = ada.with_header("idempotency-key", "a")
     (first, retry) = (submit(architect, removal), submit(architect, removal))
     expect first.status() == 201 and retry.status() == 201 and retry.body == first.body
-    expect is_unknown_item(submit(ada, removal))
+    expect is_refused(submit(ada, removal), 409, "unknown_item")
   })
 }
 
 test "anyone's removal of a required point is held, and can't be approved once the point is gone" {
   with_server(() => {
-    Airport { lea, pat, .. } = open_airfield()
+    Team { lea, pat, .. } = open_full_size_with_point()
     (first, second) = (submit(pat, remove_threshold()), submit(lea, remove_threshold()))
     for held in [first, second] {
       expect held.status() == 202 and held.json_at("would_release") == `["threshold"]`
     }
 
-    kill()
-    start([])
+    kill_and_restart()
     expect approve(lea, first).status() == 200
     expect lea.get("/model").json_at("points") == "\{}"
 
-    expect is_unknown_item(approve(lea, second))
+    expect is_refused(approve(lea, second), 409, "unknown_item")
     expect look_again(lea, second).text_at("refusal") == "unknown_item"
     expect reject(lea, second).status() == 200
   })
@@ -676,7 +686,7 @@ test "anyone's removal of a required point is held, and can't be approved once t
 
 test "removing any kind of item that isn't there is `unknown_item`, and changing it is `conflict`" {
   with_server(() => {
-    Airport { lea, .. } = open_airport()
+    Team { lea, .. } = open_small_airport()
 
     // Each name belongs to an item of another kind.
     for (change, refusal) in [
@@ -687,8 +697,7 @@ test "removing any kind of item that isn't there is `unknown_item`, and changing
       (set_tower(tower(50), tower(51), "threshold"), "conflict"),
       (set_point("hangar", point(1000), point(900)), "conflict"),
     ] {
-      reply = submit(lea, change)
-      expect reply.status() == 409 and reply.text_at("error") == refusal
+      expect is_refused(submit(lea, change), 409, refusal)
     }
 
     expect lea.get("/edits").int_at("edits.size") == 3
@@ -697,28 +706,28 @@ test "removing any kind of item that isn't there is `unknown_item`, and changing
 
 test "of two removals of one item that arrive at once, exactly one goes in" {
   with_server(() => {
-    Airport { lea, ada, .. } = open_airport()
+    Team { lea, ada, .. } = open_small_airport()
     (designers, removal) = ([lea, ada], set_building("hangar", block(500, 20), none))
     replies = simulate(only: [], () => tasks.map_index(2, i => submit(designers[i], removal)))
     expect replies.count(reply => reply.status() == 201) == 1
-    expect replies.count(is_unknown_item) == 1
+    expect replies.count(reply => is_refused(reply, 409, "unknown_item")) == 1
     expect lea.get("/edits").int_at("edits.size") == 4
   })
 }
 
 fn runway() -> Stretch { stretch(centreline()) }
 
-// A full-size airport with no buildings or points. Its eye is at 45 m, and watches the runway.
-fn open_runway() -> Airport {
-  airport = hire_team()
-  expect submit(airport.tom, set_tower(none, tower(45_000))).status() == 201
-  expect submit(airport.pat, set_stretch("runway", none, runway())).status() == 201
-  airport
+// It has just a tower whose eye is at 45 m, and the required stretch `runway`.
+fn open_full_size_with_stretch() -> Team {
+  team = hire_team()
+  expect submit(team.tom, set_tower(none, tower(45_000))).status() == 201
+  expect submit(team.pat, set_stretch("runway", none, runway())).status() == 201
+  team
 }
 
 test "a stretch is part of the model, and may share its name with a point" {
   with_server(() => {
-    Airport { pat, .. } = open_runway()
+    Team { pat, .. } = open_full_size_with_stretch()
     expect submit(pat, set_point("runway", none, threshold())).status() == 201
 
     ends =
@@ -732,7 +741,7 @@ test "a stretch is part of the model, and may share its name with a point" {
 
 test "a stretch is refused from another team, or if its ends have the same x and y" {
   with_server(() => {
-    Airport { lea, ada, pat, tom } = open_runway()
+    Team { lea, ada, pat, tom } = open_full_size_with_stretch()
     edge = set_stretch("edge", none, stretch(line((5, 5, 0), (777, 5, 900))))
     for other in [ada, tom] { expect submit(other, edge).status() == 403 }
     expect pat.post("/edits", json.encode(edge).replace("777", "5")).status() == 400
@@ -742,15 +751,14 @@ test "a stretch is refused from another team, or if its ends have the same x and
 
 test "the refusals for points apply to stretches" {
   with_server(() => {
-    Airport { lea, .. } = open_runway()
+    Team { lea, .. } = open_full_size_with_stretch()
     for (change, refusal) in [
       (set_stretch("edge", none, Stretch { ..runway(), tower: "ramp" }), "unknown_tower"),
       (set_tower(tower(45_000), none), "tower_in_use"),
       (set_stretch("edge", runway(), none), "unknown_item"),
       (set_stretch("runway", none, Stretch { ..runway(), required: false }), "conflict"),
     ] {
-      reply = submit(lea, change)
-      expect reply.status() == 409 and reply.text_at("error") == refusal
+      expect is_refused(submit(lea, change), 409, refusal)
     }
   })
 }
@@ -761,7 +769,7 @@ fn parts(runs: [(Int, Int)]) -> Text {
 
 test "optional stretches go in though they're hidden, and are listed by name" {
   with_server(() => {
-    Airport { ada, pat, .. } = open_runway()
+    Team { ada, pat, .. } = open_full_size_with_stretch()
     shed = box(100_000, 140_000, -220_000, -200_000, 30_000)
     expect submit(ada, set_building("shed", none, shed)).status() == 201
 
@@ -800,7 +808,7 @@ const behind_core: (Int, Int) = (1_522_858, 1_576_000)
 
 test "a core that hides 53 m of runway is held, and once approved is listed as it was reviewed" {
   with_server(() => {
-    Airport { lea, ada, .. } = open_runway()
+    Team { lea, ada, .. } = open_full_size_with_stretch()
     held = submit(ada, add_core())
     expect held.status() == 202 and held.json_at("would_hide") == "[]"
     expect held.json_at("hid_stretches") == "[]" and held.json_at("would_release_stretches") == "[]"
@@ -811,8 +819,7 @@ test "a core that hides 53 m of runway is held, and once approved is listed as i
     expect approved.status() == 200 and approved.json_at("hid") == "[]"
     expect approved.json_at("hid_stretches") == `["runway"]`
 
-    kill()
-    start([])
+    kill_and_restart()
     listed = lea.get("/hidden")
     expect listed.json_at("hidden_stretches") == held.json_at("would_hide_stretches")
     expect listed.json_at("hidden_stretches.0.blocked_by.0.caused_by")
@@ -835,7 +842,7 @@ fn blockers(listed: Reply) -> List<(Text, Int, Int, Int)> {
 
 test "shadows that overlap make one part, and the height that's needed is the lowest that clears" {
   with_server(() => {
-    Airport { lea, ada, tom, .. } = open_runway()
+    Team { lea, ada, tom, .. } = open_full_size_with_stretch()
     for change in [
       add_core(),
       set_building("annex", none, box(30_000, 60_000, 400_000, 420_000, 30_000)),
@@ -862,7 +869,7 @@ test "shadows that overlap make one part, and the height that's needed is the lo
 
 test "an approved shadow may shrink, but not deepen or move" {
   with_server(() => {
-    Airport { lea, ada, tom, .. } = open_runway()
+    Team { lea, ada, tom, .. } = open_full_size_with_stretch()
     approved = approve(lea, submit(ada, add_core()))
     lowered = submit(tom, set_tower(tower(45_000), tower(44_999)))
     expect lowered.status() == 202
@@ -880,23 +887,22 @@ test "an approved shadow may shrink, but not deepen or move" {
     expect listed.text_at("hidden_stretches.0.blocked_by.0.caused_by.edit_id")
       == approved.text_at("id")
 
-    stale = approve(lea, lowered)
-    expect stale.status() == 409 and stale.text_at("error") == "stale_review"
+    expect is_refused(approve(lea, lowered), 409, "stale_review")
   })
 }
 
 // Adds a low core, and returns two edits that hide the runway only together.
-fn raised_core_and_lowered_eye(airport: Airport) -> [(TestClient, Change); 2] {
-  expect submit(airport.ada, set_building("core", none, core(30_000))).status() == 201
+fn raised_core_and_lowered_eye(team: Team) -> [(TestClient, Change); 2] {
+  expect submit(team.ada, set_building("core", none, core(30_000))).status() == 201
   [
-    (airport.ada, set_building("core", core(30_000), core(33_000))),
-    (airport.tom, set_tower(tower(45_000), tower(44_000))),
+    (team.ada, set_building("core", core(30_000), core(33_000))),
+    (team.tom, set_tower(tower(45_000), tower(44_000))),
   ]
 }
 
 test "a raised core and a lowered eye are checked together against a stretch, in either order" {
   with_server(() => {
-    edits = raised_core_and_lowered_eye(open_runway())
+    edits = raised_core_and_lowered_eye(open_full_size_with_stretch())
     (first, second) = each((edits[0], edits[1]), (edits[1], edits[0]))
     expect submit(first.0, first.1).status() == 201
 
@@ -908,12 +914,11 @@ test "a raised core and a lowered eye are checked together against a stretch, in
 
 test "of a raised core and a lowered eye that arrive at once, exactly one is held" {
   with_server(() => {
-    airport = open_runway()
-    edits = raised_core_and_lowered_eye(airport)
-    statuses =
-      simulate(only: [], () => tasks.map_index(2, i => submit(edits[i].0, edits[i].1).status()))
+    team = open_full_size_with_stretch()
+    edits = raised_core_and_lowered_eye(team)
+    statuses = race(edits)
     expect statuses.has(201) and statuses.has(202)
-    expect airport.lea.get("/hidden").json_at("hidden_stretches") == "[]"
+    expect team.lea.get("/hidden").json_at("hidden_stretches") == "[]"
   })
 }
 
@@ -923,7 +928,7 @@ fn runway_to(x: geometry.Coordinate) -> Stretch {
 
 test "a required stretch is released by another line, by being made optional, or by its removal" {
   with_server(() => {
-    Airport { pat, .. } = open_runway()
+    Team { pat, .. } = open_full_size_with_stretch()
     optional = Stretch { ..runway(), required: false }
     for to in [some(runway_to(1_400_000)), some(runway_to(1_600_000)), some(optional), none] {
       held = submit(pat, set_stretch("runway", runway(), to))
@@ -937,11 +942,11 @@ test "a required stretch is released by another line, by being made optional, or
 
 test "a held shortening is merged with a new surface that went in while it waited" {
   with_server(() => {
-    Airport { lea, pat, .. } = open_runway()
+    Team { lea, pat, .. } = open_full_size_with_stretch()
     held = submit(pat, set_stretch("runway", runway(), runway_to(1_400_000)))
     renamed = Stretch { ..runway(), surface: "Runway 10" }
     expect submit(pat, set_stretch("runway", runway(), renamed)).status() == 201
-    expect approve(lea, held).text_at("error") == "stale_review"
+    expect is_refused(approve(lea, held), 409, "stale_review")
     expect approve(lea, look_again(lea, held)).status() == 200
     expect pat.get("/model").json_at("stretches.runway")
       == json.encode(Stretch { ..runway_to(1_400_000), surface: "Runway 10" })
@@ -950,7 +955,7 @@ test "a held shortening is merged with a new surface that went in while it waite
 
 test "a stretch's release is judged by the model as it stands, and not by what `from` says" {
   with_server(() => {
-    Airport { pat, .. } = open_runway()
+    Team { pat, .. } = open_full_size_with_stretch()
     (from, to) =
       (stretch(centreline(), required: false), stretch(runway_to(0).line, required: false))
     expect submit(pat, set_stretch("runway", from, to)).json_at("would_release_stretches")
@@ -962,13 +967,9 @@ test "a stretch's release is judged by the model as it stands, and not by what `
   })
 }
 
-fn is_stale(reply: Reply) -> Bool {
-  reply.status() == 409 and reply.text_at("error") == "stale_review"
-}
-
 test "an edit that goes in at once spoils the reviews that rest on its item, even if it's undone" {
   with_server(() => {
-    Airport { lea, ada, .. } = open_airport()
+    Team { lea, ada, .. } = open_small_airport()
     (target, edge) = (point(1000), samples.crossway(1000))
     expect submit(lea, set_stretch("edge", none, edge)).status() == 201
 
@@ -984,9 +985,8 @@ test "an edit that goes in at once spoils the reviews that rest on its item, eve
       shown = look_again(lea, held)
       expect submit(lea, change).status() == 201 and submit(lea, undoing).status() == 201
 
-      kill()
-      start([])
-      expect is_stale(approve(lea, shown))
+      kill_and_restart()
+      expect is_refused(approve(lea, shown), 409, "stale_review")
     }
 
     expect approve(lea, look_again(lea, held)).status() == 200
@@ -995,7 +995,7 @@ test "an edit that goes in at once spoils the reviews that rest on its item, eve
 
 test "an edit that alters nothing, or a namesake of another kind, spoils no review" {
   with_server(() => {
-    Airport { lea, ada, tom, .. } = open_airport()
+    Team { lea, ada, tom, .. } = open_small_airport()
     held = submit(ada, raise_hangar(30))
     expect submit(tom, set_tower(tower(49), tower(50))).status() == 201
     expect submit(ada, set_building("threshold", none, block(200, 5))).status() == 201
@@ -1021,17 +1021,13 @@ fn hold_pier(architect: TestClient) -> List<Reply> {
 
 test "a pier's boxes are approved with their first codes, in any order, by any lead" {
   with_server(() => {
-    Airport { lea, ada, .. } = open_runway()
+    Team { lea, ada, .. } = open_full_size_with_stretch()
     (held, leo) = (hold_pier(ada), hire(lea, "leo", "lead"))
     order = each([0, 1, 2], [0, 2, 1], [1, 0, 2], [1, 2, 0], [2, 0, 1], [2, 1, 0])
     is_interrupted = each(false, true)
     for turn, i in order {
       is_handed_over = is_interrupted and turn == 1
-      if is_handed_over {
-        kill()
-        start([])
-      }
-
+      if is_handed_over { kill_and_restart() }
       approved = approve(if is_handed_over { leo } else { lea }, held[i])
       expect approved.status() == 200 and approved.json_at("hid_stretches") == `["runway"]`
     }
@@ -1056,7 +1052,7 @@ fn expect_whole_pier(listed: Reply, held: [Reply]) {
 
 test "approvals of a pier's boxes that arrive at once all go in" {
   with_server(() => {
-    Airport { lea, ada, .. } = open_runway()
+    Team { lea, ada, .. } = open_full_size_with_stretch()
     (held, leads) = (hold_pier(ada), [lea, hire(lea, "leo", "lead"), lea])
     statuses =
       simulate(only: [], () => tasks.map_index(3, i => approve(leads[i], held[i]).status()))
@@ -1067,7 +1063,7 @@ test "approvals of a pier's boxes that arrive at once all go in" {
 
 test "a review shows the boxes approved since, and a rejection or a withdrawal spoils no code" {
   with_server(() => {
-    Airport { lea, ada, .. } = open_runway()
+    Team { lea, ada, .. } = open_full_size_with_stretch()
     held = hold_pier(ada)
     expect approve(lea, held[0]).status() == 200
 
@@ -1081,14 +1077,13 @@ test "a review shows the boxes approved since, and a rejection or a withdrawal s
     expect approve(lea, held[2]).status() == 200
     expect lists_runway(lea.get("/hidden"), "hidden_stretches", runs, 61_755)
 
-    late = approve(lea, held[1])
-    expect late.status() == 409 and late.text_at("error") == "not_held"
+    expect is_refused(approve(lea, held[1]), 409, "not_held")
   })
 }
 
 test "two buildings that hide one point are approved with their first codes" {
   with_server(() => {
-    Airport { lea, ada, pat, .. } = open_runway()
+    Team { lea, ada, pat, .. } = open_full_size_with_stretch()
     expect submit(pat, set_point("threshold", none, threshold())).status() == 201
 
     add_store = set_building("store", none, box(700_000, 750_000, -20_000, 20_000, 20_000))
@@ -1111,16 +1106,15 @@ fn snapshot(designer: TestClient) -> List<Text> {
 
 test "a raised eye still spoils a box's code, and a refused approval changes nothing" {
   with_server(() => {
-    Airport { lea, ada, tom, .. } = open_runway()
+    Team { lea, ada, tom, .. } = open_full_size_with_stretch()
     held = hold_pier(ada)
     expect approve(lea, held[0]).status() == 200
     expect submit(tom, set_tower(tower(45_000), tower(46_000))).status() == 201
 
     before = snapshot(lea)
-    expect is_stale(approve(lea, held[1]))
+    expect is_refused(approve(lea, held[1]), 409, "stale_review")
     for code in ["made up", look_again(lea, held[2]).text_at("review_code")] {
-      body = json.object().put("review_code", code).finish()
-      expect is_stale(lea.post("/edits/{held[1].text_at("id")}/approve", body))
+      expect is_refused(approve_with_code(lea, held[1], code), 409, "stale_review")
     }
 
     expect snapshot(lea) == before and not lea.get("/model").contains("pier-2")
@@ -1131,24 +1125,23 @@ test "a raised eye still spoils a box's code, and a refused approval changes not
 
 test "of two held versions of one box, the second conflicts once the first is approved" {
   with_server(() => {
-    Airport { lea, ada, .. } = open_runway()
+    Team { lea, ada, .. } = open_full_size_with_stretch()
     (held, rival) = (hold_pier(ada), hold(hire(lea, "abe", "architect"), pier(0, 43_000)))
     expect approve(lea, held[0]).status() == 200
 
     before = snapshot(lea)
-    refused = approve(lea, rival)
-    expect refused.status() == 409 and refused.text_at("error") == "conflict"
+    expect is_refused(approve(lea, rival), 409, "conflict")
     expect snapshot(lea) == before and lea.get("/model").int_at("buildings.pier-1.height") == 44_000
   })
 }
 
-// The runway and the threshold are watched from `main`, and the tower `apron` sees both too.
-fn open_two_towers() -> Airport {
-  airport = open_runway()
+// The tower `main` watches the runway and the threshold from 45 m, and `apron` sees both too.
+fn open_full_size_with_two_towers() -> Team {
+  team = open_full_size_with_stretch()
   apron = items.Tower { position: Position { x: 0, y: 700_000 }, eye_height: 20_000 }
-  expect submit(airport.tom, set_tower(none, apron, "apron")).status() == 201
-  expect submit(airport.pat, set_point("threshold", none, threshold())).status() == 201
-  airport
+  expect submit(team.tom, set_tower(none, apron, "apron")).status() == 201
+  expect submit(team.pat, set_point("threshold", none, threshold())).status() == 201
+  team
 }
 
 fn hand_over_runway() -> Change {
@@ -1161,7 +1154,7 @@ fn lists_nothing(reply: Reply, lists: [Str]) -> Bool {
 
 test "giving a required stretch to another tower is held, and meanwhile its own tower keeps it" {
   with_server(() => {
-    Airport { lea, ada, pat, .. } = open_two_towers()
+    Team { lea, ada, pat, .. } = open_full_size_with_two_towers()
     handover = hold(pat, hand_over_runway())
     expect handover.json_at("would_release_stretches") == `["runway"]`
     expect lists_nothing(handover, ["would_release", "would_hide", "would_hide_stretches"])
@@ -1169,18 +1162,17 @@ test "giving a required stretch to another tower is held, and meanwhile its own 
     held = hold(ada, set_building("pier", none, core()))
     expect lists_runway(held, "would_hide_stretches", [behind_core], 59_662)
 
-    kill()
-    start([])
+    kill_and_restart()
     expect approve(lea, handover).status() == 200
     expect lea.get("/model").text_at("stretches.runway.tower") == "apron"
-    expect is_stale(approve(lea, held))
+    expect is_refused(approve(lea, held), 409, "stale_review")
     expect lists_nothing(look_again(lea, held), ["would_hide", "would_hide_stretches"])
   })
 }
 
 test "giving a required point to another tower is held, and is merged with a later move" {
   with_server(() => {
-    Airport { lea, pat, .. } = open_two_towers()
+    Team { lea, pat, .. } = open_full_size_with_two_towers()
     held = hold(pat, set_point("threshold", threshold(), Point { ..threshold(), tower: "apron" }))
     expect held.json_at("would_release") == `["threshold"]` and held.json_at("would_hide") == "[]"
 
@@ -1196,7 +1188,7 @@ test "giving a required point to another tower is held, and is merged with a lat
 
 test "an optional point or stretch goes to another tower at once, even as it's made required" {
   with_server(() => {
-    Airport { pat, .. } = open_two_towers()
+    Team { pat, .. } = open_full_size_with_two_towers()
     required = each(false, true)
     gate = Point { ..threshold(), position: Position { x: 500_000, y: 600_000 }, required: false }
     edge = Stretch { ..runway(), required: false }
@@ -1213,7 +1205,7 @@ test "an optional point or stretch goes to another tower at once, even as it's m
 
 test "a second handover of one stretch stays held after the first, with nothing left to release" {
   with_server(() => {
-    Airport { lea, pat, .. } = open_two_towers()
+    Team { lea, pat, .. } = open_full_size_with_two_towers()
     (first, second) = (hold(pat, hand_over_runway()), hold(lea, hand_over_runway()))
     expect approve(lea, first).status() == 200
 
@@ -1225,7 +1217,7 @@ test "a second handover of one stretch stays held after the first, with nothing 
 
 test "a handover is judged by the model as it stands, and not by what `from` says" {
   with_server(() => {
-    Airport { pat, .. } = open_two_towers()
+    Team { pat, .. } = open_full_size_with_two_towers()
     optional = Point { ..threshold(), required: false }
     held = hold(pat, set_point("threshold", optional, Point { ..optional, tower: "apron" }))
     expect held.json_at("would_release") == `["threshold"]`
@@ -1275,20 +1267,15 @@ test "a code from before a handover was a release is stale, unless its review na
   )
 
   with_server(() => {
-    Airport { lea, pat, tom, .. } = open_airport()
+    Team { lea, pat, tom, .. } = open_small_airport()
     expect submit(tom, set_tower(none, tower(30), "ramp")).status() == 201
     expect submit(pat, set_stretch("edge", none, edge)).status() == 201
     expect submit(pat, set_point("exit", none, exit)).status() == 201
 
     held = hold(lea, change)
-    body = json.object().put("review_code", code).finish()
-    reply = lea.post("/edits/{held.text_at("id")}/approve", body)
-    expect if is_good { reply.status() == 200 } else { is_stale(reply) }
+    reply = approve_with_code(lea, held, code)
+    expect if is_good { reply.status() == 200 } else { is_refused(reply, 409, "stale_review") }
   })
-}
-
-fn is_conflict(reply: Reply) -> Bool {
-  reply.status() == 409 and reply.text_at("error") == "conflict"
 }
 
 fn first_shed() -> Building { box(-9000, -8000, -9000, -8000, 10_000) }
@@ -1305,48 +1292,46 @@ fn replace_building(architect: TestClient, name: items.Name, was: Building, now:
 }
 
 // Ada has added the first shed, and Lea has replaced it with the second.
-fn open_with_second_shed() -> Airport {
-  airport = open_two_towers()
-  expect submit(airport.ada, set_building("shed", none, first_shed())).status() == 201
-  replace_building(airport.lea, "shed", first_shed(), second_shed())
-  airport
+fn open_with_second_shed() -> Team {
+  team = open_full_size_with_two_towers()
+  expect submit(team.ada, set_building("shed", none, first_shed())).status() == 201
+  replace_building(team.lea, "shed", first_shed(), second_shed())
+  team
 }
 
 test "an edit of a removed building doesn't change another that has taken its name" {
   with_server(() => {
-    Airport { ada, .. } = open_with_second_shed()
+    Team { ada, .. } = open_with_second_shed()
     before = snapshot(ada)
-    expect is_conflict(submit(ada, raise("shed", first_shed(), 15_000)))
+    expect is_refused(submit(ada, raise("shed", first_shed(), 15_000)), 409, "conflict")
     expect snapshot(ada) == before and ada.get("/model").int_at("buildings.shed.height") == 10_000
 
-    kill()
-    start([])
-    expect is_conflict(submit(ada, raise("shed", first_shed(), 15_000)))
+    kill_and_restart()
+    expect is_refused(submit(ada, raise("shed", first_shed(), 15_000)), 409, "conflict")
   })
 }
 
 test "an edit of a reused name is merged if the present item has stood as its `from` has it" {
   with_server(() => {
-    Airport { lea, ada, .. } = open_with_second_shed()
+    Team { lea, ada, .. } = open_with_second_shed()
     wider = box(-95_000, -80_000, -90_000, -80_000, 10_000)
     expect submit(lea, set_building("shed", second_shed(), wider)).status() == 201
 
-    kill()
-    start([])
+    kill_and_restart()
     both = Building { ..wider, height: 15_000 }
     expect submit(ada, raise("shed", second_shed(), 15_000)).status() == 201
     expect ada.get("/model").json_at("buildings.shed") == json.encode(both)
 
     // The third shed is just like the second as that ended, but has never been as that began.
     replace_building(lea, "shed", both, both)
-    expect is_conflict(submit(ada, raise("shed", second_shed(), 15_000)))
+    expect is_refused(submit(ada, raise("shed", second_shed(), 15_000)), 409, "conflict")
     expect submit(ada, raise("shed", both, 16_000)).status() == 201
   })
 }
 
 test "a held edit of a removed building conflicts with another that has taken its name" {
   with_server(() => {
-    Airport { lea, ada, .. } = open_two_towers()
+    Team { lea, ada, .. } = open_full_size_with_two_towers()
     low = Building { ..hangar(), height: 10_000 }
     expect submit(ada, set_building("hangar", none, low)).status() == 201
 
@@ -1356,14 +1341,14 @@ test "a held edit of a removed building conflicts with another that has taken it
 
     replace_building(lea, "hangar", low, second_shed())
     expect look_again(lea, held).text_at("refusal") == "conflict"
-    expect is_conflict(approve(lea, held))
+    expect is_refused(approve(lea, held), 409, "conflict")
     expect reject(lea, held).status() == 200
   })
 }
 
 test "an edit that races with its building's replacement never changes the new one" {
   with_server(() => {
-    Airport { lea, ada, .. } = open_two_towers()
+    Team { lea, ada, .. } = open_full_size_with_two_towers()
     expect submit(ada, set_building("shed", none, first_shed())).status() == 201
 
     raised = raise("shed", first_shed(), 15_000)
@@ -1372,8 +1357,7 @@ test "an edit that races with its building's replacement never changes the new o
       (lea, set_building("shed", none, second_shed())),
       (ada, raised),
     ]
-    statuses =
-      simulate(only: [], () => tasks.map_index(3, i => submit(edits[i].0, edits[i].1).status()))
+    statuses = race(edits)
     expect statuses == [201, 201, 409] or statuses == [201, 409, 409] or statuses == [409, 409, 201]
   })
 }
@@ -1421,7 +1405,7 @@ fn Mirror.send(edit self, designer: TestClient, author: Text, change: Change) {
   reply = submit(designer, change)
   stamp = Stamp { edit_id: if reply.status() < 300 { reply.text_at("id") } else { "" }, author }
   expected = @airport().try_edit(change, stamp) catch refusal {
-    expect reply.status() == 409 and reply.text_at("error") == "{refusal}"
+    expect is_refused(reply, 409, "{refusal}")
     return
   }
 
@@ -1443,7 +1427,7 @@ fn Mirror.send(edit self, designer: TestClient, author: Text, change: Change) {
 fn Mirror.decide(edit self, lead: TestClient, index: Size, looks_again: Bool) {
   var held = @waiting.remove(index)
   expected = @airport().try_edit(held.change, held.stamp) catch refusal {
-    expect approve(lead, held.shown).text_at("error") == "{refusal}"
+    expect is_refused(approve(lead, held.shown), 409, "{refusal}")
     return
   }
 
@@ -1461,7 +1445,7 @@ fn Mirror.decide(edit self, lead: TestClient, index: Size, looks_again: Bool) {
     expect reply.status() == 200
     @accept(reply, expected)
   } else {
-    expect reply.text_at("error") == "stale_review"
+    expect is_refused(reply, 409, "stale_review")
     @waiting.push(held)
   }
 }
@@ -1478,9 +1462,7 @@ test "the server agrees with a plain airport on what's held, what's hidden and w
   has_stretch: Bool,
 ) {
   with_server(() => {
-    lea = log_in("lea")
-    (ada, pat, tom) =
-      (hire(lea, "ada", "architect"), hire(lea, "pat", "planner"), hire(lea, "tom", "tower_team"))
+    Team { lea, ada, pat, tom } = hire_team()
     var mirror = Mirror {}
     mirror.send(tom, "tom", set_tower(none, tower(50)))
     mirror.send(pat, "pat", set_point("threshold", none, point(1000)))
@@ -1505,10 +1487,7 @@ test "the server agrees with a plain airport on what's held, what's hidden and w
         :decide(which, looks_again) => if not mirror.waiting.is_empty() {
           mirror.decide(lea, which % mirror.waiting.size, looks_again)
         }
-        :crash => {
-          kill()
-          start([])
-        }
+        :crash => kill_and_restart()
       }
 
       PlainAirport { buildings, towers, points, stretches, hidden, hidden_stretches, .. } =
@@ -1578,8 +1557,8 @@ fn set_up_team(name: Str) -> Customer {
   _ = submit(architect, set_building("{name}-shed", block(200, 5), block(200, 6)))
   held = List.filled_by(4, i => submit(architect, set_building("{name}-{i}", none, block(500, 30))))
   _ = approve(lead, held[0])
-  _ = lead.post("/edits/{held[1].text_at("id")}/reject", "")
-  _ = architect.post("/edits/{held[2].text_at("id")}/withdraw", "")
+  _ = reject(lead, held[1])
+  _ = withdraw(architect, held[2])
   Customer {
     people: [lead, architect, outsider],
     refused: [
