@@ -1,6 +1,6 @@
 import ./samples { line, stretch }
 
-fn tower(x: geometry.Coordinate, eye_height: Height) -> Tower {
+fn tower_at(x: geometry.Coordinate, eye_height: Height) -> Tower {
   Tower { position: Position { x, y: 0 }, eye_height }
 }
 
@@ -9,29 +9,29 @@ fn merged(from: Tower?, to: Tower?, current: Tower?) -> Tower? {
 }
 
 test "changes to different fields are both kept" {
-  expect merged(tower(0, 50), tower(0, 60), tower(7, 50)) == tower(7, 60)
-  expect merged(tower(0, 50), tower(7, 50), tower(0, 60)) == tower(7, 60)
+  expect merged(tower_at(0, 50), tower_at(0, 60), tower_at(7, 50)) == tower_at(7, 60)
+  expect merged(tower_at(0, 50), tower_at(7, 50), tower_at(0, 60)) == tower_at(7, 60)
 }
 
 test "changes to one field conflict, unless they agree" {
-  expect merged(tower(0, 50), tower(0, 60), tower(0, 55)) fails :conflict
-  expect merged(tower(0, 50), tower(0, 60), tower(0, 60)) == tower(0, 60)
+  expect merged(tower_at(0, 50), tower_at(0, 60), tower_at(0, 55)) fails :conflict
+  expect merged(tower_at(0, 50), tower_at(0, 60), tower_at(0, 60)) == tower_at(0, 60)
 }
 
 test "adding an item doesn't replace another of that name" {
-  expect merged(none, tower(0, 50), none) == tower(0, 50)
-  expect merged(none, tower(0, 50), tower(7, 50)) fails :conflict
+  expect merged(none, tower_at(0, 50), none) == tower_at(0, 50)
+  expect merged(none, tower_at(0, 50), tower_at(7, 50)) fails :conflict
 }
 
 test "a removal conflicts with a change, whichever is first" {
-  expect merged(tower(0, 50), none, tower(0, 50)) is none
-  expect merged(tower(0, 50), none, tower(0, 60)) fails :conflict
-  expect merged(tower(0, 50), tower(0, 60), none) fails :conflict
+  expect merged(tower_at(0, 50), none, tower_at(0, 50)) is none
+  expect merged(tower_at(0, 50), none, tower_at(0, 60)) fails :conflict
+  expect merged(tower_at(0, 50), tower_at(0, 60), none) fails :conflict
 }
 
 test "no change is merged into a removal of nothing" {
-  expect merged(tower(0, 50), none, none) fails :unknown_item
-  expect merged(tower(0, 50), tower(0, 50), none) fails :unknown_item
+  expect merged(tower_at(0, 50), none, none) fails :unknown_item
+  expect merged(tower_at(0, 50), tower_at(0, 50), none) fails :unknown_item
 }
 
 test "either designer can change every field of a point" (from: Point, to: Point) {

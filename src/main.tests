@@ -13,8 +13,8 @@ import ./items { Change, Point, Stretch }
 import ./layout { Stamp }
 import ./plain { Outcome, PlainAirport, Tweak }
 import ./samples {
-  block, box, centreline, core, Few, line, point, set_building, set_point, set_stretch, set_tower,
-  stretch, tower,
+  block, box, centreline, core, Few, line, point, raise_hangar, set_building, set_point,
+  set_stretch, set_tower, stretch, tower,
 }
 import ./geometry { Building, Footprint, Position }
 
@@ -217,10 +217,6 @@ fn open_small_airport() -> Team {
   expect submit(team.pat, set_point("threshold", none, point(1000))).status() == 201
   expect submit(team.ada, set_building("hangar", none, block(500, 20))).status() == 201
   team
-}
-
-fn raise_hangar(height: geometry.Height) -> Change {
-  set_building("hangar", block(500, 20), block(500, height))
 }
 
 test "each team edits only its own kind of item" {

@@ -87,6 +87,11 @@ pub fn small_airport() -> Model {
   edited(model, "ada", set_building("hangar", none, block(500, 20)))
 }
 
+// From 25 up, it hides the small airport's threshold.
+pub fn raise_hangar(height: Height) -> Change {
+  set_building("hangar", block(500, 20), block(500, height))
+}
+
 pub type Few = Int where 0 <= it <= 2
 pub type Level = Int where 0 <= it <= 6
 

@@ -2,8 +2,8 @@
 // would notice if a rule were weakened or removed.
 import ./items { Point, Stretch }
 import ./samples {
-  block, box, crossway, edited, point, set_building, set_point, set_stretch, set_tower,
-  small_airport, tower,
+  block, box, crossway, edited, point, raise_hangar, set_building, set_point, set_stretch,
+  set_tower, small_airport, tower,
 }
 import ./geometry
 
@@ -37,13 +37,11 @@ fn depot() -> geometry.Building { block(-450, 30) }
 fn edge(x: geometry.Coordinate = -1000) -> Stretch { Stretch { ..crossway(x), tower: "ramp" } }
 fn verge() -> Stretch { Stretch { ..edge(), required: false } }
 
-fn raise_hangar() -> Change { set_building("hangar", block(500, 20), block(500, 30)) }
-
 fn record(edit state: State, id: Str, status: Status) {
   state.edits.put(id, Edit {
     author: "ada",
     submitted_at: Moment.epoch(),
-    change: raise_hangar(),
+    change: raise_hangar(30),
     status,
   })
 }
@@ -88,7 +86,7 @@ test "only an approval that lists a required point hides it, or hides it further
   (change, name) = each(
     (set_building("shed", none, block(900, 30)), "threshold"),
     (set_point("apron", apron(), point(600)), "apron"),
-    (set_building("hangar", block(500, 20), block(500, 21)), "exit"),
+    (raise_hangar(21), "exit"),
     (set_building("hangar", block(500, 20), block(600, 1)), "exit"),
     (set_tower(tower(50), tower(49)), "exit"),
     (set_point("exit", point(600), point(610)), "exit"),
@@ -116,12 +114,12 @@ test "an edit that eases an obstruction, or hides only an optional point, needs 
 
 test "an approval has to list every point that it hides, and covers no other edit" {
   hid: List<Text> = ["exit", "threshold"]
-  expect is_allowed("lea", state => enter(edit state, "waiting", raise_hangar(), :approved, hid))
-  expect broken_rule("lea", state => enter(edit state, "waiting", raise_hangar(), :approved, [
+  expect is_allowed("lea", state => enter(edit state, "waiting", raise_hangar(30), :approved, hid))
+  expect broken_rule("lea", state => enter(edit state, "waiting", raise_hangar(30), :approved, [
     "exit",
   ])) == needs_approval
   expect broken_rule("lea", state => {
-    enter(edit state, "waiting", raise_hangar(), :approved, hid)
+    enter(edit state, "waiting", raise_hangar(30), :approved, hid)
     enter(edit state, "waiting too", set_tower(tower(50), tower(49)), :approved, hid)
   }) == needs_approval
 }
@@ -198,7 +196,7 @@ test "nothing slips into the layout beside an approval, or without a record" {
   expect broken_rule("lea", state => { state.model = edited(state.model, "ada", change) })
     == needs_record
   expect broken_rule("lea", state => {
-    enter(edit state, "waiting", raise_hangar(), :approved, ["exit", "threshold"])
+    enter(edit state, "waiting", raise_hangar(30), :approved, ["exit", "threshold"])
     state.model = edited(state.model, "ada", change)
   }) == needs_record
 }

@@ -1,20 +1,18 @@
 import ./items { Point }
 import ./samples {
-  block, box, by, crossway, edited, point, set_building, set_point, set_stretch, set_tower,
-  small_airport, tower,
+  block, box, by, crossway, edited, point, raise_hangar, set_building, set_point, set_stretch,
+  set_tower, small_airport, tower,
 }
 
 fn is_held(model: Model, change: Change) -> Bool { run(model, change, by("ada")).needs_approval() }
 
 // The hangar hides the threshold, which needs an eye at 61.
-fn with_approved_hangar() -> Model {
-  edited(small_airport(), "ada", set_building("hangar", block(500, 20), block(500, 30)))
-}
+fn with_approved_hangar() -> Model { edited(small_airport(), "ada", raise_hangar(30)) }
 
 test "any kind of edit is held if it hides a required point" {
   model = small_airport()
-  expect not is_held(model, set_building("hangar", block(500, 20), block(500, 24)))
-  expect is_held(model, set_building("hangar", block(500, 20), block(500, 25)))
+  expect not is_held(model, raise_hangar(24))
+  expect is_held(model, raise_hangar(25))
   expect not is_held(model, set_tower(tower(50), tower(41)))
   expect is_held(model, set_tower(tower(50), tower(40)))
   expect not is_held(model, set_point("threshold", point(1000), point(900)))

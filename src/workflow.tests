@@ -1,20 +1,19 @@
 import ./geometry { Building, Position }
 import ./items { Tower }
 import ./samples {
-  block, box, by, crossway, edited, Level, point, set_building, set_point, set_stretch, set_tower,
-  small_airport, tower,
+  block, box, by, crossway, edited, Level, point, raise_hangar, set_building, set_point,
+  set_stretch, set_tower, small_airport, tower,
 }
 import ./state { Status }
-
-// Alone, neither of these hides the threshold. Together they do.
-fn lower_tower() -> Change { set_tower(tower(50), tower(45)) }
-fn raise_hangar() -> Change { set_building("hangar", block(500, 20), block(500, 24)) }
 
 fn status_of(state: State, author: Str) -> Status? { state.edits.get(by(author).edit_id)?.status }
 
 test "a lowered tower and a raised building are checked together, in either order" {
   var state = State { model: small_airport() }
-  (first, second) = each((lower_tower(), raise_hangar()), (raise_hangar(), lower_tower()))
+
+  // Alone, neither of these hides the threshold. Together they do.
+  (lowered, raised) = (set_tower(tower(50), tower(45)), raise_hangar(24))
+  (first, second) = each((lowered, raised), (raised, lowered))
   _ = submit(edit state, first, by("first"), Moment.epoch())
   review = submit(edit state, second, by("second"), Moment.epoch())
 
@@ -32,7 +31,7 @@ test "two held edits are checked together as the second is approved" {
   }
 
   lowered = set_tower(tower(50), tower(40))
-  raised = set_building("hangar", block(500, 20), block(500, 30))
+  raised = raise_hangar(30)
   _ = submit(edit state, lowered, by("tom"), Moment.epoch())
   _ = submit(edit state, raised, by("ada"), Moment.epoch())
   (first, second) =
@@ -91,8 +90,8 @@ test "a code doesn't cover a lower eye, a new point or a merged change that was 
     set_hangar(block(700, 20)),
   )
 
-  expect not code_outlasts(small_airport(), set_hangar(block(500, 30)), other)
-  expect not code_outlasts(small_airport(), other, set_hangar(block(500, 30)))
+  expect not code_outlasts(small_airport(), raise_hangar(30), other)
+  expect not code_outlasts(small_airport(), other, raise_hangar(30))
 }
 
 test "a code outlasts an approved change to its blocker or tower that leaves its figures alone" {
