@@ -1,5 +1,8 @@
+import ./hidden
+import ./hidden_stretches
+import ./plain { PlainAirport, Tweak }
 import ./samples {
-  block, by, crossway, edited, point, set_building, set_point, set_stretch, set_tower, Step, tower,
+  block, by, crossway, edited, point, set_building, set_point, set_stretch, set_tower, tower,
 }
 
 fn Model.clearances(self) -> List<(Text, Text, Clearance)> {
@@ -23,34 +26,37 @@ test "buildings behind the first are found, each with the edit that put it in th
   expect model.clearances() == [("p", "hangar", :at(41))]
 }
 
-test "after any edits, the obstructions are those of a complete recheck" (steps: List<Step>) {
-  var model = Model()
-  model = edited(model, "tom", set_tower(none, tower(50)))
-  for step in steps {
-    model = edited(model, "ada", step.change(model.layout)) catch :unknown_item | :unknown_tower
-        | :tower_in_use {
-      continue
-    }
+// Makes a change in both, and expects the same refusal or the same obstructions.
+fn edit_both(edit model: Model, edit airport: PlainAirport, author: Str, change: Change) {
+  expected = airport.try_edit(change, by(author)) catch refusal {
+    expect edited(model, author, change) fails given and given == refusal
+    return
+  }
 
-    var rechecked = List<(Text, Text, Clearance)>()
-    for (point_name, stored) in model.layout.points.all().to_list() {
-      target = stored.item
-      eye = model.layout.towers.get(target.tower)?.item else panic("a point has no tower")
-      line = Sightline {
-        eye: eye.position,
-        eye_height: eye.eye_height,
-        target: target.position,
-        target_height: target.height,
-      }
+  model = edited(model, author, change)
+  airport = expected.airport
+  expect hidden.list(model) == airport.hidden
+  expect hidden_stretches.list(model) == airport.hidden_stretches
+}
 
-      for (name, building) in model.layout.buildings.all().to_list() {
-        if geometry.obstruction(line, building.item) is some(clearance) {
-          rechecked.push((point_name, name, clearance))
-        }
-      }
-    }
+test "after any edits, the obstructions are those of a complete recheck" (
+  tweaks: List<(Tweak, Bool)>,
+) {
+  var model = Model(), airport = PlainAirport {}
 
-    expect model.clearances() == rechecked
+  // These go beyond the heights and places that a tweak sets, and add a third item of their kinds.
+  for change in [
+    set_tower(none, tower(each(0, 50, 120))),
+    set_building("hangar", none, block(100, 0)),
+    set_building("terminal", none, block(250, 60)),
+    set_point("far-end", none, point(1300)),
+  ] {
+    edit_both(edit model, edit airport, "lea", change)
+  }
+
+  for i, (tweak, is_first) in tweaks {
+    change = airport.change_for(tweak, is_first)
+    edit_both(edit model, edit airport, "designer {i}", change)
   }
 }
 

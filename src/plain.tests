@@ -1,6 +1,6 @@
-// A slow, plain airport, written from NOTES.md, for main.tests to compare the server with. It
-// rechecks everything after each edit. Of the real code, it uses only the tracing of one line past
-// one box.
+// A slow, plain airport, written from README.md and NOTES.md, for tests to compare the real one
+// with. It rechecks everything after each edit. Of the real code, it uses only the tracing of one
+// line past one box.
 import json
 import ./geometry { Building, Position, Sightline }
 import ./hidden { Blocker, HiddenPoint }

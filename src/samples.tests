@@ -1,7 +1,7 @@
 // A small airport for tests, along one line. The tower is at 0, and the runway is to its east.
 import ./geometry { Building, Coordinate, Footprint, Height, Position }
 import ./items { Change, Delta, Name, Point, Stretch, Tower }
-import ./layout { Layout, Stamp }
+import ./layout { Stamp }
 import ./model { Model }
 import ./shadows { End, Line }
 
@@ -92,37 +92,6 @@ pub fn raise_hangar(height: Height) -> Change {
   set_building("hangar", block(500, 20), block(500, height))
 }
 
+// Generated edits have few values to choose from, so that they meet each other.
 pub type Few = Int where 0 <= it <= 2
 pub type Level = Int where 0 <= it <= 6
-
-// A generated edit. It has few names and places to choose from, so that edits meet each other.
-pub type Step =
-  | put_building(name: Few, east: Level, height: Level)
-  | put_point(name: Few, east: Level, is_from_main: Bool, required: Bool)
-  | put_tower(is_main: Bool, north: Few, eye_height: Level)
-  | remove_building(Few)
-  | remove_point(Few)
-  | remove_tower(is_main: Bool)
-
-fn tower_name(is_main: Bool) -> Name {
-  if is_main { "main" } else { "ramp" }
-}
-
-pub fn Step.change(self, layout: Layout) -> Change {
-  match self {
-    :put_building(n, east, height) =>
-      set_building("b{n}", layout.building("b{n}"), block(100 + east * 150, height * 10))
-    :put_point(n, east, is_from_main, required) => {
-      to = Point { ..point(700 + east * 100), tower: tower_name(is_from_main), required }
-      set_point("p{n}", layout.point("p{n}"), to)
-    }
-    :put_tower(is_main, north, level) => {
-      to = Tower { position: Position { x: 0, y: north * 80 }, eye_height: level * 20 }
-      set_tower(layout.tower(tower_name(is_main)), to, tower_name(is_main))
-    }
-    :remove_building(n) => set_building("b{n}", layout.building("b{n}"), none)
-    :remove_point(n) => set_point("p{n}", layout.point("p{n}"), none)
-    :remove_tower(is_main) =>
-      set_tower(layout.tower(tower_name(is_main)), none, tower_name(is_main))
-  }
-}
