@@ -1,6 +1,5 @@
-import ./samples {
-  box, centreline, core, edited, set_building, set_stretch, set_tower, stretch, tower,
-}
+import ./full_size { centreline, core }
+import ./samples { box, edited, set_building, set_stretch, set_tower, stretch, tower }
 
 type Spot = Int where 0 <= it <= 20
 type Extra = Int where 0 <= it <= 6

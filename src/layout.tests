@@ -1,8 +1,8 @@
+import ./full_size { runway }
 import ./items { Kind, Name }
 import ./plain { PlainAirport }
 import ./samples {
-  block, by, centreline, crossway, point, set_building, set_point, set_stretch, set_tower, stretch,
-  tower,
+  block, by, crossway, point, set_building, set_point, set_stretch, set_tower, tower,
 }
 
 test "a point's tower has to exist for as long as the point does" {
@@ -38,13 +38,12 @@ test "a full table takes no new item, but its items can still be changed" {
 
 test "there's room for 500 stretches" {
   var layout = Layout()
-  runway = stretch(centreline())
   _ = layout.apply(set_tower(none, tower(50)), by("tom"))
   for i in 0..500 {
-    _ = layout.apply(set_stretch("s{i}", none, runway), by("pat"))
+    _ = layout.apply(set_stretch("s{i}", none, runway()), by("pat"))
   }
 
-  expect layout.apply(set_stretch("more", none, runway), by("pat")) fails Refusal.too_many_items
+  expect layout.apply(set_stretch("more", none, runway()), by("pat")) fails Refusal.too_many_items
 }
 
 // One of four ways that an item can stand. Each Bool sets a field, so that edits can be merged.

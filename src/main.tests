@@ -8,13 +8,17 @@ import server/request_search
 import server/scenarios {
   Checkpoint, Reply, TestClient, anonymous, as_user, checkpoint, kill, start,
 }
+import ./full_size {
+  add_core, add_hangar, behind_core, centreline, core, hand_over_runway, hand_over_threshold,
+  hangar, remove_threshold, runway, threshold,
+}
 import ./hidden { HiddenPoint }
 import ./items { Change, Point, Stretch }
 import ./layout { Stamp }
 import ./plain { Outcome, PlainAirport, Tweak }
 import ./samples {
-  block, box, centreline, core, Few, line, point, raise_hangar, set_building, set_point,
-  set_stretch, set_tower, stretch, tower,
+  block, box, Few, line, point, raise_hangar, set_building, set_point, set_stretch, set_tower,
+  stretch, tower,
 }
 import ./geometry { Building, Footprint, Position }
 
@@ -496,18 +500,9 @@ test "someone who has left the team can't see a review again by repeating their 
   })
 }
 
-fn threshold() -> Point { point(1_000_000) }
-
 fn make_optional() -> Change {
   set_point("threshold", threshold(), Point { ..threshold(), required: false })
 }
-
-fn hangar() -> Building {
-  footprint = Footprint { west: 400_000, east: 500_000, south: -50_000, north: 50_000 }
-  Building { footprint, height: 30_000 }
-}
-
-fn add_hangar() -> Change { set_building("hangar", none, hangar()) }
 
 // It has just a tower whose eye is at 50 m, and the required point `threshold`.
 fn open_full_size_with_point() -> Team {
@@ -610,8 +605,6 @@ test "a second release of one point stays held after the first, with nothing lef
   })
 }
 
-fn remove_threshold() -> Change { set_point("threshold", threshold(), none) }
-
 test "removing a required point is held even if it's already hidden" {
   with_server(() => {
     Team { lea, ada, pat, .. } = open_full_size_with_point()
@@ -711,8 +704,6 @@ test "of two removals of one item that arrive at once, exactly one goes in" {
   })
 }
 
-fn runway() -> Stretch { stretch(centreline()) }
-
 // It has just a tower whose eye is at 45 m, and the required stretch `runway`.
 fn open_full_size_with_stretch() -> Team {
   team = hire_team()
@@ -790,8 +781,6 @@ test "optional stretches go in though they're hidden, and are listed by name" {
   })
 }
 
-fn add_core() -> Change { set_building("core", none, core()) }
-
 // Whether the list has just the runway, with these parts and this need.
 fn lists_runway(reply: Reply, list: Str, runs: [(Int, Int)], needed: Int) -> Bool {
   reply.int_at("{list}.size") == 1
@@ -799,8 +788,6 @@ fn lists_runway(reply: Reply, list: Str, runs: [(Int, Int)], needed: Int) -> Boo
     and reply.json_at("{list}.0.parts") == parts(runs)
     and reply.int_at("{list}.0.eye_height_needed") == needed
 }
-
-const behind_core: (Int, Int) = (1_522_858, 1_576_000)
 
 test "a core that hides 53 m of runway is held, and once approved is listed as it was reviewed" {
   with_server(() => {
@@ -918,15 +905,11 @@ test "of a raised core and a lowered eye that arrive at once, exactly one is hel
   })
 }
 
-fn runway_to(x: geometry.Coordinate) -> Stretch {
-  stretch(line((-1_500_000, 800_000, 0), (x, 800_000, 0)))
-}
-
 test "a required stretch is released by another line, by being made optional, or by its removal" {
   with_server(() => {
     Team { pat, .. } = open_full_size_with_stretch()
     optional = Stretch { ..runway(), required: false }
-    for to in [some(runway_to(1_400_000)), some(runway_to(1_600_000)), some(optional), none] {
+    for to in [some(runway(east: 1_400_000)), some(runway(east: 1_600_000)), some(optional), none] {
       held = submit(pat, set_stretch("runway", runway(), to))
       expect held.status() == 202 and held.json_at("would_release_stretches") == `["runway"]`
       expect held.json_at("would_release") == "[]" and held.json_at("would_hide_stretches") == "[]"
@@ -939,13 +922,13 @@ test "a required stretch is released by another line, by being made optional, or
 test "a held shortening is merged with a new surface that went in while it waited" {
   with_server(() => {
     Team { lea, pat, .. } = open_full_size_with_stretch()
-    held = submit(pat, set_stretch("runway", runway(), runway_to(1_400_000)))
+    held = submit(pat, set_stretch("runway", runway(), runway(east: 1_400_000)))
     renamed = Stretch { ..runway(), surface: "Runway 10" }
     expect submit(pat, set_stretch("runway", runway(), renamed)).status() == 201
     expect is_refused(approve(lea, held), 409, "stale_review")
     expect approve(lea, look_again(lea, held)).status() == 200
     expect pat.get("/model").json_at("stretches.runway")
-      == json.encode(Stretch { ..runway_to(1_400_000), surface: "Runway 10" })
+      == json.encode(Stretch { ..runway(east: 1_400_000), surface: "Runway 10" })
   })
 }
 
@@ -953,7 +936,7 @@ test "a stretch's release is judged by the model as it stands, and not by what `
   with_server(() => {
     Team { pat, .. } = open_full_size_with_stretch()
     (from, to) =
-      (stretch(centreline(), required: false), stretch(runway_to(0).line, required: false))
+      (stretch(centreline(), required: false), stretch(centreline(east: 0), required: false))
     expect submit(pat, set_stretch("runway", from, to)).json_at("would_release_stretches")
       == `["runway"]`
 
@@ -1140,10 +1123,6 @@ fn open_full_size_with_two_towers() -> Team {
   team
 }
 
-fn hand_over_runway() -> Change {
-  set_stretch("runway", runway(), Stretch { ..runway(), tower: "apron" })
-}
-
 fn lists_nothing(reply: Reply, lists: [Str]) -> Bool {
   lists.all(list => reply.json_at(list) == "[]")
 }
@@ -1169,7 +1148,7 @@ test "giving a required stretch to another tower is held, and meanwhile its own 
 test "giving a required point to another tower is held, and is merged with a later move" {
   with_server(() => {
     Team { lea, pat, .. } = open_full_size_with_two_towers()
-    held = hold(pat, set_point("threshold", threshold(), Point { ..threshold(), tower: "apron" }))
+    held = hold(pat, hand_over_threshold())
     expect held.json_at("would_release") == `["threshold"]` and held.json_at("would_hide") == "[]"
 
     moved = Point { ..threshold(), position: Position { x: 1_000_000, y: 100_000 } }
@@ -1328,7 +1307,7 @@ test "an edit of a reused name is merged if the present item has stood as its `f
 test "a held edit of a removed building conflicts with another that has taken its name" {
   with_server(() => {
     Team { lea, ada, .. } = open_full_size_with_two_towers()
-    low = Building { ..hangar(), height: 10_000 }
+    low = hangar(10_000)
     expect submit(ada, set_building("hangar", none, low)).status() == 201
 
     held = hold(ada, raise("hangar", low, 30_000))

@@ -1,4 +1,5 @@
-// A small airport for tests, along one line. The tower is at 0, and the runway is to its east.
+// Short ways for tests to make items and changes, and a small airport along one line, whose tower
+// is at 0 and whose runway is to its east. full_size.tests has the items of a real-sized one.
 import ./geometry { Building, Coordinate, Footprint, Height, Position }
 import ./items { Change, Delta, Name, Point, Stretch, Tower }
 import ./layout { Stamp }
@@ -43,9 +44,6 @@ pub fn line(start: Place, end: Place) -> Line {
   }
 }
 
-// That of a full-size runway, to the tower's north.
-pub fn centreline() -> Line { line((-1_500_000, 800_000, 0), (1_500_000, 800_000, 0)) }
-
 pub fn stretch(watched: Line, required: Bool = true) -> Stretch {
   Stretch { surface: "Runway 09", line: watched, tower: "main", required }
 }
@@ -54,9 +52,6 @@ pub fn stretch(watched: Line, required: Bool = true) -> Stretch {
 pub fn crossway(x: Coordinate, required: Bool = true) -> Stretch {
   stretch(line((x, -200, 0), (x, 200, 0)), required)
 }
-
-// At its usual height, this hides 53 m of the centreline from an eye at 45 m.
-pub fn core(height: Height = 44_000) -> Building { box(6000, 19_000, 200_000, 210_000, height) }
 
 pub fn set_tower(from: Tower?, to: Tower?, name: Name = "main") -> Change {
   :tower(Delta { name, from, to })

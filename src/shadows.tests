@@ -1,6 +1,7 @@
+import ./full_size { centreline, core }
 import ./geometry { Sightline }
 import ./plain
-import ./samples { box, centreline, core, line }
+import ./samples { box, line }
 
 fn from_main(watched: Line, eye_height: Height = 45_000) -> Fan {
   Fan { eye: Position { x: 0, y: 0 }, eye_height, line: watched }
