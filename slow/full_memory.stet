@@ -7,7 +7,7 @@ import exec
 import json { Json }
 import web
 import /src/items { Change, Delta }
-import /test/run {
+import /test/support/built_server {
   add_point, approve, building, Edit, log_in, longest_name, set_eye, set_roof, start,
 }
 
