@@ -15,6 +15,10 @@ pub fn hangar(height: Height = 30_000) -> Building {
 pub fn add_hangar() -> Change { set_building("hangar", none, hangar()) }
 pub fn remove_threshold() -> Change { set_point("threshold", threshold(), none) }
 
+pub fn make_optional() -> Change {
+  set_point("threshold", threshold(), Point { ..threshold(), required: false })
+}
+
 // It passes 800 m north of the tower.
 pub fn centreline(east: Coordinate = 1_500_000) -> Line {
   line((-1_500_000, 800_000, 0), (east, 800_000, 0))

@@ -6,55 +6,32 @@ import unicode
 import server/access_test { Customer }
 import server/request_search
 import server/scenarios {
-  Checkpoint, Reply, TestClient, anonymous, as_user, checkpoint, kill, start,
+  anonymous, as_user, Checkpoint, checkpoint, kill, Reply, start, TestClient,
 }
 import ./full_size {
   add_core, add_hangar, behind_core, centreline, core, hand_over_runway, hand_over_threshold,
-  hangar, remove_threshold, runway, threshold,
+  hangar, make_optional, remove_threshold, runway, threshold,
 }
+import ./geometry { Building, Footprint, Height, Position }
 import ./hidden { HiddenPoint }
-import ./items { Change, Point, Stretch }
+import ./items { Change, Name, Point, Stretch, Tower }
 import ./layout { Stamp }
 import ./plain { Outcome, PlainAirport, Tweak }
 import ./samples {
-  block, box, Few, line, point, raise_hangar, set_building, set_point, set_stretch, set_tower,
-  stretch, tower,
+  block, box, crossway, Few, line, point, raise_hangar, set_building, set_point, set_stretch,
+  set_tower, stretch, tower,
 }
-import ./geometry { Building, Footprint, Position }
+import ./scenes/airports {
+  hire_team, open_full_size_with_point, open_full_size_with_stretch, open_full_size_with_two_towers,
+  open_small_airport, Team,
+}
+import ./scenes/steps {
+  appoint, approve, approve_with_code, blockers, hire, hold, is_refused, kill_and_restart,
+  lists_runway, log_in, look_again, parts, race, reject, sign_up, snapshot, submit, with_server,
+  withdraw,
+}
 
 with scenarios
-
-fn with_server(scene: fn()) {
-  scenarios.run(main, settings: ["LEAD_NAME=lea", "LEAD_PASSWORD=lea password"], scene)
-}
-
-fn kill_and_restart() {
-  kill()
-  start([])
-}
-
-fn is_refused(reply: Reply, status: Int, code: Str) -> Bool {
-  reply.status() == status and reply.text_at("error") == code
-}
-
-fn sign_up(name: Str) -> TestClient {
-  as_user(name).with_login(anonymous().post("/join", "name={name}&password={name}+password", :form))
-}
-
-fn log_in(name: Str) -> TestClient {
-  as_user(name)
-    .with_login(anonymous().post("/login", "name={name}&password={name}+password", :form))
-}
-
-fn appoint(lead: TestClient, name: Str, role: Str) -> Reply {
-  lead.put("/team/{name}", json.object().put("role", role).finish())
-}
-
-fn hire(lead: TestClient, name: Str, role: Str) -> TestClient {
-  designer = sign_up(name)
-  expect appoint(lead, name, role).status() == 200
-  designer
-}
 
 test "the first lead comes from the settings, and is added once" {
   with_server(() => {
@@ -188,39 +165,6 @@ test "a start warns just when LEAD_NAME is an account's, however it's spelled an
     expect leo.get("/team").body == team
     expect try_log_in(name, "{account} password").status() == 200
   })
-}
-
-fn submit(designer: TestClient, change: Change) -> Reply {
-  designer.post("/edits", json.encode(change))
-}
-
-// Sends these edits at the same time, and returns their statuses. The test runs in many orders.
-fn race(edits: [(TestClient, Change)]) -> List<Int> {
-  simulate(
-    only: [],
-    () => tasks.map_index(edits.size, i => submit(edits[i].0, edits[i].1).status()),
-  )
-}
-
-// Lea is the lead, Ada an architect, Pat a planner, and Tom is on the tower team.
-data Team { lea: TestClient, ada: TestClient, pat: TestClient, tom: TestClient }
-
-fn hire_team() -> Team {
-  lea = log_in("lea")
-  ada = hire(lea, "ada", "architect")
-  pat = hire(lea, "pat", "planner")
-  tom = hire(lea, "tom", "tower_team")
-  Team { lea, ada, pat, tom }
-}
-
-// It has a tower, a required point and a building. The eye at 50 sees the threshold over a hangar
-// of 20, and would down to 41.
-fn open_small_airport() -> Team {
-  team = hire_team()
-  expect submit(team.tom, set_tower(none, tower(50))).status() == 201
-  expect submit(team.pat, set_point("threshold", none, point(1000))).status() == 201
-  expect submit(team.ada, set_building("hangar", none, block(500, 20))).status() == 201
-  team
 }
 
 test "each team edits only its own kind of item" {
@@ -360,15 +304,6 @@ test "edits are listed newest first, in pages or by status" {
   })
 }
 
-// Approves the edit that `shown` describes, with the code that it shows.
-fn approve(lead: TestClient, shown: Reply) -> Reply {
-  approve_with_code(lead, shown, shown.text_at("review_code"))
-}
-
-fn approve_with_code(lead: TestClient, shown: Reply, code: Str) -> Reply {
-  lead.post("/edits/{shown.text_at("id")}/approve", json.object().put("review_code", code).finish())
-}
-
 test "only a lead approves an edit, and unrelated work doesn't spoil their review" {
   with_server(() => {
     Team { lea, ada, .. } = open_small_airport()
@@ -500,18 +435,6 @@ test "someone who has left the team can't see a review again by repeating their 
   })
 }
 
-fn make_optional() -> Change {
-  set_point("threshold", threshold(), Point { ..threshold(), required: false })
-}
-
-// It has just a tower whose eye is at 50 m, and the required point `threshold`.
-fn open_full_size_with_point() -> Team {
-  team = hire_team()
-  expect submit(team.tom, set_tower(none, tower(50_000))).status() == 201
-  expect submit(team.pat, set_point("threshold", none, threshold())).status() == 201
-  team
-}
-
 test "making a point optional is held, and meanwhile other edits are held on its account" {
   with_server(() => {
     Team { ada, pat, .. } = open_full_size_with_point()
@@ -526,19 +449,6 @@ test "making a point optional is held, and meanwhile other edits are held on its
     expect held.text_at("would_hide.0.point") == "threshold"
     expect held.int_at("would_hide.0.eye_height_needed") == 60_001
   })
-}
-
-// The edit that `shown` describes, as it is now.
-fn look_again(designer: TestClient, shown: Reply) -> Reply {
-  designer.get("/edits/{shown.text_at("id")}")
-}
-
-fn reject(lead: TestClient, shown: Reply) -> Reply {
-  lead.post("/edits/{shown.text_at("id")}/reject", "")
-}
-
-fn withdraw(author: TestClient, shown: Reply) -> Reply {
-  author.post("/edits/{shown.text_at("id")}/withdraw", "")
 }
 
 test "an approved release spoils the reviews that counted on the point, and frees it for removal" {
@@ -704,14 +614,6 @@ test "of two removals of one item that arrive at once, exactly one goes in" {
   })
 }
 
-// It has just a tower whose eye is at 45 m, and the required stretch `runway`.
-fn open_full_size_with_stretch() -> Team {
-  team = hire_team()
-  expect submit(team.tom, set_tower(none, tower(45_000))).status() == 201
-  expect submit(team.pat, set_stretch("runway", none, runway())).status() == 201
-  team
-}
-
 test "a stretch is part of the model, and may share its name with a point" {
   with_server(() => {
     Team { pat, .. } = open_full_size_with_stretch()
@@ -750,10 +652,6 @@ test "the refusals for points apply to stretches" {
   })
 }
 
-fn parts(runs: [(Int, Int)]) -> Text {
-  "[{runs.map(((first, last)) => json.object().put("first", first).put("last", last).finish()).join(",")}]"
-}
-
 test "optional stretches go in though they're hidden, and are listed by name" {
   with_server(() => {
     Team { ada, pat, .. } = open_full_size_with_stretch()
@@ -781,14 +679,6 @@ test "optional stretches go in though they're hidden, and are listed by name" {
   })
 }
 
-// Whether the list has just the runway, with these parts and this need.
-fn lists_runway(reply: Reply, list: Str, runs: [(Int, Int)], needed: Int) -> Bool {
-  reply.int_at("{list}.size") == 1
-    and reply.text_at("{list}.0.stretch") == "runway"
-    and reply.json_at("{list}.0.parts") == parts(runs)
-    and reply.int_at("{list}.0.eye_height_needed") == needed
-}
-
 test "a core that hides 53 m of runway is held, and once approved is listed as it was reviewed" {
   with_server(() => {
     Team { lea, ada, .. } = open_full_size_with_stretch()
@@ -807,19 +697,6 @@ test "a core that hides 53 m of runway is held, and once approved is listed as i
     expect listed.json_at("hidden_stretches") == held.json_at("would_hide_stretches")
     expect listed.json_at("hidden_stretches.0.blocked_by.0.caused_by")
       == json.encode(Stamp { edit_id: held.text_at("id"), author: "ada" })
-  })
-}
-
-// The first hidden stretch's blockers, each with its first and last spots and the height it needs.
-fn blockers(listed: Reply) -> List<(Text, Int, Int, Int)> {
-  List.filled_by(listed.int_at("hidden_stretches.0.blocked_by.size"), i => {
-    at = "hidden_stretches.0.blocked_by.{i}"
-    (
-      listed.text_at("{at}.building"),
-      listed.int_at("{at}.first"),
-      listed.int_at("{at}.last"),
-      listed.int_at("{at}.eye_height_needed"),
-    )
   })
 }
 
@@ -949,7 +826,7 @@ test "a stretch's release is judged by the model as it stands, and not by what `
 test "an edit that goes in at once spoils the reviews that rest on its item, even if it's undone" {
   with_server(() => {
     Team { lea, ada, .. } = open_small_airport()
-    (target, edge) = (point(1000), samples.crossway(1000))
+    (target, edge) = (point(1000), crossway(1000))
     expect submit(lea, set_stretch("edge", none, edge)).status() == 201
 
     (other_target, other_edge) =
@@ -983,15 +860,9 @@ test "an edit that alters nothing, or a namesake of another kind, spoils no revi
 }
 
 // One of the three boxes of an angled pier.
-fn pier(index: Few, height: geometry.Height = 44_000) -> Change {
+fn pier(index: Few, height: Height = 44_000) -> Change {
   (west, south) = (6000 + index * 13_000, 200_000 + index * 10_000)
   set_building("pier-{index + 1}", none, box(west, west + 13_000, south, south + 10_000, height))
-}
-
-fn hold(designer: TestClient, change: Change) -> Reply {
-  reply = submit(designer, change)
-  expect reply.status() == 202
-  reply
 }
 
 fn hold_pier(architect: TestClient) -> List<Reply> {
@@ -1078,11 +949,6 @@ test "two buildings that hide one point are approved with their first codes" {
   })
 }
 
-// All that an approval could change.
-fn snapshot(designer: TestClient) -> List<Text> {
-  ["/model", "/hidden", "/edits"].map(path => designer.get(path).body)
-}
-
 test "a raised eye still spoils a box's code, and a refused approval changes nothing" {
   with_server(() => {
     Team { lea, ada, tom, .. } = open_full_size_with_stretch()
@@ -1112,15 +978,6 @@ test "of two held versions of one box, the second conflicts once the first is ap
     expect is_refused(approve(lea, rival), 409, "conflict")
     expect snapshot(lea) == before and lea.get("/model").int_at("buildings.pier-1.height") == 44_000
   })
-}
-
-// The tower `main` watches the runway and the threshold from 45 m, and `apron` sees both too.
-fn open_full_size_with_two_towers() -> Team {
-  team = open_full_size_with_stretch()
-  apron = items.Tower { position: Position { x: 0, y: 700_000 }, eye_height: 20_000 }
-  expect submit(team.tom, set_tower(none, apron, "apron")).status() == 201
-  expect submit(team.pat, set_point("threshold", none, threshold())).status() == 201
-  team
 }
 
 fn lists_nothing(reply: Reply, lists: [Str]) -> Bool {
@@ -1205,7 +1062,7 @@ test "a handover is judged by the model as it stands, and not by what `from` say
 // The last program that took a handover for no release gave these codes. From the ramp tower, the
 // hangar hides the threshold, the exit and the edge, so it held each of these edits.
 test "a code from before a handover was a release is stale, unless its review named the release" {
-  (target, edge) = (point(1000), samples.crossway(1000))
+  (target, edge) = (point(1000), crossway(1000))
   exit = Point { ..target, required: false }
   (change, code, is_good) = each(
     (
@@ -1229,7 +1086,7 @@ test "a code from before a handover was a release is stale, unless its review na
       true,
     ),
     (
-      set_stretch("edge", edge, Stretch { ..samples.crossway(900), tower: "ramp" }),
+      set_stretch("edge", edge, Stretch { ..crossway(900), tower: "ramp" }),
       "d30e0be27c191ccf34d326ef6b5dd5a794e4fa415ef7721ae60caf1f134374cf",
       true,
     ),
@@ -1254,14 +1111,15 @@ test "a code from before a handover was a release is stale, unless its review na
 }
 
 fn first_shed() -> Building { box(-9000, -8000, -9000, -8000, 10_000) }
+
 fn second_shed() -> Building { box(-90_000, -80_000, -90_000, -80_000, 10_000) }
 
-fn raise(name: items.Name, from: Building, height: geometry.Height) -> Change {
+fn raise(name: Name, from: Building, height: Height) -> Change {
   set_building(name, from, Building { ..from, height })
 }
 
 // Removes a building, and adds one of the same name.
-fn replace_building(architect: TestClient, name: items.Name, was: Building, now: Building) {
+fn replace_building(architect: TestClient, name: Name, was: Building, now: Building) {
   expect submit(architect, set_building(name, was, none)).status() == 201
   expect submit(architect, set_building(name, none, now)).status() == 201
 }
@@ -1427,7 +1285,7 @@ fn Mirror.decide(edit self, lead: TestClient, index: Size, looks_again: Bool) {
 
 data ModelReply is Json {
   buildings: Map<Text, Building>,
-  towers: Map<Text, items.Tower>,
+  towers: Map<Text, Tower>,
   points: Map<Text, Point>,
   stretches: Map<Text, Stretch>,
 }
@@ -1519,12 +1377,12 @@ fn with_tower(scene: fn()) {
   })
 }
 
-// The next two tests find each route by themselves. If one of them can't make a request work, send
+// The last two tests find each route by themselves. If one of them can't make a request work, send
 // that route one here.
 fn set_up_team(name: Str) -> Customer {
   (lead, outsider) = (log_in("lea"), sign_up(name))
   architect = hire(lead, "{name}_architect", "architect")
-  _ = submit(lead, set_stretch("{name}-stretch", none, samples.crossway(-1000)))
+  _ = submit(lead, set_stretch("{name}-stretch", none, crossway(-1000)))
   _ = submit(architect, set_building("{name}-shed", none, block(200, 5)))
   _ = submit(lead, set_tower(none, tower(50)))
   _ = submit(lead, set_point("{name}-point", none, point(1000)))
