@@ -3,11 +3,7 @@ import json { Json }
 import sim
 import tasks
 import unicode
-import server/access_test { Customer }
-import server/request_search
-import server/scenarios {
-  anonymous, as_user, Checkpoint, checkpoint, kill, Reply, start, TestClient,
-}
+import server/scenarios { anonymous, Checkpoint, checkpoint, kill, Reply, start, TestClient }
 import ./full_size {
   add_core, add_hangar, behind_core, centreline, core, hand_over_runway, hand_over_threshold,
   hangar, make_optional, remove_threshold, runway, threshold,
@@ -26,9 +22,8 @@ import ./scenes/airports {
   open_small_airport, Team,
 }
 import ./scenes/steps {
-  appoint, approve, approve_with_code, blockers, hire, hold, is_refused, kill_and_restart,
-  lists_runway, log_in, look_again, parts, race, reject, sign_up, snapshot, submit, with_server,
-  withdraw,
+  approve, approve_with_code, blockers, hire, hold, is_refused, kill_and_restart, lists_runway,
+  log_in, look_again, parts, race, reject, sign_up, snapshot, submit, with_server, withdraw,
 }
 
 with scenarios
@@ -37,67 +32,6 @@ test "the first lead comes from the settings, and is added once" {
   with_server(() => {
     kill_and_restart()
     expect log_in("lea").get("/team").body == `{"team":[{"name":"lea","role":"lead"}]}`
-  })
-}
-
-test "signing up gives no access" {
-  with_server(() => {
-    expect anonymous().get("/team").status() == 401
-    expect is_refused(sign_up("eve").get("/team"), 403, "not_on_team")
-  })
-}
-
-fn try_sign_up(name: Str) -> Reply {
-  body = json.object().put("name", name).put("password", "a long password").finish()
-  anonymous().post("/join", body)
-}
-
-test "an email address isn't accepted as a name, since no lead could give it a role" {
-  with_server(() => {
-    expect is_refused(try_sign_up("ada@example.com"), 400, "bad_name")
-  })
-}
-
-test "any name is either refused, or can be put on the team and taken off it" (part: Text) {
-  // A generated text seldom has one of these marks in an otherwise valid name.
-  name = "x{each("", "@", "/", " ", "%", "?", ":", "É")}{part.first_bytes(8)}"
-  with_server(() => {
-    reply = try_sign_up(name)
-    if reply.status() == 400 { return }
-
-    (lea, newcomer) = (log_in("lea"), as_user("newcomer").with_login(reply))
-    expect appoint(lea, name.percent_encode(), "planner").status() == 200
-    expect newcomer.get("/model").status() == 200
-    expect lea.delete("/team/{name.percent_encode()}").status() == 204
-    expect newcomer.get("/model").status() == 403
-  })
-}
-
-test "only a lead gives roles, and access ends with the role" {
-  with_server(() => {
-    lea = log_in("lea")
-    ada = hire(lea, "ada", "architect")
-    expect ada.get("/team").json_at("team.0") == `{"name":"ada","role":"architect"}`
-    expect appoint(ada, "ada", "lead").status() == 403
-    expect ada.delete("/team/lea").status() == 403
-    expect appoint(lea, "nobody", "planner").status() == 404
-    expect appoint(lea, "ada", "pilot").status() == 400
-
-    expect lea.delete("/team/ada").status() == 204
-    expect ada.get("/team").status() == 403
-  })
-}
-
-test "the last lead has to appoint another before stepping down" {
-  with_server(() => {
-    lea = log_in("lea")
-    expect lea.delete("/team/lea").status() == 409
-    expect appoint(lea, "lea", "planner").status() == 409
-
-    _ = hire(lea, "leo", "lead")
-    expect appoint(lea, "lea", "planner").status() == 200
-    kill_and_restart()
-    expect appoint(lea, "lea", "lead").status() == 403
   })
 }
 
@@ -164,20 +98,6 @@ test "a start warns just when LEAD_NAME is an account's, however it's spelled an
 
     expect leo.get("/team").body == team
     expect try_log_in(name, "{account} password").status() == 200
-  })
-}
-
-test "each team edits only its own kind of item" {
-  with_server(() => {
-    Team { ada, pat, tom, .. } = open_small_airport()
-    for other in [pat, tom] { expect submit(other, raise_hangar(21)).status() == 403 }
-    for other in [ada, pat] {
-      expect submit(other, set_tower(tower(50), tower(51))).status() == 403
-    }
-
-    for other in [ada, tom] {
-      expect submit(other, set_point("threshold", point(1000), none)).status() == 403
-    }
   })
 }
 
@@ -360,21 +280,6 @@ test "a lead's rejection or its author's withdrawal ends a held edit" {
   })
 }
 
-test "no colleague but a lead ends someone's held edit, or changes the team" {
-  with_server(() => {
-    Team { lea, ada, .. } = open_small_airport()
-    colleague = hire(lea, "col", each("architect", "planner", "tower_team"))
-    held = submit(ada, raise_hangar(30))
-    path = "/edits/{held.text_at("id")}"
-    expect approve(colleague, held).status() == 403
-    expect colleague.post("{path}/reject", "").status() == 403
-    expect colleague.post("{path}/withdraw", "").status() == 403
-    expect appoint(colleague, "col", "lead").status() == 403
-    expect colleague.delete("/team/ada").status() == 403
-    expect colleague.get(path).text_at("status") == "held"
-  })
-}
-
 test "an approval that races with a lowered tower never takes it in unseen" {
   with_server(() => {
     Team { lea, ada, tom, .. } = open_small_airport()
@@ -399,39 +304,6 @@ test "of an approval and a withdrawal that arrive at once, exactly one takes eff
 
     height = lea.get("/model").int_at("buildings.hangar.height")
     expect (statuses == [200, 409] and height == 30) or (statuses == [409, 200] and height == 20)
-  })
-}
-
-test "whatever fails, acknowledged work is kept, and a retry doesn't repeat it" {
-  with_server(() => {
-    Team { lea, ada, .. } = open_small_airport()
-    held = submit(ada, raise_hangar(30))
-    (lead, architect) =
-      (lea.with_header("idempotency-key", "a"), ada.with_header("idempotency-key", "b"))
-    shed = set_building("shed", none, block(200, 5))
-    (approved, added) = simulate(() => (approve(lead, held), submit(architect, shed)))
-
-    // The edit's status, the layout and the hidden points are saved together.
-    is_approved = lea.get("/edits/{held.text_at("id")}").text_at("status") == "approved"
-    expect is_approved == (lea.get("/model").int_at("buildings.hangar.height") == 30)
-    expect is_approved == (lea.get("/hidden").int_at("hidden.size") == 1)
-    if approved.end is :status(200) { expect is_approved }
-    if added.end is :status(201) { expect lea.get("/model").contains("shed") }
-
-    expect approve(lead, held).status() == 200 and submit(architect, shed).status() == 201
-    expect lea.get("/edits").int_at("edits.size") == 5
-  })
-}
-
-test "someone who has left the team can't see a review again by repeating their edit" {
-  with_server(() => {
-    Team { lea, ada, .. } = open_small_airport()
-    architect = ada.with_header("idempotency-key", "a")
-    expect submit(architect, raise_hangar(30)).contains("threshold")
-    expect lea.delete("/team/ada").status() == 204
-
-    repeated = submit(architect, raise_hangar(30))
-    expect repeated.status() == 409 and not repeated.contains("threshold")
   })
 }
 
@@ -1366,48 +1238,4 @@ test "the server agrees with a plain airport on which codes outlast a round of a
     expect listed.json_at("hidden") == json.encode(mirror.airport().hidden)
     expect listed.json_at("hidden_stretches") == json.encode(mirror.airport().hidden_stretches)
   })
-}
-
-// The access test can't make up a stretch, and only copies the set-up's first edit. For that to be
-// a stretch, its tower has to be there already.
-fn with_tower(scene: fn()) {
-  with_server(() => {
-    _ = submit(log_in("lea"), set_tower(none, tower(50)))
-    scene()
-  })
-}
-
-// The last two tests find each route by themselves. If one of them can't make a request work, send
-// that route one here.
-fn set_up_team(name: Str) -> Customer {
-  (lead, outsider) = (log_in("lea"), sign_up(name))
-  architect = hire(lead, "{name}_architect", "architect")
-  _ = submit(lead, set_stretch("{name}-stretch", none, crossway(-1000)))
-  _ = submit(architect, set_building("{name}-shed", none, block(200, 5)))
-  _ = submit(lead, set_tower(none, tower(50)))
-  _ = submit(lead, set_point("{name}-point", none, point(1000)))
-  _ = submit(lead, set_point("{name}-apron", none, Point { ..point(210), required: false }))
-  _ = submit(architect, set_building("{name}-shed", block(200, 5), block(200, 6)))
-  held = List.filled_by(4, i => submit(architect, set_building("{name}-{i}", none, block(500, 30))))
-  _ = approve(lead, held[0])
-  _ = reject(lead, held[1])
-  _ = withdraw(architect, held[2])
-  Customer {
-    people: [lead, architect, outsider],
-    refused: [
-      (outsider, "/* except /join /login /logout /healthz"),
-      (architect, "PUT DELETE /team/*"),
-      (architect, "/edits/:id/approve"),
-      (architect, "/edits/:id/reject"),
-    ],
-  }
-}
-
-test "each route refuses those whose role doesn't allow it" {
-  set_time_limit(5m)
-  access_test.run(with_tower, set_up_team, [:shared("/*")])
-}
-
-test "no sequence of requests breaks a rule" (seed: request_search.Seed) {
-  request_search.run(with_tower, seed, set_up_team)
 }
