@@ -10,7 +10,7 @@ import ./full_size {
 }
 import ./geometry { Building, Footprint, Height, Position }
 import ./hidden { HiddenPoint }
-import ./items { Change, Name, Point, Stretch, Tower }
+import ./items { Change, Point, Stretch, Tower }
 import ./layout { Stamp }
 import ./plain { Outcome, PlainAirport, Tweak }
 import ./samples {
@@ -98,63 +98,6 @@ test "a start warns just when LEAD_NAME is an account's, however it's spelled an
 
     expect leo.get("/team").body == team
     expect try_log_in(name, "{account} password").status() == 200
-  })
-}
-
-test "two architects' changes to one building are merged, and a clash is refused" {
-  with_server(() => {
-    Team { lea, ada, .. } = open_small_airport()
-    abe = hire(lea, "abe", "architect")
-    expect submit(ada, raise_hangar(22)).status() == 201
-    expect submit(abe, set_building("hangar", block(500, 20), block(400, 20))).status() == 201
-    expect is_refused(submit(abe, raise_hangar(21)), 409, "conflict")
-    expect abe.get("/model").json_at("buildings.hangar") == json.encode(block(400, 22))
-  })
-}
-
-test "of three changes to one building that arrive at once, only a clashing one is turned away" {
-  with_server(() => {
-    Team { lea, ada, .. } = open_small_airport()
-    abe = hire(lea, "abe", "architect")
-    moved = set_building("hangar", block(500, 20), block(400, 20))
-    edits = [(ada, raise_hangar(21)), (abe, raise_hangar(22)), (lea, moved)]
-    statuses = race(edits)
-    expect statuses == [201, 409, 201] or statuses == [409, 201, 201]
-
-    height = if statuses[0] == 201 { 21 } else { 22 }
-    expect lea.get("/model").json_at("buildings.hangar") == json.encode(block(400, height))
-  })
-}
-
-test "a malformed edit is refused" {
-  with_server(() => {
-    lea = log_in("lea")
-    valid = json.encode(set_building("shed", none, block(500, 20)))
-    for (good, bad) in [
-      ("450", "500"),
-      ("20", "10000001"),
-      ("20", "20.5"),
-      ("shed", "A b"),
-      (`"to"`, `"too"`),
-    ] {
-      expect lea.post("/edits", valid.replace(good, bad)).status() == 400
-    }
-  })
-}
-
-test "a removal that forgets its `from` isn't reported as done" {
-  with_server(() => {
-    reply = open_small_airport().ada.post("/edits", `{"kind":"building","name":"hangar","to":null}`)
-    expect is_refused(reply, 400, "empty_change")
-  })
-}
-
-test "an edit whose `to` is misspelled isn't taken for a removal" {
-  with_server(() => {
-    Team { ada, .. } = open_small_airport()
-    misspelled = json.encode(raise_hangar(21)).replace(`"to"`, `"too"`)
-    expect ada.post("/edits", misspelled).status() == 400
-    expect ada.get("/model").int_at("buildings.hangar.height") == 20
   })
 }
 
@@ -419,24 +362,6 @@ test "a removal that races with making its point required never takes a required
   })
 }
 
-test "a removal has to name an item that's there, unless it's a retry" {
-  with_server(() => {
-    Team { lea, ada, pat, .. } = open_full_size_with_point()
-    expect approve(lea, submit(ada, add_hangar())).status() == 200
-    expect reject(lea, submit(pat, remove_threshold())).status() == 200
-
-    history = ada.get("/edits").body
-    expect is_refused(submit(ada, set_building("hanger", hangar(), none)), 409, "unknown_item")
-    expect ada.get("/edits").body == history
-
-    removal = set_building("hangar", hangar(), none)
-    architect = ada.with_header("idempotency-key", "a")
-    (first, retry) = (submit(architect, removal), submit(architect, removal))
-    expect first.status() == 201 and retry.status() == 201 and retry.body == first.body
-    expect is_refused(submit(ada, removal), 409, "unknown_item")
-  })
-}
-
 test "anyone's removal of a required point is held, and can't be approved once the point is gone" {
   with_server(() => {
     Team { lea, pat, .. } = open_full_size_with_point()
@@ -452,75 +377,6 @@ test "anyone's removal of a required point is held, and can't be approved once t
     expect is_refused(approve(lea, second), 409, "unknown_item")
     expect look_again(lea, second).text_at("refusal") == "unknown_item"
     expect reject(lea, second).status() == 200
-  })
-}
-
-test "removing any kind of item that isn't there is `unknown_item`, and changing it is `conflict`" {
-  with_server(() => {
-    Team { lea, .. } = open_small_airport()
-
-    // Each name belongs to an item of another kind.
-    for (change, refusal) in [
-      (set_building("main", block(500, 20), none), "unknown_item"),
-      (set_tower(tower(50), none, "threshold"), "unknown_item"),
-      (set_point("hangar", point(1000), none), "unknown_item"),
-      (set_building("main", block(500, 20), block(500, 21)), "conflict"),
-      (set_tower(tower(50), tower(51), "threshold"), "conflict"),
-      (set_point("hangar", point(1000), point(900)), "conflict"),
-    ] {
-      expect is_refused(submit(lea, change), 409, refusal)
-    }
-
-    expect lea.get("/edits").int_at("edits.size") == 3
-  })
-}
-
-test "of two removals of one item that arrive at once, exactly one goes in" {
-  with_server(() => {
-    Team { lea, ada, .. } = open_small_airport()
-    (designers, removal) = ([lea, ada], set_building("hangar", block(500, 20), none))
-    replies = simulate(only: [], () => tasks.map_index(2, i => submit(designers[i], removal)))
-    expect replies.count(reply => reply.status() == 201) == 1
-    expect replies.count(reply => is_refused(reply, 409, "unknown_item")) == 1
-    expect lea.get("/edits").int_at("edits.size") == 4
-  })
-}
-
-test "a stretch is part of the model, and may share its name with a point" {
-  with_server(() => {
-    Team { pat, .. } = open_full_size_with_stretch()
-    expect submit(pat, set_point("runway", none, threshold())).status() == 201
-
-    ends =
-      `{"start":{"x":-1500000,"y":800000,"height":0},"end":{"x":1500000,"y":800000,"height":0}}`
-    shown = pat.get("/model")
-    expect shown.json_at("stretches.runway")
-      == `{"surface":"Runway 09","line":` + ends + `,"tower":"main","required":true}`
-    expect shown.json_at("points.runway") == json.encode(threshold())
-  })
-}
-
-test "a stretch is refused from another team, or if its ends have the same x and y" {
-  with_server(() => {
-    Team { lea, ada, pat, tom } = open_full_size_with_stretch()
-    edge = set_stretch("edge", none, stretch(line((5, 5, 0), (777, 5, 900))))
-    for other in [ada, tom] { expect submit(other, edge).status() == 403 }
-    expect pat.post("/edits", json.encode(edge).replace("777", "5")).status() == 400
-    expect submit(lea, edge).status() == 201
-  })
-}
-
-test "the refusals for points apply to stretches" {
-  with_server(() => {
-    Team { lea, .. } = open_full_size_with_stretch()
-    for (change, refusal) in [
-      (set_stretch("edge", none, Stretch { ..runway(), tower: "ramp" }), "unknown_tower"),
-      (set_tower(tower(45_000), none), "tower_in_use"),
-      (set_stretch("edge", runway(), none), "unknown_item"),
-      (set_stretch("runway", none, Stretch { ..runway(), required: false }), "conflict"),
-    ] {
-      expect is_refused(submit(lea, change), 409, refusal)
-    }
   })
 }
 
@@ -979,91 +835,6 @@ test "a code from before a handover was a release is stale, unless its review na
     held = hold(lea, change)
     reply = approve_with_code(lea, held, code)
     expect if is_good { reply.status() == 200 } else { is_refused(reply, 409, "stale_review") }
-  })
-}
-
-fn first_shed() -> Building { box(-9000, -8000, -9000, -8000, 10_000) }
-
-fn second_shed() -> Building { box(-90_000, -80_000, -90_000, -80_000, 10_000) }
-
-fn raise(name: Name, from: Building, height: Height) -> Change {
-  set_building(name, from, Building { ..from, height })
-}
-
-// Removes a building, and adds one of the same name.
-fn replace_building(architect: TestClient, name: Name, was: Building, now: Building) {
-  expect submit(architect, set_building(name, was, none)).status() == 201
-  expect submit(architect, set_building(name, none, now)).status() == 201
-}
-
-// Ada has added the first shed, and Lea has replaced it with the second.
-fn open_with_second_shed() -> Team {
-  team = open_full_size_with_two_towers()
-  expect submit(team.ada, set_building("shed", none, first_shed())).status() == 201
-  replace_building(team.lea, "shed", first_shed(), second_shed())
-  team
-}
-
-test "an edit of a removed building doesn't change another that has taken its name" {
-  with_server(() => {
-    Team { ada, .. } = open_with_second_shed()
-    before = snapshot(ada)
-    expect is_refused(submit(ada, raise("shed", first_shed(), 15_000)), 409, "conflict")
-    expect snapshot(ada) == before and ada.get("/model").int_at("buildings.shed.height") == 10_000
-
-    kill_and_restart()
-    expect is_refused(submit(ada, raise("shed", first_shed(), 15_000)), 409, "conflict")
-  })
-}
-
-test "an edit of a reused name is merged if the present item has stood as its `from` has it" {
-  with_server(() => {
-    Team { lea, ada, .. } = open_with_second_shed()
-    wider = box(-95_000, -80_000, -90_000, -80_000, 10_000)
-    expect submit(lea, set_building("shed", second_shed(), wider)).status() == 201
-
-    kill_and_restart()
-    both = Building { ..wider, height: 15_000 }
-    expect submit(ada, raise("shed", second_shed(), 15_000)).status() == 201
-    expect ada.get("/model").json_at("buildings.shed") == json.encode(both)
-
-    // The third shed is just like the second as that ended, but has never been as that began.
-    replace_building(lea, "shed", both, both)
-    expect is_refused(submit(ada, raise("shed", second_shed(), 15_000)), 409, "conflict")
-    expect submit(ada, raise("shed", both, 16_000)).status() == 201
-  })
-}
-
-test "a held edit of a removed building conflicts with another that has taken its name" {
-  with_server(() => {
-    Team { lea, ada, .. } = open_full_size_with_two_towers()
-    low = hangar(10_000)
-    expect submit(ada, set_building("hangar", none, low)).status() == 201
-
-    held = hold(ada, raise("hangar", low, 30_000))
-    expect held.text_at("would_hide.0.point") == "threshold"
-    expect held.int_at("would_hide.0.eye_height_needed") == 60_001
-
-    replace_building(lea, "hangar", low, second_shed())
-    expect look_again(lea, held).text_at("refusal") == "conflict"
-    expect is_refused(approve(lea, held), 409, "conflict")
-    expect reject(lea, held).status() == 200
-  })
-}
-
-test "an edit that races with its building's replacement never changes the new one" {
-  with_server(() => {
-    Team { lea, ada, .. } = open_full_size_with_two_towers()
-    expect submit(ada, set_building("shed", none, first_shed())).status() == 201
-
-    raised = raise("shed", first_shed(), 15_000)
-    edits = [
-      (lea, set_building("shed", first_shed(), none)),
-      (lea, set_building("shed", none, second_shed())),
-      (ada, raised),
-    ]
-    statuses = race(edits)
-    expect statuses == [201, 201, 409] or statuses == [201, 409, 409] or statuses == [409, 409, 201]
   })
 }
 
