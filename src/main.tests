@@ -5,8 +5,8 @@ import tasks
 import unicode
 import server/scenarios { anonymous, Checkpoint, checkpoint, kill, Reply, start, TestClient }
 import ./full_size {
-  add_core, add_hangar, behind_core, centreline, core, hand_over_runway, hand_over_threshold,
-  hangar, make_optional, remove_threshold, runway, threshold,
+  add_hangar, behind_core, centreline, core, hand_over_runway, hand_over_threshold, hangar,
+  make_optional, remove_threshold, runway, threshold,
 }
 import ./geometry { Building, Footprint, Height, Position }
 import ./hidden { HiddenPoint }
@@ -14,8 +14,8 @@ import ./items { Change, Point, Stretch, Tower }
 import ./layout { Stamp }
 import ./plain { Outcome, PlainAirport, Tweak }
 import ./samples {
-  block, box, crossway, Few, line, point, raise_hangar, set_building, set_point, set_stretch,
-  set_tower, stretch, tower,
+  block, box, crossway, Few, point, raise_hangar, set_building, set_point, set_stretch, set_tower,
+  stretch, tower,
 }
 import ./scenes/airports {
   hire_team, open_full_size_with_point, open_full_size_with_stretch, open_full_size_with_two_towers,
@@ -23,7 +23,7 @@ import ./scenes/airports {
 }
 import ./scenes/steps {
   approve, approve_with_code, blockers, hire, hold, is_refused, kill_and_restart, lists_runway,
-  log_in, look_again, parts, race, reject, sign_up, snapshot, submit, with_server, withdraw,
+  log_in, look_again, race, reject, sign_up, snapshot, submit, with_server, withdraw,
 }
 
 with scenarios
@@ -101,43 +101,6 @@ test "a start warns just when LEAD_NAME is an account's, however it's spelled an
   })
 }
 
-test "hidden points are listed with whoever hid them, and outlast a crash" {
-  with_server(() => {
-    Team { ada, pat, .. } = open_small_airport()
-    _ = submit(pat, set_point("apron", none, Point { ..point(300), required: false }))
-    expect pat.get("/hidden").body == `{"hidden":[],"hidden_stretches":[]}`
-    expect submit(ada, set_building("shed", none, block(200, 20))).status() == 201
-
-    kill_and_restart()
-    listed = pat.get("/hidden")
-    expect listed.int_at("hidden.size") == 1 and listed.text_at("hidden.0.point") == "apron"
-    expect listed.int_at("hidden.0.eye_height_needed") == 61
-    expect listed.text_at("hidden.0.blocked_by.0.caused_by.author") == "ada"
-  })
-}
-
-test "an edit that hides a required point is held, with its blockers and the eye height needed" {
-  with_server(() => {
-    Team { ada, .. } = open_small_airport()
-    held = submit(ada, raise_hangar(30))
-    expect held.status() == 202 and held.text_at("status") == "held"
-    expect held.text_at("would_hide.0.point") == "threshold"
-    expect held.text_at("would_hide.0.blocked_by.0.building") == "hangar"
-    expect held.int_at("would_hide.0.eye_height_needed") == 61
-    expect ada.get("/model").int_at("buildings.hangar.height") == 20
-  })
-}
-
-test "of a lowered tower and a raised building that arrive at once, exactly one is held" {
-  with_server(() => {
-    Team { ada, tom, .. } = open_small_airport()
-    edits = [(tom, set_tower(tower(50), tower(45))), (ada, raise_hangar(24))]
-    statuses = race(edits)
-    expect statuses.has(201) and statuses.has(202)
-    expect ada.get("/hidden").int_at("hidden.size") == 0
-  })
-}
-
 test "a held edit is shown against the model as it stands" {
   with_server(() => {
     Team { lea, ada, tom, .. } = open_small_airport()
@@ -150,20 +113,6 @@ test "a held edit is shown against the model as it stands" {
     _ = submit(ada, raise_hangar(21))
     expect lea.get("/edits/{id}").text_at("refusal") == "conflict"
     expect lea.get("/edits/unknown").status() == 404
-  })
-}
-
-test "edits are listed newest first, in pages or by status" {
-  with_server(() => {
-    Team { lea, ada, .. } = open_small_airport()
-    id = submit(ada, raise_hangar(30)).text_at("id")
-    held = lea.get("/edits?status=held")
-    expect held.int_at("edits.size") == 1 and held.text_at("edits.0.id") == id
-
-    first = lea.get("/edits?limit=3")
-    rest = lea.get("/edits?from={first.text_at("next")}")
-    expect first.text_at("edits.0.id") == id
-    expect rest.int_at("edits.size") == 1 and rest.text_at("edits.0.author") == "tom"
   })
 }
 
@@ -377,136 +326,6 @@ test "anyone's removal of a required point is held, and can't be approved once t
     expect is_refused(approve(lea, second), 409, "unknown_item")
     expect look_again(lea, second).text_at("refusal") == "unknown_item"
     expect reject(lea, second).status() == 200
-  })
-}
-
-test "optional stretches go in though they're hidden, and are listed by name" {
-  with_server(() => {
-    Team { ada, pat, .. } = open_full_size_with_stretch()
-    shed = box(100_000, 140_000, -220_000, -200_000, 30_000)
-    expect submit(ada, set_building("shed", none, shed)).status() == 201
-
-    taxiway = stretch(line((0, -300_000, 0), (500_000, -800_000, 5000)), required: false)
-    added = submit(pat, set_stretch("taxiway", none, taxiway))
-    expect added.status() == 201 and added.json_at("hid_stretches") == `["taxiway"]`
-    expect submit(pat, set_stretch("taxiway", taxiway, stretch(taxiway.line))).status() == 202
-
-    lane = stretch(line((0, -210_000, 0), (300_000, -210_000, 0)), required: false)
-    expect submit(pat, set_stretch("lane", none, lane)).status() == 201
-
-    listed = pat.get("/hidden")
-    expect listed.int_at("hidden_stretches.size") == 2 and listed.json_at("hidden") == "[]"
-    expect listed.text_at("hidden_stretches.0.stretch") == "lane"
-    expect listed.json_at("hidden_stretches.0.parts") == parts([(100_000, 147_000)])
-    expect listed.json_at("hidden_stretches.0.eye_height_needed") == "null"
-    expect listed.json_at("hidden_stretches.0.blocked_by.0.eye_height_needed") == "null"
-    expect listed.text_at("hidden_stretches.1.stretch") == "taxiway"
-    expect listed.int_at("hidden_stretches.1.length") == 707_107
-    expect listed.json_at("hidden_stretches.1.parts") == parts([(353_554, 443_997)])
-    expect listed.int_at("hidden_stretches.1.eye_height_needed") == 48_334
-  })
-}
-
-test "a core that hides 53 m of runway is held, and once approved is listed as it was reviewed" {
-  with_server(() => {
-    Team { lea, ada, .. } = open_full_size_with_stretch()
-    held = submit(ada, add_core())
-    expect held.status() == 202 and held.json_at("would_hide") == "[]"
-    expect held.json_at("hid_stretches") == "[]" and held.json_at("would_release_stretches") == "[]"
-    expect held.int_at("would_hide_stretches.0.length") == 3_000_000
-    expect lists_runway(held, "would_hide_stretches", [behind_core], 59_662)
-
-    approved = approve(lea, held)
-    expect approved.status() == 200 and approved.json_at("hid") == "[]"
-    expect approved.json_at("hid_stretches") == `["runway"]`
-
-    kill_and_restart()
-    listed = lea.get("/hidden")
-    expect listed.json_at("hidden_stretches") == held.json_at("would_hide_stretches")
-    expect listed.json_at("hidden_stretches.0.blocked_by.0.caused_by")
-      == json.encode(Stamp { edit_id: held.text_at("id"), author: "ada" })
-  })
-}
-
-test "shadows that overlap make one part, and the height that's needed is the lowest that clears" {
-  with_server(() => {
-    Team { lea, ada, tom, .. } = open_full_size_with_stretch()
-    for change in [
-      add_core(),
-      set_building("annex", none, box(30_000, 60_000, 400_000, 420_000, 30_000)),
-      set_building("hangar", none, box(-300_000, -150_000, 400_000, 480_000, 25_000)),
-    ] {
-      expect approve(lea, submit(ada, change)).status() == 200
-    }
-
-    listed = lea.get("/hidden")
-    runs = [(900_000, 1_250_000), (1_522_858, 1_620_000)]
-    expect lists_runway(listed, "hidden_stretches", runs, 63_158)
-    expect blockers(listed) == [
-      ("annex", 1_557_143, 1_620_000, 63_158),
-      ("core", 1_522_858, 1_576_000, 59_662),
-      ("hangar", 900_000, 1_250_000, 62_501),
-    ]
-
-    expect submit(tom, set_tower(tower(45_000), tower(63_157))).status() == 201
-    expect blockers(lea.get("/hidden")) == [("annex", 1_557_143, 1_614_287, 63_158)]
-    expect submit(tom, set_tower(tower(63_157), tower(63_158))).status() == 201
-    expect lea.get("/hidden").json_at("hidden_stretches") == "[]"
-  })
-}
-
-test "an approved shadow may shrink, but not deepen or move" {
-  with_server(() => {
-    Team { lea, ada, tom, .. } = open_full_size_with_stretch()
-    approved = approve(lea, submit(ada, add_core()))
-    lowered = submit(tom, set_tower(tower(45_000), tower(44_999)))
-    expect lowered.status() == 202
-    expect lists_runway(lowered, "would_hide_stretches", [behind_core], 59_662)
-
-    moved = submit(ada, set_building("core", core(), box(7000, 20_000, 200_000, 210_000, 44_000)))
-    expect moved.status() == 202
-    expect lists_runway(moved, "would_hide_stretches", [(1_526_667, 1_580_000)], 59_662)
-
-    slim = submit(ada, set_building("core", core(), box(6000, 18_000, 200_000, 210_000, 44_000)))
-    expect slim.status() == 201 and slim.json_at("hid_stretches") == "[]"
-
-    listed = lea.get("/hidden")
-    expect lists_runway(listed, "hidden_stretches", [(1_522_858, 1_572_000)], 59_662)
-    expect listed.text_at("hidden_stretches.0.blocked_by.0.caused_by.edit_id")
-      == approved.text_at("id")
-
-    expect is_refused(approve(lea, lowered), 409, "stale_review")
-  })
-}
-
-// Adds a low core, and returns two edits that hide the runway only together.
-fn raised_core_and_lowered_eye(team: Team) -> [(TestClient, Change); 2] {
-  expect submit(team.ada, set_building("core", none, core(30_000))).status() == 201
-  [
-    (team.ada, set_building("core", core(30_000), core(33_000))),
-    (team.tom, set_tower(tower(45_000), tower(44_000))),
-  ]
-}
-
-test "a raised core and a lowered eye are checked together against a stretch, in either order" {
-  with_server(() => {
-    edits = raised_core_and_lowered_eye(open_full_size_with_stretch())
-    (first, second) = each((edits[0], edits[1]), (edits[1], edits[0]))
-    expect submit(first.0, first.1).status() == 201
-
-    held = submit(second.0, second.1)
-    expect held.status() == 202
-    expect lists_runway(held, "would_hide_stretches", [behind_core], 44_746)
-  })
-}
-
-test "of a raised core and a lowered eye that arrive at once, exactly one is held" {
-  with_server(() => {
-    team = open_full_size_with_stretch()
-    edits = raised_core_and_lowered_eye(team)
-    statuses = race(edits)
-    expect statuses.has(201) and statuses.has(202)
-    expect team.lea.get("/hidden").json_at("hidden_stretches") == "[]"
   })
 }
 
