@@ -1,6 +1,6 @@
 // The items of an airport of a real size, for the tests whose figures are the owner's.
-import ./geometry { Building, Coordinate, Height }
-import ./items { Change, Point, Stretch }
+import ./geometry { Building, Coordinate, Height, Position }
+import ./items { Change, Point, Stretch, Tower }
 import ./samples { box, line, point, set_building, set_point, set_stretch, stretch }
 import ./shadows { Line }
 
@@ -32,6 +32,11 @@ pub fn core(height: Height = 44_000) -> Building { box(6000, 19_000, 200_000, 21
 pub const behind_core: (Int, Int) = (1_522_858, 1_576_000)
 
 pub fn add_core() -> Change { set_building("core", none, core()) }
+
+// A second tower, 100 m from the runway.
+pub fn apron_tower() -> Tower {
+  Tower { position: Position { x: 0, y: 700_000 }, eye_height: 20_000 }
+}
 
 pub fn hand_over_threshold() -> Change {
   set_point("threshold", threshold(), Point { ..threshold(), tower: "apron" })

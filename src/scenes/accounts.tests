@@ -1,6 +1,7 @@
 // Accounts, and who is on the team.
 import json
 import server/scenarios { anonymous, as_user, Reply }
+import ./airports { open_full_size_with_two_towers }
 import ./steps { appoint, hire, is_refused, kill_and_restart, log_in, sign_up, with_server }
 
 with scenarios
@@ -63,5 +64,17 @@ test "the last lead has to appoint another before stepping down" {
     expect appoint(lea, "lea", "planner").status() == 200
     kill_and_restart()
     expect appoint(lea, "lea", "lead").status() == 403
+  })
+}
+
+test "logging out ends just that token, and a restart doesn't bring it back" {
+  with_server(() => {
+    _ = open_full_size_with_two_towers()
+    (ended, other) = (log_in("ada"), log_in("ada"))
+    expect ended.post("/logout", "").status() == 204
+    expect ended.get("/model").status() == 401 and other.get("/model").status() == 200
+
+    kill_and_restart()
+    expect ended.get("/model").status() == 401 and other.get("/model").status() == 200
   })
 }

@@ -1,8 +1,6 @@
 // The team, and the airports that scenes start from.
 import server/scenarios { TestClient }
-import ../full_size { runway, threshold }
-import ../geometry { Position }
-import ../items { Tower }
+import ../full_size { apron_tower, runway, threshold }
 import ../samples { block, point, set_building, set_point, set_stretch, set_tower, tower }
 import ./steps { hire, log_in, submit }
 
@@ -46,8 +44,7 @@ pub fn open_full_size_with_stretch() -> Team {
 // The tower `main` watches the runway and the threshold from 45 m, and `apron` sees both too.
 pub fn open_full_size_with_two_towers() -> Team {
   team = open_full_size_with_stretch()
-  apron = Tower { position: Position { x: 0, y: 700_000 }, eye_height: 20_000 }
-  expect submit(team.tom, set_tower(none, apron, "apron")).status() == 201
+  expect submit(team.tom, set_tower(none, apron_tower(), "apron")).status() == 201
   expect submit(team.pat, set_point("threshold", none, threshold())).status() == 201
   team
 }

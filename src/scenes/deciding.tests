@@ -1,9 +1,12 @@
 // Showing a held edit, and approving, rejecting or withdrawing it.
+import json
 import tasks
 import server/scenarios
+import ../full_size { add_hangar, apron_tower, hand_over_runway, hand_over_threshold }
+import ../layout { Stamp }
 import ../samples { block, raise_hangar, set_building, set_tower, tower }
-import ./airports { open_small_airport, Team }
-import ./steps { approve, is_refused, submit, with_server }
+import ./airports { open_full_size_with_two_towers, open_small_airport, Team }
+import ./steps { approve, hold, is_refused, look_again, submit, with_server, withdraw }
 
 with scenarios
 
@@ -78,5 +81,38 @@ test "of an approval and a withdrawal that arrive at once, exactly one takes eff
 
     height = lea.get("/model").int_at("buildings.hangar.height")
     expect (statuses == [200, 409] and height == 30) or (statuses == [409, 200] and height == 20)
+  })
+}
+
+test "an author who has left can't withdraw their edit, and is still named once it's approved" {
+  with_server(() => {
+    Team { lea, ada, .. } = open_full_size_with_two_towers()
+    held = hold(ada, add_hangar())
+    expect lea.delete("/team/ada").status() == 204
+    expect is_refused(withdraw(ada, held), 403, "not_on_team")
+    expect approve(lea, held).status() == 200
+
+    listed = lea.get("/hidden")
+    expect listed.text_at("hidden.0.point") == "threshold"
+    expect listed.int_at("hidden.0.eye_height_needed") == 60_001
+    expect listed.json_at("hidden.0.blocked_by.0.caused_by")
+      == json.encode(Stamp { edit_id: held.text_at("id"), author: "ada" })
+  })
+}
+
+test "a held handover can't be approved once its new tower has been removed, and stays held" {
+  with_server(() => {
+    Team { lea, pat, tom, .. } = open_full_size_with_two_towers()
+    held = hold(pat, hand_over_threshold())
+    expect held.text_at("review_code")
+      == "a68bc8b5c6bc6e706dc118bad9d64ba797b7a065a0919598b5127cce092eb22e"
+    expect hold(pat, hand_over_runway()).text_at("review_code")
+      == "23abdc49c7e431cf39f4da642ea5225c1fb3be5ea01f0c15fdd21654b1c220b0"
+    expect submit(tom, set_tower(apron_tower(), none, "apron")).status() == 201
+
+    current = look_again(lea, held)
+    expect current.text_at("refusal") == "unknown_tower" and not current.contains("review_code")
+    expect is_refused(approve(lea, held), 409, "unknown_tower")
+    expect look_again(lea, held).text_at("status") == "held"
   })
 }

@@ -1,12 +1,16 @@
 // An edit is held if it hides a required point or stretch further, whichever edit arrives first.
 import json
 import server/scenarios { TestClient }
-import ../full_size { add_core, behind_core, core }
-import ../items { Change }
+import ../full_size { add_core, behind_core, core, threshold }
+import ../items { Change, Point }
 import ../layout { Stamp }
-import ../samples { box, raise_hangar, set_building, set_tower, tower }
-import ./airports { open_full_size_with_stretch, open_small_airport, Team }
-import ./steps { approve, is_refused, kill_and_restart, lists_runway, race, submit, with_server }
+import ../samples { box, raise_hangar, set_building, set_point, set_tower, tower }
+import ./airports {
+  open_full_size_with_stretch, open_full_size_with_two_towers, open_small_airport, Team,
+}
+import ./steps {
+  approve, hold, is_refused, kill_and_restart, lists_runway, race, submit, with_server,
+}
 
 with scenarios
 
@@ -105,5 +109,19 @@ test "of a raised core and a lowered eye that arrive at once, exactly one is hel
     statuses = race(edits)
     expect statuses.has(201) and statuses.has(202)
     expect team.lea.get("/hidden").json_at("hidden_stretches") == "[]"
+  })
+}
+
+test "a deck under a point hides it from any height, until the point is raised by 1 mm" {
+  with_server(() => {
+    Team { lea, ada, pat, .. } = open_full_size_with_two_towers()
+    held = hold(ada, set_building("deck", none, box(999_000, 1_001_000, -1000, 1000, 0)))
+    expect held.text_at("would_hide.0.point") == "threshold"
+    expect held.json_at("would_hide.0.eye_height_needed") == "null"
+    expect approve(lea, held).status() == 200
+
+    raised = Point { ..threshold(), height: 1 }
+    expect submit(pat, set_point("threshold", threshold(), raised)).status() == 201
+    expect pat.get("/hidden").body == `{"hidden":[],"hidden_stretches":[]}`
   })
 }

@@ -1,15 +1,29 @@
 // The lists of what's hidden, and of edits.
-import server/scenarios
-import ../full_size { add_core }
-import ../items { Point }
+import json { Json }
+import server/scenarios { TestClient }
+import ../full_size { add_core, hangar }
+import ../items { Name, Point }
 import ../samples {
   block, box, line, point, raise_hangar, set_building, set_point, set_stretch, set_tower, stretch,
   tower,
 }
-import ./airports { open_full_size_with_stretch, open_small_airport, Team }
-import ./steps { approve, blockers, kill_and_restart, lists_runway, parts, submit, with_server }
+import ./airports {
+  open_full_size_with_stretch, open_full_size_with_two_towers, open_small_airport, Team,
+}
+import ./steps {
+  approve, blockers, hold, kill_and_restart, lists_runway, parts, reject, submit, with_server,
+}
 
 with scenarios
+
+data ListedEdit { id: Text }
+data EditsPage is Json { edits: List<ListedEdit>, next: Text? }
+
+// The ids on one page of edits, and its `next`.
+fn page_of_edits(designer: TestClient, query: Str) -> (List<Text>, Text?) {
+  page = json.decode<EditsPage>(designer.get("/edits?{query}").body)
+  (page.edits.map(each => each.id), page.next)
+}
 
 test "hidden points are listed with whoever hid them, and outlast a crash" {
   with_server(() => {
@@ -91,5 +105,24 @@ test "edits are listed newest first, in pages or by status" {
     rest = lea.get("/edits?from={first.text_at("next")}")
     expect first.text_at("edits.0.id") == id
     expect rest.int_at("edits.size") == 1 and rest.text_at("edits.0.author") == "tom"
+  })
+}
+
+test "paging through held edits goes on after the page's last edit has been decided" {
+  with_server(() => {
+    Team { lea, ada, .. } = open_full_size_with_two_towers()
+    names: List<Name> = ["a", "b", "c"]
+    held = names.map(name => hold(ada, set_building(name, none, hangar())))
+    ids = held.map(each => each.text_at("id"))
+    (newest, some(next)) = page_of_edits(lea, "status=held&limit=2") else panic("there's no `next`")
+    expect newest == [ids[2], ids[1]]
+
+    expect reject(lea, held[1]).status() == 200
+    (rest, after_rest) = page_of_edits(lea, "status=held&limit=2&from={next}")
+    expect rest == [ids[0]] and after_rest is none
+    expect page_of_edits(lea, "status=rejected").0 == [ids[1]]
+    for query in ["limit=0", "limit=201", "status=open"] {
+      expect lea.get("/edits?{query}").status() == 400
+    }
   })
 }

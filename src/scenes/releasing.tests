@@ -7,7 +7,7 @@ import ../full_size {
 }
 import ../geometry { Building, Footprint, Position }
 import ../items { Point, Stretch }
-import ../samples { set_building, set_point, set_stretch, stretch }
+import ../samples { line, set_building, set_point, set_stretch, stretch }
 import ./airports {
   open_full_size_with_point, open_full_size_with_stretch, open_full_size_with_two_towers, Team,
 }
@@ -149,6 +149,24 @@ test "a required stretch is released by another line, by being made optional, or
     }
 
     expect pat.get("/model").json_at("stretches.runway") == json.encode(runway())
+  })
+}
+
+test "swapping a hidden stretch's ends releases it and hides it further, but keeps its cause" {
+  with_server(() => {
+    Team { lea, ada, pat, .. } = open_full_size_with_two_towers()
+    pier = hold(ada, set_building("pier", none, core()))
+    expect approve(lea, pier).status() == 200
+
+    swapped = stretch(line((1_500_000, 800_000, 0), (-1_500_000, 800_000, 0)))
+    held = hold(pat, set_stretch("runway", runway(), swapped))
+    expect held.json_at("would_release_stretches") == `["runway"]`
+    expect lists_runway(held, "would_hide_stretches", [(1_424_000, 1_477_142)], 59_662)
+
+    approved = approve(lea, held)
+    expect approved.status() == 200 and approved.json_at("hid_stretches") == `["runway"]`
+    expect lea.get("/hidden").text_at("hidden_stretches.0.blocked_by.0.caused_by.edit_id")
+      == pier.text_at("id")
   })
 }
 

@@ -7,7 +7,7 @@ import ../items { Change, Name }
 import ../samples { box, set_building }
 import ./airports { open_full_size_with_two_towers, Team }
 import ./steps {
-  approve, hold, is_refused, kill_and_restart, look_again, race, reject, snapshot, submit,
+  approve, hire, hold, is_refused, kill_and_restart, look_again, race, reject, snapshot, submit,
   with_server,
 }
 
@@ -79,6 +79,25 @@ test "a held edit of a removed building conflicts with another that has taken it
     expect look_again(lea, held).text_at("refusal") == "conflict"
     expect is_refused(approve(lea, held), 409, "conflict")
     expect reject(lea, held).status() == 200
+  })
+}
+
+test "a held edit fits again, with a new code, once the new item stands just as the old one did" {
+  with_server(() => {
+    Team { lea, ada, .. } = open_full_size_with_two_towers()
+    (abe, low) = (hire(lea, "abe", "architect"), hangar(10_000))
+    expect submit(ada, set_building("hangar", none, low)).status() == 201
+
+    held = hold(ada, raise("hangar", low, 30_000))
+    replace_building(abe, "hangar", low, second_shed())
+    expect look_again(lea, held).text_at("refusal") == "conflict"
+    expect submit(abe, set_building("hangar", second_shed(), low)).status() == 201
+
+    current = look_again(lea, held)
+    expect not current.contains("refusal") and current.text_at("would_hide.0.point") == "threshold"
+    expect current.int_at("would_hide.0.eye_height_needed") == 60_001
+    expect is_refused(approve(lea, held), 409, "stale_review")
+    expect approve(lea, current).status() == 200
   })
 }
 
