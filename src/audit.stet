@@ -9,7 +9,7 @@ import ./trial { hides_further, hides_stretch_further, requires, requires_stretc
 
 // The required points that have gained a blocker, or are hidden and have become required, moved, or
 // have their eye further below what a blocker needs.
-pub fn hidden_further(before: Model, after: Model) -> List<Text> {
+pub fn points_hidden_further(before: Model, after: Model) -> List<Text> {
   var suspects = Set<Text>()
   _ = after.obstructions.all_changes(before.obstructions, ((point, _), _, _) => {
     suspects.add(point)
@@ -26,10 +26,10 @@ pub fn hidden_further(before: Model, after: Model) -> List<Text> {
     suspects.extend(after.layout.points.all().keys())
   }
 
-  suspects.keys().filter(point => is_hidden_further(before, after, point))
+  suspects.keys().filter(point => is_point_hidden_further(before, after, point))
 }
 
-fn is_hidden_further(before: Model, after: Model, name: Text) -> Bool {
+fn is_point_hidden_further(before: Model, after: Model, name: Text) -> Bool {
   claim if before.is_current() and after.is_current() {
     result
       == (requires(after.layout, name)
@@ -49,21 +49,21 @@ fn is_hidden_further(before: Model, after: Model, name: Text) -> Bool {
   prove every building: Text {
     if are_current {
       is_further = hides_further(before.layout, after.layout, name, building)
-      is_further == is_deeper(before, after, (name, building), lowered_by)
+      is_further == is_worse_for_point(before, after, (name, building), lowered_by)
         and (keys.has((name, building)) or not is_further)
     }
   }
 
   prove every key in keys {
-    if are_current and is_deeper(before, after, key, lowered_by) {
+    if are_current and is_worse_for_point(before, after, key, lowered_by) {
       hides_further(before.layout, after.layout, name, key.1)
     }
   }
 
-  keys.any(key => is_deeper(before, after, key, lowered_by))
+  keys.any(key => is_worse_for_point(before, after, key, lowered_by))
 }
 
-fn is_deeper(before: Model, after: Model, key: (Text, Text), eye_lowered_by: Int) -> Bool {
+fn is_worse_for_point(before: Model, after: Model, key: (Text, Text), eye_lowered_by: Int) -> Bool {
   (was, now) = (before.obstructions.get(key), after.obstructions.get(key))
   needs_more(was?.clearance, now?.clearance, eye_lowered_by)
 }
@@ -121,21 +121,26 @@ fn is_stretch_hidden_further(before: Model, after: Model, name: Text) -> Bool {
   prove every building: Text {
     if are_current {
       is_further = hides_stretch_further(before.layout, after.layout, name, building)
-      is_further == has_grown(before, after, (name, building), lowered_by)
+      is_further == is_worse_for_stretch(before, after, (name, building), lowered_by)
         and (keys.has((name, building)) or not is_further)
     }
   }
 
   prove every key in keys {
-    if are_current and has_grown(before, after, key, lowered_by) {
+    if are_current and is_worse_for_stretch(before, after, key, lowered_by) {
       hides_stretch_further(before.layout, after.layout, name, key.1)
     }
   }
 
-  keys.any(key => has_grown(before, after, key, lowered_by))
+  keys.any(key => is_worse_for_stretch(before, after, key, lowered_by))
 }
 
-fn has_grown(before: Model, after: Model, key: (Text, Text), eye_lowered_by: Int) -> Bool {
+fn is_worse_for_stretch(
+  before: Model,
+  after: Model,
+  key: (Text, Text),
+  eye_lowered_by: Int,
+) -> Bool {
   now = after.stretch_obstructions.get(key)?.shadow else return false
   was = before.stretch_obstructions.get(key)?.shadow else return true
   is_within = was.spots.first <= now.spots.first and now.spots.last <= was.spots.last
@@ -143,7 +148,7 @@ fn has_grown(before: Model, after: Model, key: (Text, Text), eye_lowered_by: Int
 }
 
 // Whether every required point is still there, and still required of the same tower.
-pub fn keeps_requirements(before: Layout, after: Layout) -> Bool {
+pub fn keeps_required_points(before: Layout, after: Layout) -> Bool {
   after.points.all_changes(before.points, (_, was, now) => {
     was?.item.required != true
       or (now?.item.required == true and now?.item.tower == was?.item.tower)

@@ -7,7 +7,7 @@ import ./model { line_to, Model }
 
 part specs/hidden
 
-// Here and in Blocker, `eye_height_needed` is none if no height would be enough.
+// Here and in PointBlocker, `eye_height_needed` is none if no height would be enough.
 pub data HiddenPoint {
   point: Text,
   surface: Text,
@@ -18,19 +18,19 @@ pub data HiddenPoint {
   tower_changed_by: Stamp,
   eye_height: Int,
   eye_height_needed: Int?,
-  blocked_by: List<Blocker>,
+  blocked_by: List<PointBlocker>,
 }
 
 pub HiddenPoint is Json { writes_null = true }
 
-pub data Blocker {
+pub data PointBlocker {
   building: Text,
   building_changed_by: Stamp,
   caused_by: Stamp,
   eye_height_needed: Int?,
 }
 
-pub Blocker is Json { writes_null = true }
+pub PointBlocker is Json { writes_null = true }
 
 // Every hidden point, in order of name.
 pub fn list(model: Model) -> List<HiddenPoint> {
@@ -87,13 +87,13 @@ fn describe(model: Model, name: Text) -> HiddenPoint {
   }
 }
 
-fn blocker(model: Model, key: (Text, Text)) -> Blocker {
+fn blocker(model: Model, key: (Text, Text)) -> PointBlocker {
   claim result.building == key.1
   claim result.is_accurate(model, key.0)
 
   obstruction = model.obstructions.get(key) else panic("a listed obstruction is missing")
   building = model.layout.buildings.get(key.1) else panic("a blocker isn't in the layout")
-  Blocker {
+  PointBlocker {
     building: key.1,
     building_changed_by: building.last_change,
     caused_by: obstruction.cause,
@@ -102,7 +102,7 @@ fn blocker(model: Model, key: (Text, Text)) -> Blocker {
 }
 
 // Raising an eye never puts another building in its way, so the highest of these is enough.
-fn height_to_clear(blockers: [Blocker]) -> Int? {
+fn height_to_clear(blockers: [PointBlocker]) -> Int? {
   claim blockers.is_empty() or every eye: Int {
     (result is some(height) and height <= eye)
       == blockers.all(each => each.eye_height_needed is some(needed) and needed <= eye)

@@ -13,13 +13,13 @@ test "a hidden point names every blocker, the people involved and the height tha
   expect hidden.eye_height == 40 and hidden.eye_height_needed == 46
   expect hidden.point_changed_by == by("pat") and hidden.tower_changed_by == by("tia")
   expect hidden.blocked_by == [
-    Blocker {
+    PointBlocker {
       building: "hangar",
       building_changed_by: by("ada"),
       caused_by: by("tia"),
       eye_height_needed: 41,
     },
-    Blocker {
+    PointBlocker {
       building: "terminal",
       building_changed_by: by("abe"),
       caused_by: by("tia"),

@@ -45,7 +45,10 @@ pub fn Layout.tower(self, name: Str) -> Tower? { @towers.get(name)?.item }
 pub fn Layout.point(self, name: Str) -> Point? { @points.get(name)?.item }
 pub fn Layout.stretch(self, name: Str) -> Stretch? { @stretches.get(name)?.item }
 
-pub fn Layout.is_required(self, point_name: Str) -> Bool { @point(point_name)?.required == true }
+pub fn Layout.is_point_required(self, point_name: Str) -> Bool {
+  @point(point_name)?.required == true
+}
+
 pub fn Layout.is_stretch_required(self, name: Str) -> Bool { @stretch(name)?.required == true }
 
 // The line to a point from the eye in its tower.
@@ -140,7 +143,7 @@ fn save<T: Equal + Copy + Owned>(
 }
 
 // The names of the points that a tower watches.
-pub fn Layout.watched_by(self, tower: Str) -> List<Text> {
+pub fn Layout.points_watched_by(self, tower: Str) -> List<Text> {
   @points.all().keys().filter(name => @point(name) is some(point) and point.tower == tower)
 }
 
@@ -149,5 +152,5 @@ pub fn Layout.stretches_watched_by(self, tower: Str) -> List<Text> {
 }
 
 fn Layout.is_watching(self, tower: Str) -> Bool {
-  not @watched_by(tower).is_empty() or not @stretches_watched_by(tower).is_empty()
+  not @points_watched_by(tower).is_empty() or not @stretches_watched_by(tower).is_empty()
 }

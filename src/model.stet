@@ -24,7 +24,7 @@ pub type StretchObstructions = store.Table<(Text, Text), StretchObstruction>
 
 pub type Model {
   pub readonly layout: Layout = Layout(),
-  pub readonly obstructions: Obstructions = store.Table(),
+  pub readonly obstructions: Obstructions = store.Table(),  // the points', saved under this name
   pub readonly stretch_obstructions: StretchObstructions = store.Table(),
 }
 
@@ -69,7 +69,7 @@ pub fn Model.with_change(self, change: Change, stamp: Stamp) -> (Model, Change) 
       or shadow_on(layout, stretch, building) == shadow_on(@layout, stretch, building)
   }
 
-  retrace(edit obstructions, @layout, layout, points, buildings, stamp)
+  retrace_points(edit obstructions, @layout, layout, points, buildings, stamp)
   retrace_stretches(edit stretch_obstructions, @layout, layout, stretches, buildings, stamp)
   if obstructions.size() + stretch_obstructions.size() > max_obstructions {
     fail Refusal.too_many_obstructions
@@ -84,7 +84,7 @@ fn affected(layout: Layout, change: Change) -> (List<Text>, List<Text>, List<Tex
     :building(building) =>
       (layout.points.all().keys(), layout.stretches.all().keys(), [building.name])
     :tower(tower) => (
-      layout.watched_by(tower.name),
+      layout.points_watched_by(tower.name),
       layout.stretches_watched_by(tower.name),
       layout.buildings.all().keys(),
     )
@@ -100,7 +100,7 @@ fn versions(before: Layout, after: Layout, buildings: [Text]) -> List<Versions> 
   buildings.map(name => Versions { name, was: before.building(name), now: after.building(name) })
 }
 
-fn retrace(
+fn retrace_points(
   edit obstructions: Obstructions,
   before: Layout,
   after: Layout,

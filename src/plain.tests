@@ -3,7 +3,7 @@
 // line past one box.
 import json
 import ./geometry { Building, Position, Sightline }
-import ./hidden { Blocker, HiddenPoint }
+import ./hidden { PointBlocker, HiddenPoint }
 import ./hidden_stretches { HiddenStretch, StretchBlocker }
 import ./items { Change, Delta, Name, Point, Refusal, Stretch, Tower }
 import ./layout { Stamp }
@@ -131,13 +131,13 @@ pub fn PlainAirport.try_edit(self, wanted: Change, stamp: Stamp) -> Outcome {
   }
 
   next.history.push(change)
-  next.hidden = next.points.keys().sorted().filter_map(name => next.recheck(name, stamp))
+  next.hidden = next.points.keys().sorted().filter_map(name => next.recheck_point(name, stamp))
   would_release =
     @required_points().filter(each => not next.required_points().has(each)).map(((name, _)) => name)
 
   next.hidden_stretches =
     next.stretches.keys().sorted().filter_map(name => next.recheck_stretch(name, stamp))
-  harms = next.hidden.flat_map(now => @harms_to(now, next.points[now.point]))
+  harms = next.hidden.flat_map(now => @harms_to_point(now, next.points[now.point]))
     + next.hidden_stretches.flat_map(now => @harms_to_stretch(now))
   harmed = harms.map(each => each.target)
   Outcome {
@@ -146,8 +146,8 @@ pub fn PlainAirport.try_edit(self, wanted: Change, stamp: Stamp) -> Outcome {
     would_hide: next.hidden.filter(now => harmed.has(now.point)),
     would_release,
     would_hide_stretches: next.hidden_stretches.filter(now => harmed.has(now.stretch)),
-    would_release_stretches: @required_lines()
-      .filter(each => not next.required_lines().has(each))
+    would_release_stretches: @required_stretches()
+      .filter(each => not next.required_stretches().has(each))
       .map(((name, _, _)) => name),
     harms,
   }
@@ -159,7 +159,7 @@ fn PlainAirport.required_points(self) -> List<(Text, Name)> {
 }
 
 // `@hidden` is still the list from before the edit `stamp`, so it has the causes to keep.
-fn PlainAirport.recheck(self, name: Text, stamp: Stamp) -> HiddenPoint? {
+fn PlainAirport.recheck_point(self, name: Text, stamp: Stamp) -> HiddenPoint? {
   target = @points[name]
   Tower { position, eye_height } = @towers[target.tower]
   line = Sightline {
@@ -169,10 +169,10 @@ fn PlainAirport.recheck(self, name: Text, stamp: Stamp) -> HiddenPoint? {
     target_height: target.height,
   }
 
-  blocked_by = @buildings.keys().sorted().filter_map(building => some(Blocker {
+  blocked_by = @buildings.keys().sorted().filter_map(building => some(PointBlocker {
     building,
     building_changed_by: @changed_by[building],
-    caused_by: @blocker(name, building)?.caused_by else stamp,
+    caused_by: @point_blocker(name, building)?.caused_by else stamp,
     eye_height_needed: (try geometry.obstruction(line, @buildings[building])).height(),
   }))
 
@@ -191,14 +191,14 @@ fn PlainAirport.recheck(self, name: Text, stamp: Stamp) -> HiddenPoint? {
   }
 }
 
-fn PlainAirport.blocker(self, point_name: Str, building: Str) -> Blocker? {
+fn PlainAirport.point_blocker(self, point_name: Str, building: Str) -> PointBlocker? {
   listed = try @hidden.first_where(each => each.point == point_name)
   try listed.blocked_by.first_where(each => each.building == building)
 }
 
-fn PlainAirport.harms_to(self, now: HiddenPoint, target: Point) -> List<Harm> {
+fn PlainAirport.harms_to_point(self, now: HiddenPoint, target: Point) -> List<Harm> {
   view = json.encode((now.surface, now.position, now.required, now.eye_height))
-  now.blocked_by.filter(each => @is_worse(now, target, each)).map(each => Harm {
+  now.blocked_by.filter(each => @is_point_worse(now, target, each)).map(each => Harm {
     target: now.point,
     tower: now.tower,
     building: each.building,
@@ -206,9 +206,14 @@ fn PlainAirport.harms_to(self, now: HiddenPoint, target: Point) -> List<Harm> {
   })
 }
 
-fn PlainAirport.is_worse(self, now: HiddenPoint, target: Point, blocker: Blocker) -> Bool {
+fn PlainAirport.is_point_worse(
+  self,
+  now: HiddenPoint,
+  target: Point,
+  blocker: PointBlocker,
+) -> Bool {
   was = @hidden.first_where(each => each.point == now.point) else return true
-  earlier = @blocker(now.point, blocker.building) else return true
+  earlier = @point_blocker(now.point, blocker.building) else return true
   (now.required and not was.required)
     or (target.position, target.height) != (was.position, @points[now.point].height)
     or shortfall(blocker.eye_height_needed, now.eye_height)
@@ -219,7 +224,7 @@ fn shortfall(eye_height_needed: Int?, eye_height: Int) -> Int {
   eye_height_needed.map(needed => needed - eye_height) else Int.max_value()
 }
 
-fn PlainAirport.required_lines(self) -> List<(Text, Name, Line)> {
+fn PlainAirport.required_stretches(self) -> List<(Text, Name, Line)> {
   @stretches.keys()
     .filter(name => @stretches[name].required)
     .map(name => (name, @stretches[name].tower, @stretches[name].line))

@@ -109,7 +109,7 @@ pub State is saved_state.Stored {
       audit.is_explained(before.model.layout, model.layout, changes),
     )
 
-    hidden = audit.hidden_further(before.model, model)
+    hidden = audit.points_hidden_further(before.model, model)
     tx.guard_rule(
       "only its approval lets an edit hide a required point",
       hidden.is_empty() or is_approved(hidden, entering, record => record.hid),
@@ -124,7 +124,7 @@ pub State is saved_state.Stored {
     is_one_approval = entering is [(_, record)] and record.status is :approved
     tx.guard_rule(
       "only its approval lets an edit release a required point",
-      audit.keeps_requirements(before.model.layout, model.layout) or is_one_approval,
+      audit.keeps_required_points(before.model.layout, model.layout) or is_one_approval,
     )
 
     tx.guard_rule(

@@ -3,7 +3,7 @@
 // blockers, the totals that follow from them, and who edited each item.
 import json { Json }
 import ./geometry { Position }
-import ./hidden { Blocker, HiddenPoint }
+import ./hidden { PointBlocker, HiddenPoint }
 import ./hidden_stretches { HiddenStretch, StretchBlocker }
 import ./items { Change, Delta, ItemId }
 import ./layout { Layout }
@@ -29,10 +29,10 @@ pub data PointTerms {
   required: Bool,
   tower: Text,
   eye_height: Int,
-  blockers: List<BlockerTerms>,  // just those that the edit hides it further behind
+  blockers: List<PointBlockerTerms>,  // just those that the edit hides it further behind
 }
 
-pub data BlockerTerms { building: Text, needed: Int? }
+pub data PointBlockerTerms { building: Text, needed: Int? }
 
 pub data StretchTerms {
   stretch: Text,
@@ -41,10 +41,10 @@ pub data StretchTerms {
   required: Bool,
   tower: Text,
   eye_height: Int,
-  blockers: List<ShadowTerms>,
+  blockers: List<StretchBlockerTerms>,
 }
 
-pub data ShadowTerms { building: Text, first: Distance, last: Distance, needed: Int? }
+pub data StretchBlockerTerms { building: Text, first: Distance, last: Distance, needed: Int? }
 
 // `points` and `stretches` are what the trial's review shows.
 pub fn Terms.new(
@@ -60,11 +60,12 @@ pub fn Terms.new(
     }
   }
 
-  (worsened, worsened_stretches) = (Set.of(tried.worsened), Set.of(tried.worsened_stretches))
+  worsened_points = Set.of(tried.worsened_points)
+  worsened_stretches = Set.of(tried.worsened_stretches)
   towers = points.map(each => each.tower) + stretches.map(each => each.tower)
   Terms {
     change: tried.change,
-    points: points.map(shown => point_terms(shown, worsened)),
+    points: points.map(shown => point_terms(shown, worsened_points)),
     stretches: stretches.map(shown => stretch_terms(shown, worsened_stretches)),
     direct_edits: items_involved(tried, towers).sum(item => state.direct_edits_to(item)),
     handed_to: handed_to(tried.change),
@@ -87,7 +88,7 @@ fn handed_to(merged: Change) -> Text? {
 fn point_terms(shown: HiddenPoint, worsened: Set<(Text, Text)>) -> PointTerms {
   HiddenPoint { point, surface, position, required, tower, eye_height, .. } = shown
   blockers = shown.blocked_by
-    .map(each => BlockerTerms { building: each.building, needed: each.eye_height_needed })
+    .map(each => PointBlockerTerms { building: each.building, needed: each.eye_height_needed })
     .filter(each => worsened.has((point, each.building)))
   PointTerms { point, surface, position, required, tower, eye_height, blockers }
 }
@@ -95,7 +96,7 @@ fn point_terms(shown: HiddenPoint, worsened: Set<(Text, Text)>) -> PointTerms {
 fn stretch_terms(shown: HiddenStretch, worsened: Set<(Text, Text)>) -> StretchTerms {
   HiddenStretch { stretch, surface, line, required, tower, eye_height, .. } = shown
   blockers = shown.blocked_by
-    .map(each => ShadowTerms {
+    .map(each => StretchBlockerTerms {
       building: each.building,
       first: each.first,
       last: each.last,
@@ -109,7 +110,7 @@ fn stretch_terms(shown: HiddenStretch, worsened: Set<(Text, Text)>) -> StretchTe
 fn items_involved(tried: Trial, towers: [Text]) -> List<ItemId> {
   var involved = Set.of([tried.change.item()])
   for tower in towers { involved.add((:tower, tower)) }
-  for (point, building) in tried.worsened {
+  for (point, building) in tried.worsened_points {
     involved.add((:point, point))
     involved.add((:building, building))
   }

@@ -10,7 +10,7 @@ part specs/trial, specs/trial_stretches
 pub data Trial {
   model: Model,                            // as the change would leave it
   change: Change,                          // as it was merged
-  worsened: List<(Text, Text)>,            // the obstructions that it adds or makes worse
+  worsened_points: List<(Text, Text)>,     // the points' obstructions that it adds or makes worse
   worsened_stretches: List<(Text, Text)>,  // the same for the stretches' obstructions
 }
 
@@ -28,13 +28,13 @@ pub fn run(before: Model, wanted: Change, stamp: Stamp) -> Trial {
 
   claim if succeeds and before.is_current() {
     every point: Text, building: Text {
-      result.worsened.has((point, building))
+      result.worsened_points.has((point, building))
         == hides_further(before.layout, result.model.layout, point, building)
     }
   }
 
   claim if succeeds {
-    lists_released(released_by(result.change), before, result.model)
+    lists_released(points_released_by(result.change), before, result.model)
   }
 
   claim if succeeds and before.is_current() {
@@ -50,9 +50,9 @@ pub fn run(before: Model, wanted: Change, stamp: Stamp) -> Trial {
   }
 
   (after, change) = before.with_change(wanted, stamp)
-  keys = worsened(before, after)
+  keys = worsened_points(before, after)
   prove every key in keys {
-    if before.is_current() and after.layout.is_required(key.0) {
+    if before.is_current() and after.layout.is_point_required(key.0) {
       hides_required_further(before.layout, after.layout)
     }
   } by {
@@ -60,7 +60,7 @@ pub fn run(before: Model, wanted: Change, stamp: Stamp) -> Trial {
   }
 
   prove if before.is_current() {
-    keys.any(((point, _)) => after.layout.is_required(point))
+    keys.any(((point, _)) => after.layout.is_point_required(point))
       == hides_required_further(before.layout, after.layout)
   }
 
@@ -78,10 +78,10 @@ pub fn run(before: Model, wanted: Change, stamp: Stamp) -> Trial {
       == hides_required_stretch_further(before.layout, after.layout)
   }
 
-  Trial { model: after, change, worsened: keys, worsened_stretches: stretch_keys }
+  Trial { model: after, change, worsened_points: keys, worsened_stretches: stretch_keys }
 }
 
-fn worsened(before: Model, after: Model) -> List<(Text, Text)> {
+fn worsened_points(before: Model, after: Model) -> List<(Text, Text)> {
   claim if before.is_current() and after.is_current() {
     every point: Text, building: Text {
       result.has((point, building)) == hides_further(before.layout, after.layout, point, building)
@@ -91,7 +91,7 @@ fn worsened(before: Model, after: Model) -> List<(Text, Text)> {
   keys = after.obstructions.all().keys()
   prove every point: Text, building: Text {
     if before.is_current() and after.is_current() {
-      is_worse(loss(before, (point, building)), loss(after, (point, building)))
+      is_point_worse(point_loss(before, (point, building)), point_loss(after, (point, building)))
         == hides_further(before.layout, after.layout, point, building)
     }
   }
@@ -100,7 +100,7 @@ fn worsened(before: Model, after: Model) -> List<(Text, Text)> {
     keys.has((point, building)) == (after.obstructions.row((point, building)) is not none)
   }
 
-  keys.filter(key => is_worse(loss(before, key), loss(after, key)))
+  keys.filter(key => is_point_worse(point_loss(before, key), point_loss(after, key)))
 }
 
 fn worsened_stretches(before: Model, after: Model) -> List<(Text, Text)> {
@@ -122,15 +122,15 @@ fn worsened_stretches(before: Model, after: Model) -> List<(Text, Text)> {
 }
 
 pub fn Trial.needs_approval(self) -> Bool {
-  not released_by(@change).is_empty()
+  not points_released_by(@change).is_empty()
     or not stretches_released_by(@change).is_empty()
-    or @worsened.any(((point, _)) => @model.layout.is_required(point))
+    or @worsened_points.any(((point, _)) => @model.layout.is_point_required(point))
     or @worsened_stretches.any(((stretch, _)) => @model.layout.is_stretch_required(stretch))
 }
 
 // The required points that a change makes optional, removes or gives to another tower. It has to be
 // a merged change, since only then is `from` the item as it stands.
-pub fn released_by(merged: Change) -> List<Text> {
+pub fn points_released_by(merged: Change) -> List<Text> {
   :point(delta) = merged else return []
   is_kept = delta.to?.required == true and delta.to?.tower == delta.from?.tower
   if delta.from?.required == true and not is_kept { [delta.name] } else { [] }
@@ -146,19 +146,19 @@ pub fn stretches_released_by(merged: Change) -> List<Text> {
 }
 
 // The view that one obstruction takes away.
-data Loss { required: Bool, line: Sightline, clearance: Clearance }
+data PointLoss { required: Bool, line: Sightline, clearance: Clearance }
 
-fn loss(model: Model, key: (Text, Text)) -> Loss? {
-  Loss {
+fn point_loss(model: Model, key: (Text, Text)) -> PointLoss? {
+  PointLoss {
     clearance: try model.obstructions.get(key)?.clearance,
-    required: model.layout.is_required(key.0),
+    required: model.layout.is_point_required(key.0),
     line: try model.layout.sightline(key.0),
   }
 }
 
 // An approval covers one building hiding one spot by so much. It doesn't stretch to a spot that
 // wasn't required then, to another spot, or to an eye that falls further short.
-fn is_worse(before: Loss?, after: Loss?) -> Bool {
+fn is_point_worse(before: PointLoss?, after: PointLoss?) -> Bool {
   now = after else return false
   was = before else return true
   if now.required and not was.required { return true }

@@ -14,7 +14,8 @@ import ./trial { is_trial_from, lists_hidden_further, lists_stretches_hidden_fur
 
 part specs/workflow, proofs/workflow
 
-// What a held edit would do to the model as it stands.
+// What a held edit would do to the model as it stands. The names are the API's, in which
+// `would_hide` and `would_release` are for points.
 pub data Review {
   change: Change,
   would_hide: List<HiddenPoint>,
@@ -23,7 +24,7 @@ pub data Review {
 }
 
 // These follow from `change` alone, so the review's code covers them.
-pub fn Review.would_release(self) -> List<Text> { trial.released_by(@change) }
+pub fn Review.would_release(self) -> List<Text> { trial.points_released_by(@change) }
 pub fn Review.would_release_stretches(self) -> List<Text> { trial.stretches_released_by(@change) }
 
 // An approval quotes this, to say what the lead agreed to.
@@ -56,7 +57,7 @@ fn review_of(state: State, tried: Trial) -> Review {
     if is_trial_from(tried, before) { result.has_its_terms(before, tried.model) }
   }
 
-  would_hide = hidden.describe_all(tried.model, tried.worsened)
+  would_hide = hidden.describe_all(tried.model, tried.worsened_points)
   would_hide_stretches = hidden_stretches.describe_all(tried.model, tried.worsened_stretches)
   terms = Terms(state, tried, would_hide, would_hide_stretches)
   Review { change: tried.change, would_hide, would_hide_stretches, terms }
@@ -69,7 +70,7 @@ fn points_hidden(tried: Trial) -> List<Text> {
     points_are_listed(before, tried, result)
   }
 
-  hidden.targets_of(tried.worsened)
+  hidden.targets_of(tried.worsened_points)
 }
 
 fn stretches_hidden(tried: Trial) -> List<Text> {

@@ -4,11 +4,11 @@ part of workflow
 
 proof fn points_are_listed(before: Model, tried: Trial, points: [Text]) {
   require is_trial_from(tried, before)
-  require every key in tried.worsened { points.has(key.0) }
-  require every point in points { tried.worsened.any(key => key.0 == point) }
+  require every key in tried.worsened_points { points.has(key.0) }
+  require every point in points { tried.worsened_points.any(key => key.0 == point) }
   claim lists_hidden_further(points, before, tried.model)
 
-  prove every key in tried.worsened {
+  prove every key in tried.worsened_points {
     trial.hides_further(before.layout, tried.model.layout, key.0, key.1)
   }
 }

@@ -31,7 +31,7 @@ pub spec fn HiddenPoint.shows_its_rows(self, model: Model) -> Bool {
     and @eye_height == tower.item.eye_height
 }
 
-pub spec fn Blocker.is_accurate(self, model: Model, point: Text) -> Bool {
+pub spec fn PointBlocker.is_accurate(self, model: Model, point: Text) -> Bool {
   obstruction = model.obstructions.row((point, @building)) else return false
   building = model.layout.buildings.row(@building) else return false
   @building_changed_by == building.last_change

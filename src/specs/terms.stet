@@ -39,7 +39,7 @@ pub spec fn PointTerms.are_taken_from(
     and has_no_others
 }
 
-pub spec fn BlockerTerms.matches(self, shown: Blocker) -> Bool {
+pub spec fn PointBlockerTerms.matches(self, shown: PointBlocker) -> Bool {
   @building == shown.building and @needed == shown.eye_height_needed
 }
 
@@ -66,7 +66,7 @@ pub spec fn StretchTerms.are_taken_from(
     and has_no_others
 }
 
-pub spec fn ShadowTerms.matches(self, shown: StretchBlocker) -> Bool {
+pub spec fn StretchBlockerTerms.matches(self, shown: StretchBlocker) -> Bool {
   (@building, @first, @last) == (shown.building, shown.first, shown.last)
     and @needed == shown.eye_height_needed
 }

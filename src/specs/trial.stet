@@ -67,7 +67,7 @@ pub spec fn is_trial_from(tried: Trial, before: Model) -> Bool {
   tried.model.is_current()
     and lists_worsened_stretches(tried.worsened_stretches, before, tried.model)
     and every point: Text, building: Text {
-      tried.worsened.has((point, building))
+      tried.worsened_points.has((point, building))
         == hides_further(before.layout, tried.model.layout, point, building)
     }
 }
