@@ -5,7 +5,7 @@ import ./geometry { Clearance, Height }
 import ./items { Change, Delta, Name }
 import ./layout { Layout, Stamp, Stamped }
 import ./model { Model }
-import ./trial { hides_further, hides_stretch_further, requires, requires_stretch }
+import ./trial { hides_point_further, hides_stretch_further, requires_point, requires_stretch }
 
 // The required points that have gained a blocker, or are hidden and have become required, moved, or
 // have their eye further below what a blocker needs.
@@ -32,14 +32,17 @@ pub fn points_hidden_further(before: Model, after: Model) -> List<Text> {
 fn is_point_hidden_further(before: Model, after: Model, name: Text) -> Bool {
   claim if before.is_current() and after.is_current() {
     result
-      == (requires(after.layout, name)
-        and any building: Text { hides_further(before.layout, after.layout, name, building) })
+      == (requires_point(after.layout, name) and any building: Text {
+        hides_point_further(before.layout, after.layout, name, building)
+      })
   }
 
   now = after.layout.point(name) else return false
   keys = after.obstructions.all().under(name).keys()
   if not now.required or keys.is_empty() { return false }
-  prove if after.is_current() { model.rechecked(after.layout, name, keys[0].1) is not none }
+  prove if after.is_current() {
+    model.rechecked_point(after.layout, name, keys[0].1) is not none
+  }
 
   was = before.layout.point(name) else return true
   if not was.required or was.position != now.position or was.height != now.height { return true }
@@ -48,7 +51,7 @@ fn is_point_hidden_further(before: Model, after: Model, name: Text) -> Bool {
   spec are_current = before.is_current() and after.is_current()
   prove every building: Text {
     if are_current {
-      is_further = hides_further(before.layout, after.layout, name, building)
+      is_further = hides_point_further(before.layout, after.layout, name, building)
       is_further == is_worse_for_point(before, after, (name, building), lowered_by)
         and (keys.has((name, building)) or not is_further)
     }
@@ -56,7 +59,7 @@ fn is_point_hidden_further(before: Model, after: Model, name: Text) -> Bool {
 
   prove every key in keys {
     if are_current and is_worse_for_point(before, after, key, lowered_by) {
-      hides_further(before.layout, after.layout, name, key.1)
+      hides_point_further(before.layout, after.layout, name, key.1)
     }
   }
 
@@ -111,7 +114,9 @@ fn is_stretch_hidden_further(before: Model, after: Model, name: Text) -> Bool {
   now = after.layout.stretch(name) else return false
   keys = after.stretch_obstructions.all().under(name).keys()
   if not now.required or keys.is_empty() { return false }
-  prove if after.is_current() { model.shadow_on(after.layout, name, keys[0].1) is not none }
+  prove if after.is_current() {
+    model.rechecked_stretch(after.layout, name, keys[0].1) is not none
+  }
 
   was = before.layout.stretch(name) else return true
   if not was.required or was.line != now.line { return true }

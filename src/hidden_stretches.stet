@@ -4,7 +4,7 @@ import json { Json }
 import ./geometry { Height }
 import ./hidden
 import ./layout { Stamp }
-import ./model { fan_to, hides_spot, Model, shadow_on }
+import ./model { fan_to, hides_spot, Model, rechecked_stretch }
 import ./shadows { Distance, Line, Part }
 
 part specs/hidden_stretches

@@ -22,9 +22,10 @@ pub data StretchObstruction { shadow: Shadow, cause: Stamp }
 // By the stretch's name, and then the building's.
 pub type StretchObstructions = store.Table<(Text, Text), StretchObstruction>
 
+// `obstructions` and `Obstruction` are just for points. They keep those names since they're saved.
 pub type Model {
   pub readonly layout: Layout = Layout(),
-  pub readonly obstructions: Obstructions = store.Table(),  // the points', saved under this name
+  pub readonly obstructions: Obstructions = store.Table(),
   pub readonly stretch_obstructions: StretchObstructions = store.Table(),
 }
 
@@ -61,12 +62,13 @@ pub fn Model.with_change(self, change: Change, stamp: Stamp) -> (Model, Change) 
   (points, stretches, buildings) = affected(layout, made)
   prove every point: Text, building: Text {
     (points.has(point) and buildings.has(building))
-      or rechecked(layout, point, building) == rechecked(@layout, point, building)
+      or rechecked_point(layout, point, building) == rechecked_point(@layout, point, building)
   }
 
   prove every stretch: Text, building: Text {
     (stretches.has(stretch) and buildings.has(building))
-      or shadow_on(layout, stretch, building) == shadow_on(@layout, stretch, building)
+      or rechecked_stretch(layout, stretch, building)
+        == rechecked_stretch(@layout, stretch, building)
   }
 
   retrace_points(edit obstructions, @layout, layout, points, buildings, stamp)
@@ -110,13 +112,13 @@ fn retrace_points(
 ) {
   claim if fails refusal { refusal is :too_many_obstructions }
   claim if succeeds {
-    is_retraced(old obstructions, obstructions, before, after, points, buildings, stamp)
+    points_retraced(old obstructions, obstructions, before, after, points, buildings, stamp)
   }
 
   boxes = versions(before, after, buildings)
   prove names(boxes) == buildings
   for done, point in points {
-    invariant is_retraced(
+    invariant points_retraced(
       old obstructions,
       obstructions,
       before,
@@ -145,11 +147,11 @@ fn retrace_point(
     box.was == before.building(box.name) and box.now == after.building(box.name)
   }
 
-  claim is_retraced(old obstructions, obstructions, before, after, [point], names(boxes), stamp)
+  claim points_retraced(old obstructions, obstructions, before, after, [point], names(boxes), stamp)
 
   (was, now) = (before.sightline(point), after.sightline(point))
   for done, box in boxes {
-    invariant is_retraced(
+    invariant points_retraced(
       old obstructions,
       obstructions,
       before,
@@ -187,7 +189,7 @@ fn retrace_stretches(
 ) {
   claim if fails refusal { refusal is :too_many_obstructions }
   claim if succeeds {
-    shadows_retraced(old obstructions, obstructions, before, after, stretches, buildings, stamp)
+    stretches_retraced(old obstructions, obstructions, before, after, stretches, buildings, stamp)
   }
 
   if stretches.is_empty() { return }  // so that a point's edit doesn't look up every building again
@@ -195,7 +197,7 @@ fn retrace_stretches(
   boxes = versions(before, after, buildings)
   prove names(boxes) == buildings
   for done, stretch in stretches {
-    invariant shadows_retraced(
+    invariant stretches_retraced(
       old obstructions,
       obstructions,
       before,
@@ -222,7 +224,7 @@ fn retrace_stretch(
     box.was == before.building(box.name) and box.now == after.building(box.name)
   }
 
-  claim shadows_retraced(
+  claim stretches_retraced(
     old obstructions,
     obstructions,
     before,
@@ -234,7 +236,7 @@ fn retrace_stretch(
 
   (was, now) = (before.fan(stretch), after.fan(stretch))
   for done, box in boxes {
-    invariant shadows_retraced(
+    invariant stretches_retraced(
       old obstructions,
       obstructions,
       before,

@@ -144,7 +144,7 @@ pub State is saved_state.Stored {
         hides_only_with_approval(before, after, tx.user_id)
       }
 
-      proved require releases_only_with_approval(before, after, tx.user_id)
+      proved require releases_points_only_with_approval(before, after, tx.user_id)
       proved require releases_stretches_only_with_approval(before, after, tx.user_id)
       proved require removals_are_real(before, after)
       proved require names_the_caller(before, after, tx.user_id)

@@ -10,7 +10,7 @@ import ./layout { Layout }
 import ./model { Model }
 import ./shadows { Distance, Line }
 import ./state { State }
-import ./trial { hides_further, hides_stretch_further, is_trial_from, Trial }
+import ./trial { hides_point_further, hides_stretch_further, is_trial_from, Trial }
 
 part specs/terms
 

@@ -2,7 +2,7 @@
 import ./geometry { Clearance, Height, Sightline }
 import ./items { Change, Name }
 import ./layout { Layout, Stamp }
-import ./model { fan_to, hides_spot, line_to, Model, rechecked, shadow_on }
+import ./model { fan_to, hides_spot, line_to, Model, rechecked_point, rechecked_stretch }
 import ./shadows { Fan, Line, Shadow }
 
 part specs/trial, specs/trial_stretches
@@ -29,12 +29,12 @@ pub fn run(before: Model, wanted: Change, stamp: Stamp) -> Trial {
   claim if succeeds and before.is_current() {
     every point: Text, building: Text {
       result.worsened_points.has((point, building))
-        == hides_further(before.layout, result.model.layout, point, building)
+        == hides_point_further(before.layout, result.model.layout, point, building)
     }
   }
 
   claim if succeeds {
-    lists_released(points_released_by(result.change), before, result.model)
+    lists_released_points(points_released_by(result.change), before, result.model)
   }
 
   claim if succeeds and before.is_current() {
@@ -53,7 +53,7 @@ pub fn run(before: Model, wanted: Change, stamp: Stamp) -> Trial {
   keys = worsened_points(before, after)
   prove every key in keys {
     if before.is_current() and after.layout.is_point_required(key.0) {
-      hides_required_further(before.layout, after.layout)
+      hides_required_point_further(before.layout, after.layout)
     }
   } by {
     prove keys.has((key.0, key.1))
@@ -61,7 +61,7 @@ pub fn run(before: Model, wanted: Change, stamp: Stamp) -> Trial {
 
   prove if before.is_current() {
     keys.any(((point, _)) => after.layout.is_point_required(point))
-      == hides_required_further(before.layout, after.layout)
+      == hides_required_point_further(before.layout, after.layout)
   }
 
   stretch_keys = worsened_stretches(before, after)
@@ -84,7 +84,8 @@ pub fn run(before: Model, wanted: Change, stamp: Stamp) -> Trial {
 fn worsened_points(before: Model, after: Model) -> List<(Text, Text)> {
   claim if before.is_current() and after.is_current() {
     every point: Text, building: Text {
-      result.has((point, building)) == hides_further(before.layout, after.layout, point, building)
+      result.has((point, building))
+        == hides_point_further(before.layout, after.layout, point, building)
     }
   }
 
@@ -92,7 +93,7 @@ fn worsened_points(before: Model, after: Model) -> List<(Text, Text)> {
   prove every point: Text, building: Text {
     if before.is_current() and after.is_current() {
       is_point_worse(point_loss(before, (point, building)), point_loss(after, (point, building)))
-        == hides_further(before.layout, after.layout, point, building)
+        == hides_point_further(before.layout, after.layout, point, building)
     }
   }
 

@@ -7,10 +7,10 @@ import ./hidden { HiddenPoint }
 import ./hidden_stretches { HiddenStretch }
 import ./items { Change, Refusal }
 import ./layout { Stamp }
-import ./model { fan_to, line_to, Model, rechecked, shadow_on }
+import ./model { fan_to, line_to, Model, rechecked_point, rechecked_stretch }
 import ./state { Decision, Edit, State, Status }
 import ./terms { Terms }
-import ./trial { is_trial_from, lists_hidden_further, lists_stretches_hidden_further, Trial }
+import ./trial { is_trial_from, lists_points_hidden_further, lists_stretches_hidden_further, Trial }
 
 part specs/workflow, proofs/workflow
 
@@ -42,7 +42,7 @@ pub proof fn code_covers_all_the_terms(a: Review, b: Review) {
 fn review_of(state: State, tried: Trial) -> Review {
   claim result.change == tried.change
   claim every before: Model {
-    if is_trial_from(tried, before) { result.lists(before, tried.model) }
+    if is_trial_from(tried, before) { result.lists_points(before, tried.model) }
   } by {
     points_are_listed(before, tried, result.would_hide.map(each => each.point))
   }
@@ -65,7 +65,7 @@ fn review_of(state: State, tried: Trial) -> Review {
 
 fn points_hidden(tried: Trial) -> List<Text> {
   claim every before: Model {
-    if is_trial_from(tried, before) { lists_hidden_further(result, before, tried.model) }
+    if is_trial_from(tried, before) { lists_points_hidden_further(result, before, tried.model) }
   } by {
     points_are_listed(before, tried, result)
   }

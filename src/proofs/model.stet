@@ -3,7 +3,7 @@ part of model
 
 // Each pair of these points and buildings whose answer has changed is stored with its new one, and
 // keeps its cause if it had one. All other pairs are as they were.
-spec fn is_retraced(
+spec fn points_retraced(
   was: Obstructions,
   now: Obstructions,
   before: Layout,
@@ -13,9 +13,10 @@ spec fn is_retraced(
   stamp: Stamp,
 ) -> Bool {
   every point: Text, building: Text {
-    answer = rechecked(after, point, building)
-    is_updated =
-      points.has(point) and buildings.has(building) and answer != rechecked(before, point, building)
+    answer = rechecked_point(after, point, building)
+    is_updated = points.has(point)
+      and buildings.has(building)
+      and answer != rechecked_point(before, point, building)
     (row, old_row) = (now.row((point, building)), was.row((point, building)))
     if is_updated {
       row?.clearance == answer and (row is none or row?.cause == (old_row?.cause else stamp))
@@ -26,7 +27,7 @@ spec fn is_retraced(
 }
 
 // The same for stretches.
-spec fn shadows_retraced(
+spec fn stretches_retraced(
   was: StretchObstructions,
   now: StretchObstructions,
   before: Layout,
@@ -36,10 +37,10 @@ spec fn shadows_retraced(
   stamp: Stamp,
 ) -> Bool {
   every stretch: Text, building: Text {
-    answer = shadow_on(after, stretch, building)
+    answer = rechecked_stretch(after, stretch, building)
     is_updated = stretches.has(stretch)
       and buildings.has(building)
-      and answer != shadow_on(before, stretch, building)
+      and answer != rechecked_stretch(before, stretch, building)
     (row, old_row) = (now.row((stretch, building)), was.row((stretch, building)))
     if is_updated {
       row?.shadow == answer and (row is none or row?.cause == (old_row?.cause else stamp))

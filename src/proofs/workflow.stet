@@ -6,10 +6,10 @@ proof fn points_are_listed(before: Model, tried: Trial, points: [Text]) {
   require is_trial_from(tried, before)
   require every key in tried.worsened_points { points.has(key.0) }
   require every point in points { tried.worsened_points.any(key => key.0 == point) }
-  claim lists_hidden_further(points, before, tried.model)
+  claim lists_points_hidden_further(points, before, tried.model)
 
   prove every key in tried.worsened_points {
-    trial.hides_further(before.layout, tried.model.layout, key.0, key.1)
+    trial.hides_point_further(before.layout, tried.model.layout, key.0, key.1)
   }
 }
 
@@ -24,12 +24,12 @@ proof fn stretches_are_listed(before: Model, tried: Trial, stretches: [Text]) {
   }
 }
 
-proof fn obstruction_was_shown(was: Reviewed, now: Reviewed, point: Text, building: Text) {
+proof fn point_blocker_was_shown(was: Reviewed, now: Reviewed, point: Text, building: Text) {
   require was.review.has_its_terms(was.before, was.after) and was.review.terms == now.review.terms
   require now.review.has_its_terms(now.before, now.after)
-  require now.after.is_current() and now.review.lists(now.before, now.after)
-  require trial.hides_further(now.before.layout, now.after.layout, point, building)
-  claim was.review.shows_obstruction(now.after, point, building)
+  require now.after.is_current() and now.review.lists_points(now.before, now.after)
+  require trial.hides_point_further(now.before.layout, now.after.layout, point, building)
+  claim was.review.shows_point_blocker(now.after, point, building)
 
   // The point has the same place in both reviews.
   at = now.review.would_hide.map(each => each.point).find(point) else return
@@ -41,12 +41,12 @@ proof fn obstruction_was_shown(was: Reviewed, now: Reviewed, point: Text, buildi
   prove any kept in agreed.blockers { kept.building == building }
 }
 
-proof fn shadow_was_shown(was: Reviewed, now: Reviewed, stretch: Text, building: Text) {
+proof fn stretch_blocker_was_shown(was: Reviewed, now: Reviewed, stretch: Text, building: Text) {
   require was.review.has_its_terms(was.before, was.after) and was.review.terms == now.review.terms
   require now.review.has_its_terms(now.before, now.after)
   require now.after.is_current() and now.review.lists_stretches(now.before, now.after)
   require trial.hides_stretch_further(now.before.layout, now.after.layout, stretch, building)
-  claim was.review.shows_shadow(now.after, stretch, building)
+  claim was.review.shows_stretch_blocker(now.after, stretch, building)
 
   at = now.review.would_hide_stretches.map(each => each.stretch).find(stretch) else return
   (earlier, current) = (was.review.would_hide_stretches[at], now.review.would_hide_stretches[at])

@@ -6,11 +6,12 @@ part of model
 // stored obstructions are just those that a complete recheck would find.
 pub spec fn Model.is_current(self) -> Bool {
   for_points = every point: Text, building: Text {
-    stored(@obstructions, point, building) == rechecked(@layout, point, building)
+    @obstructions.row((point, building))?.clearance == rechecked_point(@layout, point, building)
   }
 
   for_stretches = every stretch: Text, building: Text {
-    @stretch_obstructions.row((stretch, building))?.shadow == shadow_on(@layout, stretch, building)
+    @stretch_obstructions.row((stretch, building))?.shadow
+      == rechecked_stretch(@layout, stretch, building)
   }
 
   @layout.has_every_tower() and @layout.past.is_sound() and for_points and for_stretches
@@ -18,14 +19,10 @@ pub spec fn Model.is_current(self) -> Bool {
 
 pub spec fn Model.hides_required(self, point: Text, building: Text) -> Bool {
   @layout.points.row(point)?.item.required == true
-    and rechecked(@layout, point, building) is not none
+    and rechecked_point(@layout, point, building) is not none
 }
 
-pub spec fn stored(obstructions: Obstructions, point: Text, building: Text) -> Clearance? {
-  obstructions.row((point, building))?.clearance
-}
-
-pub spec fn rechecked(layout: Layout, point: Text, building: Text) -> Clearance? {
+pub spec fn rechecked_point(layout: Layout, point: Text, building: Text) -> Clearance? {
   geometry.obstruction(try line_to(layout, point), try layout.buildings.row(building)?.item)
 }
 
@@ -41,7 +38,7 @@ pub spec fn line_to(layout: Layout, point: Text) -> Sightline? {
   }
 }
 
-pub spec fn shadow_on(layout: Layout, stretch: Text, building: Text) -> Shadow? {
+pub spec fn rechecked_stretch(layout: Layout, stretch: Text, building: Text) -> Shadow? {
   shadows.shadow(try fan_to(layout, stretch), try layout.buildings.row(building)?.item)
 }
 
@@ -65,19 +62,20 @@ pub spec fn Model.blames_fairly(self, before: Model, stamp: Stamp) -> Bool {
     match (before.obstructions.row((point, building)), @obstructions.row((point, building))) {
       (_, none) => true
       (some(was), some(now)) => now.cause == was.cause
-      (none, some(now)) => now.cause == stamp and is_involved(@layout, point, building, stamp)
+      (none, some(now)) =>
+        now.cause == stamp and is_involved_in_point(@layout, point, building, stamp)
     }
   }
 }
 
-spec fn is_involved(layout: Layout, point: Text, building: Text, stamp: Stamp) -> Bool {
+spec fn is_involved_in_point(layout: Layout, point: Text, building: Text, stamp: Stamp) -> Bool {
   target = layout.points.row(point) else return false
   target.last_change == stamp
     or layout.towers.row(target.item.tower)?.last_change == stamp
     or layout.buildings.row(building)?.last_change == stamp
 }
 
-// The same as `blames_fairly`, for the stretches' obstructions.
+// The same as `blames_fairly_for_points`, for the stretches' obstructions.
 pub spec fn Model.blames_fairly_for_stretches(self, before: Model, stamp: Stamp) -> Bool {
   every stretch: Text, building: Text {
     match (
@@ -118,9 +116,10 @@ pub proof fn order_of_buildings_is_ignored(
       and with_a.with_change(:building(b), by_b) returns (a_first, _)
       and with_b.with_change(:building(a), by_a) returns (b_first, _) {
     every target: Text, building: Text {
-      rechecked(a_first.layout, target, building) == rechecked(b_first.layout, target, building)
-        and shadow_on(a_first.layout, target, building)
-          == shadow_on(b_first.layout, target, building)
+      rechecked_point(a_first.layout, target, building)
+          == rechecked_point(b_first.layout, target, building)
+        and rechecked_stretch(a_first.layout, target, building)
+          == rechecked_stretch(b_first.layout, target, building)
     }
   }
 }

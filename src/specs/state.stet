@@ -17,7 +17,7 @@ spec fn records_every_change(before: State, after: State) -> Bool {
       after.model.layout.follows(before.model.layout, record.change, stamp)
         and after.model.layout.past.follows(before.model.layout.past, record.change)
         and after.model.blames_fairly(before.model, stamp)
-        and trial.lists_hidden_further(record.hid, before.model, after.model)
+        and trial.lists_points_hidden_further(record.hid, before.model, after.model)
         and after.model.blames_fairly_for_stretches(before.model, stamp)
         and trial.lists_stretches_hidden_further(record.hid_stretches, before.model, after.model)
     }
@@ -40,7 +40,7 @@ spec fn removals_are_real(before: State, after: State) -> Bool {
 spec fn hides_only_with_approval(before: State, after: State, user_id: Text) -> Bool {
   every id: Text {
     if enters(before, after, id)
-        and (trial.hides_required_further(before.model.layout, after.model.layout)
+        and (trial.hides_required_point_further(before.model.layout, after.model.layout)
           or trial.hides_required_stretch_further(before.model.layout, after.model.layout)) {
       before.edits.row(id)?.status == :held
         and after.edits.row(id)?.status == :approved
@@ -51,9 +51,9 @@ spec fn hides_only_with_approval(before: State, after: State, user_id: Text) -> 
 
 // A required point stays in the model, stays required and keeps its tower, unless a lead approves a
 // held edit of that very point.
-spec fn releases_only_with_approval(before: State, after: State, user_id: Text) -> Bool {
+spec fn releases_points_only_with_approval(before: State, after: State, user_id: Text) -> Bool {
   every point: Text {
-    if trial.releases(before.model.layout, after.model.layout, point) {
+    if trial.releases_point(before.model.layout, after.model.layout, point) {
       before.team.row(user_id)?.role == :lead and any id: Text {
         before.edits.row(id)?.status == :held
           and after.edits.row(id) is some(record)

@@ -23,13 +23,13 @@ pub spec fn PointTerms.are_taken_from(
   after: Layout,
 ) -> Bool {
   has_all = every each in shown.blocked_by {
-    if hides_further(before, after, @point, each.building) {
+    if hides_point_further(before, after, @point, each.building) {
       any kept in @blockers { kept.matches(each) }
     }
   }
 
   has_no_others = every kept in @blockers {
-    hides_further(before, after, @point, kept.building)
+    hides_point_further(before, after, @point, kept.building)
       and any each in shown.blocked_by { kept.matches(each) }
   }
 

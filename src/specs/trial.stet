@@ -4,61 +4,69 @@ part of trial
 
 // The building is newly in the point's way, or it's still in the way and the point has become
 // required, has moved, or has its eye further below what the building needs.
-pub spec fn hides_further(before: Layout, after: Layout, point: Text, building: Text) -> Bool {
-  clearance = rechecked(after, point, building) else return false
-  old_clearance = rechecked(before, point, building) else return true
+pub spec fn hides_point_further(
+  before: Layout,
+  after: Layout,
+  point: Text,
+  building: Text,
+) -> Bool {
+  clearance = rechecked_point(after, point, building) else return false
+  old_clearance = rechecked_point(before, point, building) else return true
   (some(was), some(now)) = (line_to(before, point), line_to(after, point)) else return true
   falls_further_short = old_clearance is :at(was_needed) and match clearance {
     :at(needed) => needed - now.eye_height > was_needed - was.eye_height
     :impossible => true
   }
 
-  (requires(after, point) and not requires(before, point))
+  (requires_point(after, point) and not requires_point(before, point))
     or (now.target, now.target_height) != (was.target, was.target_height)
     or falls_further_short
 }
 
-pub spec fn requires(layout: Layout, point: Text) -> Bool {
+pub spec fn requires_point(layout: Layout, point: Text) -> Bool {
   layout.points.row(point)?.item.required == true
 }
 
 // The name of the tower that has to see the point, if any does.
-pub spec fn required_from(layout: Layout, point: Text) -> Name? {
-  if requires(layout, point) { layout.points.row(point)?.item.tower } else { none }
+pub spec fn point_requirement(layout: Layout, point: Text) -> Name? {
+  if requires_point(layout, point) { layout.points.row(point)?.item.tower } else { none }
 }
 
 // A tower had to see the point, and that tower no longer has to.
-pub spec fn releases(before: Layout, after: Layout, point: Text) -> Bool {
-  requires(before, point) and required_from(after, point) != required_from(before, point)
+pub spec fn releases_point(before: Layout, after: Layout, point: Text) -> Bool {
+  requires_point(before, point)
+    and point_requirement(after, point) != point_requirement(before, point)
 }
 
-pub spec fn hides_required_further(before: Layout, after: Layout) -> Bool {
+pub spec fn hides_required_point_further(before: Layout, after: Layout) -> Bool {
   any point: Text, building: Text {
-    requires(after, point) and hides_further(before, after, point, building)
+    requires_point(after, point) and hides_point_further(before, after, point, building)
   }
 }
 
 pub spec fn needs_lead(before: Layout, after: Layout) -> Bool {
   stretch_needs_lead(before, after)
-    or hides_required_further(before, after)
-    or any point: Text { releases(before, after, point) }
+    or hides_required_point_further(before, after)
+    or any point: Text { releases_point(before, after, point) }
 }
 
 // These are all the points that are released, and no others.
-pub spec fn lists_released(points: [Text], before: Model, after: Model) -> Bool {
+pub spec fn lists_released_points(points: [Text], before: Model, after: Model) -> Bool {
   every point: Text {
-    points.has(point) == releases(before.layout, after.layout, point)
+    points.has(point) == releases_point(before.layout, after.layout, point)
   }
 }
 
 // These are all the points that are hidden further, required or not, and no others.
-pub spec fn lists_hidden_further(points: [Text], before: Model, after: Model) -> Bool {
+pub spec fn lists_points_hidden_further(points: [Text], before: Model, after: Model) -> Bool {
   has_all = every point: Text, building: Text {
-    if hides_further(before.layout, after.layout, point, building) { points.has(point) }
+    if hides_point_further(before.layout, after.layout, point, building) { points.has(point) }
   }
 
   has_all and every point in points {
-    any building: Text { hides_further(before.layout, after.layout, point, building) }
+    any building: Text {
+      hides_point_further(before.layout, after.layout, point, building)
+    }
   }
 }
 
@@ -68,7 +76,7 @@ pub spec fn is_trial_from(tried: Trial, before: Model) -> Bool {
     and lists_worsened_stretches(tried.worsened_stretches, before, tried.model)
     and every point: Text, building: Text {
       tried.worsened_points.has((point, building))
-        == hides_further(before.layout, tried.model.layout, point, building)
+        == hides_point_further(before.layout, tried.model.layout, point, building)
     }
 }
 
@@ -84,12 +92,12 @@ pub proof fn no_view_is_lost(
   old_eye: Height,
   eye: Height,
 ) {
-  require requires(after, point) and not hides_required_further(before, after)
+  require requires_point(after, point) and not hides_required_point_further(before, after)
   claim if line_to(after, point) is some(now)
       and after.buildings.row(building) is some(box)
       and eye >= now.eye_height
       and geometry.obstruction(Sightline { ..now, eye_height: eye }, box.item) is not none {
-    requires(before, point)
+    requires_point(before, point)
       and line_to(before, point) is some(was)
       and (was.target, was.target_height) == (now.target, now.target_height)
       and before.buildings.row(building) is some(old_box)
@@ -98,7 +106,7 @@ pub proof fn no_view_is_lost(
       }
   }
 
-  prove not hides_further(before, after, point, building)
+  prove not hides_point_further(before, after, point, building)
 
   if line_to(before, point) is some(was) and before.buildings.row(building) is some(box) {
     // The old eye was blocked if it fell short of what the building needed then.

@@ -10,8 +10,8 @@ pub spec fn hides_stretch_further(
   stretch: Text,
   building: Text,
 ) -> Bool {
-  shadow = shadow_on(after, stretch, building) else return false
-  old_shadow = shadow_on(before, stretch, building) else return true
+  shadow = rechecked_stretch(after, stretch, building) else return false
+  old_shadow = rechecked_stretch(before, stretch, building) else return true
   (some(was), some(now)) = (fan_to(before, stretch), fan_to(after, stretch)) else return true
   falls_further_short = old_shadow.clearance is :at(was_needed) and match shadow.clearance {
     :at(needed) => needed - now.eye_height > was_needed - was.eye_height
@@ -29,7 +29,7 @@ pub spec fn requires_stretch(layout: Layout, stretch: Text) -> Bool {
 }
 
 // The tower that has to see the stretch, if any does, and the line that it has to see.
-pub spec fn required_view(layout: Layout, stretch: Text) -> (Name, Line)? {
+pub spec fn stretch_requirement(layout: Layout, stretch: Text) -> (Name, Line)? {
   watched = try layout.stretches.row(stretch)?.item
   if watched.required { (watched.tower, watched.line) } else { none }
 }
@@ -37,7 +37,7 @@ pub spec fn required_view(layout: Layout, stretch: Text) -> (Name, Line)? {
 // A tower had to see the stretch's line, and that tower no longer has to see that line.
 pub spec fn releases_stretch(before: Layout, after: Layout, stretch: Text) -> Bool {
   requires_stretch(before, stretch)
-    and required_view(after, stretch) != required_view(before, stretch)
+    and stretch_requirement(after, stretch) != stretch_requirement(before, stretch)
 }
 
 pub spec fn hides_required_stretch_further(before: Layout, after: Layout) -> Bool {

@@ -4,16 +4,16 @@ part of workflow
 // The change that's shown is all that differs between the two layouts, and the lists are right.
 pub spec fn Review.describes(self, before: Model, after: Model, stamp: Stamp) -> Bool {
   after.layout.follows(before.layout, @change, stamp)
-    and @lists(before, after)
-    and trial.lists_released(@would_release(), before, after)
+    and @lists_points(before, after)
+    and trial.lists_released_points(@would_release(), before, after)
     and @lists_stretches(before, after)
     and trial.lists_released_stretches(@would_release_stretches(), before, after)
     and @has_its_terms(before, after)
 }
 
 // It shows just the points that are hidden further, each as it would be listed afterward.
-pub spec fn Review.lists(self, before: Model, after: Model) -> Bool {
-  lists_hidden_further(@would_hide.map(each => each.point), before, after)
+pub spec fn Review.lists_points(self, before: Model, after: Model) -> Bool {
+  lists_points_hidden_further(@would_hide.map(each => each.point), before, after)
     and every each in @would_hide { each.is_accurate(after) }
 }
 
@@ -28,10 +28,10 @@ pub spec fn Review.has_its_terms(self, before: Model, after: Model) -> Bool {
 }
 
 // The review names this building as in the point's way, and has the figures of this model.
-pub spec fn Review.shows_obstruction(self, after: Model, point: Text, building: Text) -> Bool {
+pub spec fn Review.shows_point_blocker(self, after: Model, point: Text, building: Text) -> Bool {
   target = after.layout.points.row(point)?.item else return false
   line = line_to(after.layout, point) else return false
-  clearance = rechecked(after.layout, point, building) else return false
+  clearance = rechecked_point(after.layout, point, building) else return false
   any shown in @would_hide {
     shown.point == point
       and (shown.position, shown.required) == (target.position, target.required)
@@ -43,10 +43,15 @@ pub spec fn Review.shows_obstruction(self, after: Model, point: Text, building: 
   }
 }
 
-pub spec fn Review.shows_shadow(self, after: Model, stretch: Text, building: Text) -> Bool {
+pub spec fn Review.shows_stretch_blocker(
+  self,
+  after: Model,
+  stretch: Text,
+  building: Text,
+) -> Bool {
   target = after.layout.stretches.row(stretch)?.item else return false
   fan = fan_to(after.layout, stretch) else return false
-  shadow = shadow_on(after.layout, stretch, building) else return false
+  shadow = rechecked_stretch(after.layout, stretch, building) else return false
   any shown in @would_hide_stretches {
     shown.stretch == stretch
       and (shown.line, shown.required) == (target.line, target.required)
@@ -72,21 +77,21 @@ pub spec fn Reviewed.is_true(self, stamp: Stamp) -> Bool {
 pub proof fn nothing_unread_is_approved(was: Reviewed, now: Reviewed, stamp: Stamp) {
   require was.is_true(stamp) and now.is_true(stamp) and was.review.terms == now.review.terms
   claim now.after.layout.follows(now.before.layout, was.review.change, stamp)
-  claim trial.lists_released(was.review.would_release(), now.before, now.after)
+  claim trial.lists_released_points(was.review.would_release(), now.before, now.after)
   claim trial.lists_released_stretches(was.review.would_release_stretches(), now.before, now.after)
   claim every point: Text, building: Text {
-    if trial.hides_further(now.before.layout, now.after.layout, point, building) {
-      was.review.shows_obstruction(now.after, point, building)
+    if trial.hides_point_further(now.before.layout, now.after.layout, point, building) {
+      was.review.shows_point_blocker(now.after, point, building)
     }
   } by {
-    obstruction_was_shown(was, now, point, building)
+    point_blocker_was_shown(was, now, point, building)
   }
 
   claim every stretch: Text, building: Text {
     if trial.hides_stretch_further(now.before.layout, now.after.layout, stretch, building) {
-      was.review.shows_shadow(now.after, stretch, building)
+      was.review.shows_stretch_blocker(now.after, stretch, building)
     }
   } by {
-    shadow_was_shown(was, now, stretch, building)
+    stretch_blocker_was_shown(was, now, stretch, building)
   }
 }
