@@ -5,7 +5,7 @@ import server/http { Request, Response, SignedIn }
 import server/saved_state { Tx }
 import server/verbs { Verbs }
 import ./access
-import ./hidden { HiddenPoint }
+import ./hidden_points { HiddenPoint }
 import ./hidden_stretches { HiddenStretch }
 import ./items { Change, Refusal }
 import ./layout { Stamp }

@@ -1,113 +1,26 @@
-// What designers are told about a hidden point: what's in the way, whose edits led to that, and how
-// high the eye would have to be.
-import json { Json }
-import ./geometry { Height, Position, Sightline }
-import ./layout { Stamp }
-import ./model { line_to, Model }
+// What's the same in describing a hidden point and a hidden stretch.
 
-part specs/hidden
-
-// Here and in PointBlocker, `eye_height_needed` is none if no height would be enough.
-pub data HiddenPoint {
-  point: Text,
-  surface: Text,
-  position: Position,
-  required: Bool,
-  point_changed_by: Stamp,
-  tower: Text,
-  tower_changed_by: Stamp,
-  eye_height: Int,
-  eye_height_needed: Int?,
-  blocked_by: List<PointBlocker>,
+pub trait Blocker {
+  // The lowest eye height that sees past this building, if any does.
+  need(self) -> Int?
 }
 
-pub HiddenPoint is Json { writes_null = true }
-
-pub data PointBlocker {
-  building: Text,
-  building_changed_by: Stamp,
-  caused_by: Stamp,
-  eye_height_needed: Int?,
-}
-
-pub PointBlocker is Json { writes_null = true }
-
-// Every hidden point, in order of name.
-pub fn list(model: Model) -> List<HiddenPoint> {
-  claim every point: Text, building: Text {
-    if model.obstructions.row((point, building)) is not none {
-      result.any(each => each.point == point)
-    }
+// Raising an eye never hides anything, so the highest of the blockers' needs is enough.
+pub fn height_to_clear<T: Blocker>(blockers: [T]) -> Int? {
+  claim result is none or blockers.any(each => each.need() == result)
+  claim blockers.is_empty() or every eye: Int {
+    (result is some(height) and height <= eye)
+      == blockers.all(each => each.need() is some(needed) and needed <= eye)
   }
 
-  claim every each in result { each.is_accurate(model) }
-
-  describe_all(model, model.obstructions.all().keys())
-}
-
-// Describes each point that one of these obstructions hides, with all that's in its way.
-pub fn describe_all(model: Model, obstructions: [(Text, Text)]) -> List<HiddenPoint> {
-  claim every key in obstructions { result.any(each => each.point == key.0) }
-  claim every each in result { obstructions.any(key => key.0 == each.point) }
-  claim if obstructions.all(key => model.obstructions.has(key)) {
-    every each in result { each.is_accurate(model) }
-  }
-
-  targets_of(obstructions).map(point => describe(model, point))
+  if blockers.any(each => each.need() is none) { return none }
+  blockers.filter_map(each => each.need()).max()
 }
 
 // The names of the points, or of the stretches, that these obstructions hide.
 pub fn targets_of(obstructions: [(Text, Text)]) -> List<Text> {
   claim every key in obstructions { result.has(key.0) }
-  claim every point in result { obstructions.any(key => key.0 == point) }
+  claim every target in result { obstructions.any(key => key.0 == target) }
 
-  Set.of(obstructions.map(((point, _)) => point)).keys()
-}
-
-fn describe(model: Model, name: Text) -> HiddenPoint {
-  claim result.point == name
-  claim every building: Text {
-    if model.obstructions.row((name, building)) is not none { result.is_accurate(model) }
-  }
-
-  point = model.layout.points.get(name) else panic("a hidden point isn't in the layout")
-  tower = model.layout.towers.get(point.item.tower) else panic("a point has no tower")
-  blocked_by = model.obstructions.all().under(name).keys().map(key => blocker(model, key))
-  HiddenPoint {
-    point: name,
-    surface: point.item.surface,
-    position: point.item.position,
-    required: point.item.required,
-    point_changed_by: point.last_change,
-    tower: point.item.tower,
-    tower_changed_by: tower.last_change,
-    eye_height: tower.item.eye_height,
-    eye_height_needed: height_to_clear(blocked_by),
-    blocked_by,
-  }
-}
-
-fn blocker(model: Model, key: (Text, Text)) -> PointBlocker {
-  claim result.building == key.1
-  claim result.is_accurate(model, key.0)
-
-  obstruction = model.obstructions.get(key) else panic("a listed obstruction is missing")
-  building = model.layout.buildings.get(key.1) else panic("a blocker isn't in the layout")
-  PointBlocker {
-    building: key.1,
-    building_changed_by: building.last_change,
-    caused_by: obstruction.cause,
-    eye_height_needed: obstruction.clearance.height(),
-  }
-}
-
-// Raising an eye never puts another building in its way, so the highest of these is enough.
-fn height_to_clear(blockers: [PointBlocker]) -> Int? {
-  claim blockers.is_empty() or every eye: Int {
-    (result is some(height) and height <= eye)
-      == blockers.all(each => each.eye_height_needed is some(needed) and needed <= eye)
-  }
-
-  if blockers.any(each => each.eye_height_needed is none) { return none }
-  blockers.filter_map(each => each.eye_height_needed).max()
+  Set.of(obstructions.map(((target, _)) => target)).keys()
 }

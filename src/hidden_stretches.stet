@@ -2,7 +2,7 @@
 // the way, whose edits led to that, and how high the eye would have to be.
 import json { Json }
 import ./geometry { Height }
-import ./hidden
+import ./hidden { Blocker, height_to_clear, targets_of }
 import ./layout { Stamp }
 import ./model { fan_to, hides_spot, Model, rechecked_stretch }
 import ./shadows { Distance, Line, Part }
@@ -38,6 +38,10 @@ pub data StretchBlocker {
 
 pub StretchBlocker is Json { writes_null = true }
 
+pub StretchBlocker is Blocker {
+  fn need(self) -> Int? { @eye_height_needed }
+}
+
 // Every stretch that has a hidden spot, in order of name.
 pub fn list(model: Model) -> List<HiddenStretch> {
   claim every stretch: Text, building: Text {
@@ -61,7 +65,7 @@ pub fn describe_all(model: Model, obstructions: [(Text, Text)]) -> List<HiddenSt
     every each in result { each.is_accurate(model) }
   }
 
-  hidden.targets_of(obstructions).map(stretch => describe(model, stretch))
+  targets_of(obstructions).map(stretch => describe(model, stretch))
 }
 
 fn describe(model: Model, name: Text) -> HiddenStretch {
@@ -137,16 +141,4 @@ fn parts_hidden_by(blockers: [StretchBlocker]) -> List<Part> {
   }
 
   parts
-}
-
-// Raising an eye never hides a spot, so the highest of these is enough.
-fn height_to_clear(blockers: [StretchBlocker]) -> Int? {
-  claim result is none or blockers.any(each => each.eye_height_needed == result)
-  claim blockers.is_empty() or every eye: Int {
-    (result is some(height) and height <= eye)
-      == blockers.all(each => each.eye_height_needed is some(needed) and needed <= eye)
-  }
-
-  if blockers.any(each => each.eye_height_needed is none) { return none }
-  blockers.filter_map(each => each.eye_height_needed).max()
 }

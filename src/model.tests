@@ -1,4 +1,4 @@
-import ./hidden
+import ./hidden_points
 import ./hidden_stretches
 import ./plain { PlainAirport, Tweak }
 import ./samples {
@@ -35,7 +35,7 @@ fn edit_both(edit model: Model, edit airport: PlainAirport, author: Str, change:
 
   model = edited(model, author, change)
   airport = expected.airport
-  expect hidden.list(model) == airport.hidden
+  expect hidden_points.list(model) == airport.hidden
   expect hidden_stretches.list(model) == airport.hidden_stretches
 }
 

@@ -3,7 +3,7 @@
 // line past one box.
 import json
 import ./geometry { Building, Position, Sightline }
-import ./hidden { PointBlocker, HiddenPoint }
+import ./hidden_points { PointBlocker, HiddenPoint }
 import ./hidden_stretches { HiddenStretch, StretchBlocker }
 import ./items { Change, Delta, Name, Point, Refusal, Stretch, Tower }
 import ./layout { Stamp }

@@ -3,7 +3,7 @@
 // blockers, the totals that follow from them, and who edited each item.
 import json { Json }
 import ./geometry { Position }
-import ./hidden { PointBlocker, HiddenPoint }
+import ./hidden_points { PointBlocker, HiddenPoint }
 import ./hidden_stretches { HiddenStretch, StretchBlocker }
 import ./items { Change, Delta, ItemId }
 import ./layout { Layout }

@@ -5,7 +5,7 @@ import server/store
 import server/verbs { Verbs }
 import ./access
 import ./geometry { Building }
-import ./hidden { HiddenPoint }
+import ./hidden_points { HiddenPoint }
 import ./hidden_stretches { HiddenStretch }
 import ./items { Point, Stretch, Tower }
 import ./layout { Stamped }
@@ -47,7 +47,7 @@ fn show_hidden(caller: SignedIn<Text>, request: Request) -> HiddenReply {
   database.read(request, state => {
     access.permit(state, caller.id, :look)
     HiddenReply {
-      hidden: hidden.list(state.model),
+      hidden: hidden_points.list(state.model),
       hidden_stretches: hidden_stretches.list(state.model),
     }
   })

@@ -3,7 +3,8 @@
 import codec
 import json
 import sha256
-import ./hidden { HiddenPoint }
+import ./hidden
+import ./hidden_points { HiddenPoint }
 import ./hidden_stretches { HiddenStretch }
 import ./items { Change, Refusal }
 import ./layout { Stamp }
@@ -57,7 +58,7 @@ fn review_of(state: State, tried: Trial) -> Review {
     if is_trial_from(tried, before) { result.has_its_terms(before, tried.model) }
   }
 
-  would_hide = hidden.describe_all(tried.model, tried.worsened_points)
+  would_hide = hidden_points.describe_all(tried.model, tried.worsened_points)
   would_hide_stretches = hidden_stretches.describe_all(tried.model, tried.worsened_stretches)
   terms = Terms(state, tried, would_hide, would_hide_stretches)
   Review { change: tried.change, would_hide, would_hide_stretches, terms }

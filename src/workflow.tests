@@ -19,7 +19,7 @@ test "a lowered tower and a raised building are checked together, in either orde
 
   expect status_of(state, "first") == :applied and status_of(state, "second") == :held
   expect review is some(found) and found.would_hide[0].eye_height_needed == 49
-  expect hidden.list(state.model).is_empty()
+  expect hidden_points.list(state.model).is_empty()
 }
 
 fn by_lead() -> Decision { Decision { by: "lea", at: Moment.epoch() } }
@@ -45,7 +45,7 @@ test "two held edits are checked together as the second is approved" {
   current = review(state, second)
   expect current.would_hide.map(each => each.point) == ["far-end", "threshold"]
   approve(edit state, second, current.code(), by_lead())
-  expect hidden.list(state.model) == current.would_hide
+  expect hidden_points.list(state.model) == current.would_hide
 }
 
 // A held edit's id, and the code that it was given as it was held.
@@ -142,6 +142,6 @@ test "any boxes can be read once and approved in any order, and the same is then
     approve_as_read(edit state, reading)
   }
 
-  expect hidden.list(state.model) == hidden.list(reread.model)
+  expect hidden_points.list(state.model) == hidden_points.list(reread.model)
   expect hidden_stretches.list(state.model) == hidden_stretches.list(reread.model)
 }

@@ -4,7 +4,7 @@ import tasks
 import server/scenarios { Reply, TestClient }
 import ../full_size { add_hangar, behind_core, make_optional, threshold }
 import ../geometry { Height }
-import ../hidden { HiddenPoint }
+import ../hidden_points { HiddenPoint }
 import ../items { Change, Point, Stretch }
 import ../samples {
   block, box, crossway, Few, point, raise_hangar, set_building, set_point, set_stretch, set_tower,

@@ -1,5 +1,5 @@
 // What it means for a hidden point's description to be true. Only claims use these.
-part of hidden
+part of hidden_points
 
 // It shows the point and its tower as the model has them, names just the buildings that are in the
 // way, and gives the lowest eye height that clears them all.
