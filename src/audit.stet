@@ -1,32 +1,37 @@
 // What one change to the stored data did to the model, for `State.rules` to judge. This compares
 // the rows before and after. It doesn't use trial.stet's code, so that it catches a slip there.
 import server/store
+import ./changed_rows { for_each_changed, is_unchanged }
 import ./geometry { Clearance, Height }
 import ./items { Change, Delta, Name }
 import ./layout { Layout, Stamp, Stamped }
 import ./model { Model }
 import ./trial { hides_point_further, hides_stretch_further, requires_point, requires_stretch }
 
+// The points, or the stretches, that the change may have hidden further.
+fn suspects<T: Equal + Copy + Owned, O: Equal + Copy + Owned>(
+  before: Model,
+  after: Model,
+  targets: fn(Model) -> read store.Table<Text, T>,
+  obstructions: fn(Model) -> read store.Table<(Text, Text), O>,
+) -> List<Text> {
+  var names = Set<Text>()
+  for_each_changed(obstructions(before), obstructions(after), ((name, _), _) => names.add(name))
+
+  // Moving a target or an eye may leave its obstructions' rows as they were.
+  for_each_changed(targets(before), targets(after), (name, _) => names.add(name))
+  if not is_unchanged(before.layout.towers, after.layout.towers) {
+    names.extend(targets(after).all().keys())
+  }
+
+  names.keys()
+}
+
 // The required points that have gained a blocker, or are hidden and have become required, moved, or
 // have their eye further below what a blocker needs.
 pub fn points_hidden_further(before: Model, after: Model) -> List<Text> {
-  var suspects = Set<Text>()
-  _ = after.obstructions.all_changes(before.obstructions, ((point, _), _, _) => {
-    suspects.add(point)
-    true
-  })
-
-  // Moving a point or an eye may leave its obstructions' rows as they were.
-  _ = after.layout.points.all_changes(before.layout.points, (point, _, _) => {
-    suspects.add(point)
-    true
-  })
-
-  if not after.layout.towers.all_changes(before.layout.towers, (_, _, _) => false) {
-    suspects.extend(after.layout.points.all().keys())
-  }
-
-  suspects.keys().filter(point => is_point_hidden_further(before, after, point))
+  suspects(before, after, it => it.layout.points, it => it.obstructions)
+    .filter(point => is_point_hidden_further(before, after, point))
 }
 
 fn is_point_hidden_further(before: Model, after: Model, name: Text) -> Bool {
@@ -85,22 +90,8 @@ fn eye_height(layout: Layout, tower: Str) -> Height {
 
 // The same for required stretches, which are also hidden further if a blocker hides another spot.
 pub fn stretches_hidden_further(before: Model, after: Model) -> List<Text> {
-  var suspects = Set<Text>()
-  _ = after.stretch_obstructions.all_changes(before.stretch_obstructions, ((stretch, _), _, _) => {
-    suspects.add(stretch)
-    true
-  })
-
-  _ = after.layout.stretches.all_changes(before.layout.stretches, (stretch, _, _) => {
-    suspects.add(stretch)
-    true
-  })
-
-  if not after.layout.towers.all_changes(before.layout.towers, (_, _, _) => false) {
-    suspects.extend(after.layout.stretches.all().keys())
-  }
-
-  suspects.keys().filter(stretch => is_stretch_hidden_further(before, after, stretch))
+  suspects(before, after, it => it.layout.stretches, it => it.stretch_obstructions)
+    .filter(stretch => is_stretch_hidden_further(before, after, stretch))
 }
 
 fn is_stretch_hidden_further(before: Model, after: Model, name: Text) -> Bool {

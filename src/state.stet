@@ -3,6 +3,7 @@ import json { Json }
 import server/saved_state { Tx }
 import server/store
 import ./audit
+import ./changed_rows { for_each_changed, is_unchanged }
 import ./items { Change, ItemId }
 import ./layout { Stamp }
 import ./model { Model }
@@ -67,9 +68,8 @@ pub fn State.direct_edits_to(self, item: ItemId) -> Int {
 // The edits that go into the model between `before` and `after`, with their ids.
 fn entering_edits(before: State, after: State) -> List<(Text, Edit)> {
   var entering = List<(Text, Edit)>()
-  _ = after.edits.all_changes(before.edits, (id, _, now) => {
+  for_each_changed(before.edits, after.edits, (id, now) => {
     if now is some(record) and record.status is :applied | :approved { entering.push((id, record)) }
-    true
   })
 
   entering
@@ -90,7 +90,7 @@ pub State is saved_state.Stored {
 
     // A lead who is named in the server's settings is added in the change that makes their account.
     from_settings = tx.role > 0 and tx.caller_id == ""
-    same_team = team.all_changes(before.team, (_, _, _) => false)
+    same_team = is_unchanged(before.team, team)
     tx.guard_rule("only a lead changes the team", same_team or by_lead or from_settings)
     tx.guard_rule(
       "the team keeps a lead",
