@@ -48,7 +48,7 @@ pub fn Model.with_change(self, change: Change, stamp: Stamp) -> (Model, Change) 
   claim if @layout.rules_out(change) { fails Refusal.conflict }
   claim if succeeds and @is_current() { result.0.layout.past.follows(@layout.past, result.1) }
   claim if succeeds { result.0.layout.honors_removal(@layout, result.1) }
-  claim if succeeds and @is_current() { result.0.blames_fairly(self, stamp) }
+  claim if succeeds and @is_current() { result.0.blames_fairly_for_points(self, stamp) }
   claim if succeeds and @is_current() { result.0.blames_fairly_for_stretches(self, stamp) }
   claim if @is_current() {
     if fails refusal {

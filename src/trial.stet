@@ -18,7 +18,9 @@ pub fn run(before: Model, wanted: Change, stamp: Stamp) -> Trial {
   claim if succeeds and before.is_current() { result.model.is_current() }
   claim if succeeds and before.is_current() and not result.needs_approval() {
     every point: Text, building: Text {
-      if result.model.hides_required(point, building) { before.hides_required(point, building) }
+      if result.model.hides_required_point(point, building) {
+        before.hides_required_point(point, building)
+      }
     }
   }
 

@@ -89,8 +89,8 @@ pub fn submit(edit state: State, change: Change, stamp: Stamp, now: Moment) -> R
   // Whatever the edit, and whatever came before it, no building is newly in a required point's way.
   claim if (old state).model.is_current() {
     every point: Text, building: Text {
-      if state.model.hides_required(point, building) {
-        (old state).model.hides_required(point, building)
+      if state.model.hides_required_point(point, building) {
+        (old state).model.hides_required_point(point, building)
       }
     }
   }

@@ -17,7 +17,7 @@ pub spec fn Model.is_current(self) -> Bool {
   @layout.has_every_tower() and @layout.past.is_sound() and for_points and for_stretches
 }
 
-pub spec fn Model.hides_required(self, point: Text, building: Text) -> Bool {
+pub spec fn Model.hides_required_point(self, point: Text, building: Text) -> Bool {
   @layout.points.row(point)?.item.required == true
     and rechecked_point(@layout, point, building) is not none
 }
@@ -57,7 +57,7 @@ pub spec fn hides_spot(layout: Layout, stretch: Text, building: Text, spot: Int)
 // After the edit `stamp`, an obstruction that was there before keeps its cause, and a new one has
 // that edit as its cause. So that nobody is blamed for someone else's work, the edit that's named
 // also has to be the one that just changed the building, the point or the point's tower.
-pub spec fn Model.blames_fairly(self, before: Model, stamp: Stamp) -> Bool {
+pub spec fn Model.blames_fairly_for_points(self, before: Model, stamp: Stamp) -> Bool {
   every point: Text, building: Text {
     match (before.obstructions.row((point, building)), @obstructions.row((point, building))) {
       (_, none) => true

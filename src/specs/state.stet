@@ -16,7 +16,7 @@ spec fn records_every_change(before: State, after: State) -> Bool {
       stamp = Stamp { edit_id: id, author: record.author }
       after.model.layout.follows(before.model.layout, record.change, stamp)
         and after.model.layout.past.follows(before.model.layout.past, record.change)
-        and after.model.blames_fairly(before.model, stamp)
+        and after.model.blames_fairly_for_points(before.model, stamp)
         and trial.lists_points_hidden_further(record.hid, before.model, after.model)
         and after.model.blames_fairly_for_stretches(before.model, stamp)
         and trial.lists_stretches_hidden_further(record.hid_stretches, before.model, after.model)
