@@ -60,8 +60,8 @@ pub fn State.is_lead(self, member_id: Str) -> Bool { @team.get(member_id)?.role 
 
 fn State.has_lead(self) -> Bool { @team.all().values().any(designer => designer.role is :lead) }
 
-// How many edits have altered this item without being held. It never goes down.
-pub fn State.direct_edits_to(self, item: ItemId) -> Int {
+// How many edits that went in at once have altered this item. It never goes down.
+pub fn State.times_altered_at_once(self, item: ItemId) -> Int {
   @edits.count_by(it => it.altered_at_once, (item.0.name, item.1))
 }
 

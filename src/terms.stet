@@ -5,7 +5,7 @@ import json { Json }
 import ./geometry { Position }
 import ./hidden_points { PointBlocker, HiddenPoint }
 import ./hidden_stretches { HiddenStretch, StretchBlocker }
-import ./items { Change, Delta, ItemId }
+import ./items { Change, ItemId }
 import ./layout { Layout }
 import ./model { Model }
 import ./shadows { Distance, Line }
@@ -14,12 +14,25 @@ import ./trial { hides_point_further, hides_stretch_further, is_trial_from, Tria
 
 part specs/terms
 
-pub data Terms is Json {
+// A review's code is a hash of this record's JSON, and leads hold on to codes across upgrades. So
+// renaming, reordering or adding a field, here or in any type inside it, makes their codes stale.
+// Keep a renamed field's old name with `as`. The tests in scenes/ pin some codes to catch this.
+pub data Terms {
   change: Change,
   points: List<PointTerms>,
   stretches: List<StretchTerms>,
-  direct_edits: Int,  // how many edits have gone in at once to the items that these name
-  handed_to: Text? = none,
+
+  // How many edits that went in at once have altered the items that these terms name.
+  times_altered_at_once: Int,
+
+  // The new tower, if handing the item over is all that releases it. Reviews once named no such
+  // release, and this makes their codes stale. The JSON leaves out a none, so others stay good.
+  only_handed_over_to: Text? = none,
+}
+
+pub Terms is Json {
+  times_altered_at_once as "direct_edits"
+  only_handed_over_to as "handed_to"
 }
 
 pub data PointTerms {
@@ -63,25 +76,14 @@ pub fn Terms.new(
   worsened_points = Set.of(tried.worsened_points)
   worsened_stretches = Set.of(tried.worsened_stretches)
   towers = points.map(each => each.tower) + stretches.map(each => each.tower)
+  release = trial.release_by(tried.change)
   Terms {
     change: tried.change,
     points: points.map(shown => point_terms(shown, worsened_points)),
     stretches: stretches.map(shown => stretch_terms(shown, worsened_stretches)),
-    direct_edits: items_involved(tried, towers).sum(item => state.direct_edits_to(item)),
-    handed_to: handed_to(tried.change),
-  }
-}
-
-// The new tower, if nothing else about the change releases its item. Reviews once named no such
-// release, so this makes their codes stale. The JSON leaves out a none, so other codes stay good.
-fn handed_to(merged: Change) -> Text? {
-  match merged {
-    :point(Delta { from: some(was), to: some(now), .. })
-      if was.required and now.required and was.tower != now.tower => now.tower
-    :stretch(Delta { from: some(was), to: some(now), .. })
-      if was.required and now.required and was.tower != now.tower and was.line == now.line =>
-        now.tower
-    else => none
+    times_altered_at_once: items_involved(tried, towers)
+      .sum(item => state.times_altered_at_once(item)),
+    only_handed_over_to: if release is some(:handed_over(tower)) { tower } else { none },
   }
 }
 

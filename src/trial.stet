@@ -1,6 +1,6 @@
 // Trying a change on a copy of the model, to see what it would hide or release.
 import ./geometry { Clearance, Height, Sightline }
-import ./items { Change, Name }
+import ./items { Change, Delta, Name }
 import ./layout { Layout, Stamp }
 import ./model { fan_to, hides_spot, line_to, Model, rechecked_point, rechecked_stretch }
 import ./shadows { Fan, Line, Shadow }
@@ -131,24 +131,41 @@ pub fn Trial.needs_approval(self) -> Bool {
     or @worsened_stretches.any(((stretch, _)) => @model.layout.is_stretch_required(stretch))
 }
 
-// The required points that a change makes optional, removes or gives to another tower. It has to be
-// a merged change, since only then is `from` the item as it stands.
+// How a change relieves a tower of a point or a stretch that it had to see.
+pub type Release =
+  | dropped                // It's removed or made optional, or it's a stretch with another line.
+  | handed_over(to: Name)  // None of those, but it has another tower.
+
+// It has to be a merged change, since only then is `from` the item as it stands.
+pub fn release_by(merged: Change) -> Release? {
+  match merged {
+    :point(Delta { from: some(was), to, .. }) if was.required => {
+      now = to else return :dropped
+      if now.required { handover(was.tower, now.tower) } else { :dropped }
+    }
+    :stretch(Delta { from: some(was), to, .. }) if was.required => {
+      now = to else return :dropped
+
+      // Any other line could leave out part of a runway.
+      if now.required and now.line == was.line { handover(was.tower, now.tower) } else { :dropped }
+    }
+    else => none
+  }
+}
+
+fn handover(from: Name, to: Name) -> Release? {
+  if to == from { none } else { :handed_over(to) }
+}
+
 pub fn points_released_by(merged: Change) -> List<Text> {
-  :point(delta) = merged else return []
-  is_kept = delta.to?.required == true and delta.to?.tower == delta.from?.tower
-  if delta.from?.required == true and not is_kept { [delta.name] } else { [] }
+  if merged is :point(delta) and release_by(merged) is not none { [delta.name] } else { [] }
 }
 
-// The same for stretches. Any other line releases one too, since it could drop part of a runway.
 pub fn stretches_released_by(merged: Change) -> List<Text> {
-  :stretch(delta) = merged else return []
-  is_kept = delta.to?.required == true
-    and delta.to?.tower == delta.from?.tower
-    and delta.to?.line == delta.from?.line
-  if delta.from?.required == true and not is_kept { [delta.name] } else { [] }
+  if merged is :stretch(delta) and release_by(merged) is not none { [delta.name] } else { [] }
 }
 
-// The view that one obstruction takes away.
+// The view of a point that one building takes away.
 data PointLoss { required: Bool, line: Sightline, clearance: Clearance }
 
 fn point_loss(model: Model, key: (Text, Text)) -> PointLoss? {
