@@ -10,6 +10,10 @@ part specs/model, proofs/model
 
 pub const max_obstructions = 25_000  // of points and stretches together
 
+// Partway through a retrace, a table may still hold old obstructions that are about to be cleared.
+// Past this size it would be over the limit even if they all were, so the retrace gives up early.
+const max_while_retracing = 2 * max_obstructions
+
 // A building that's in the way of a point. `cause` is the edit that put it in the way.
 pub data Obstruction { clearance: Clearance, cause: Stamp }
 
@@ -129,9 +133,7 @@ fn retrace_points(
     )
 
     retrace_point(edit obstructions, before, after, point, boxes, stamp)
-
-    // Give up early once it would be over the limit even if every old obstruction were cleared.
-    if obstructions.size() > 2 * max_obstructions { fail Refusal.too_many_obstructions }
+    if obstructions.size() > max_while_retracing { fail Refusal.too_many_obstructions }
   }
 }
 
@@ -208,7 +210,7 @@ fn retrace_stretches(
     )
 
     retrace_stretch(edit obstructions, before, after, stretch, boxes, stamp)
-    if obstructions.size() > 2 * max_obstructions { fail Refusal.too_many_obstructions }
+    if obstructions.size() > max_while_retracing { fail Refusal.too_many_obstructions }
   }
 }
 
