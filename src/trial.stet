@@ -5,7 +5,7 @@ import ./layout { Layout, Stamp }
 import ./model { fan_to, hides_spot, line_to, Model, rechecked_point, rechecked_stretch }
 import ./shadows { Fan, Line, Shadow }
 
-part specs/trial, specs/trial_stretches
+part specs/trial, specs/trial_points, specs/trial_stretches
 
 pub data Trial {
   model: Model,                            // as the change would leave it
@@ -85,10 +85,7 @@ pub fn run(before: Model, wanted: Change, stamp: Stamp) -> Trial {
 
 fn worsened_points(before: Model, after: Model) -> List<(Text, Text)> {
   claim if before.is_current() and after.is_current() {
-    every point: Text, building: Text {
-      result.has((point, building))
-        == hides_point_further(before.layout, after.layout, point, building)
-    }
+    lists_worsened_points(result, before, after)
   }
 
   keys = after.obstructions.all().keys()

@@ -101,21 +101,6 @@ pub proof fn no_spot_is_lost(
   prove not hides_stretch_further(before, after, stretch, building)
 }
 
-// Nor does such a change relieve a tower of anything. It has to see each point, and each stretch
-// along the same line, that it had to before.
-pub proof fn no_tower_is_relieved(before: Layout, after: Layout, name: Text) {
-  require not needs_lead(before, after)
-  claim if before.points.row(name)?.item is some(was) and was.required {
-    after.points.row(name)?.item is some(now) and now.required and now.tower == was.tower
-  }
-
-  claim if before.stretches.row(name)?.item is some(was) and was.required {
-    after.stretches.row(name)?.item is some(now)
-      and now.required
-      and (now.tower, now.line) == (was.tower, was.line)
-  }
-}
-
 // Nor does such a change cost the tower team any height. If raising the eye by some amount would
 // have cleared a building before, it still does.
 pub proof fn no_remedy_is_lost(
