@@ -5,7 +5,7 @@ import ./layout { Layout, Stamp }
 import ./model { fan_to, hides_spot, line_to, Model, rechecked_point, rechecked_stretch }
 import ./shadows { Fan, Line, Shadow }
 
-part specs/trial, specs/trial_points, specs/trial_stretches
+part specs/trial, specs/trial_points, specs/trial_stretches, proofs/trial
 
 pub data Trial {
   model: Model,                            // as the change would leave it
@@ -15,72 +15,31 @@ pub data Trial {
 }
 
 pub fn run(before: Model, wanted: Change, stamp: Stamp) -> Trial {
-  claim if succeeds and before.is_current() { result.model.is_current() }
-  claim if succeeds and before.is_current() and not result.needs_approval() {
-    every point: Text, building: Text {
-      if result.model.hides_required_point(point, building) {
-        before.hides_required_point(point, building)
-      }
-    }
-  }
-
+  // It makes the change just as the model would, and refuses nothing that the model accepts.
   claim if before.with_change(wanted, stamp) returns (after, change) {
     succeeds and identical(result.model, after) and result.change == change
   }
 
-  claim if succeeds and before.is_current() {
-    every point: Text, building: Text {
-      result.worsened_points.has((point, building))
-        == hides_point_further(before.layout, result.model.layout, point, building)
-    }
-  }
+  // It finds just what the change hides further.
+  claim if succeeds and before.is_current() { is_trial_from(result, before) }
 
+  // The merged change is enough to tell what's released.
   claim if succeeds {
     lists_released_points(points_released_by(result.change), before, result.model)
+      and lists_released_stretches(stretches_released_by(result.change), before, result.model)
   }
 
-  claim if succeeds and before.is_current() {
-    lists_worsened_stretches(result.worsened_stretches, before, result.model)
-  }
-
-  claim if succeeds {
-    lists_released_stretches(stretches_released_by(result.change), before, result.model)
-  }
-
+  // It asks for approval exactly when the rule says that the lead is needed.
   claim if succeeds and before.is_current() {
     result.needs_approval() == needs_lead(before.layout, result.model.layout)
+  } by {
+    required_points_are_noticed(result, before)
+    required_stretches_are_noticed(result, before)
   }
 
   (after, change) = before.with_change(wanted, stamp)
-  keys = worsened_points(before, after)
-  prove every key in keys {
-    if before.is_current() and after.layout.is_point_required(key.0) {
-      hides_required_point_further(before.layout, after.layout)
-    }
-  } by {
-    prove keys.has((key.0, key.1))
-  }
-
-  prove if before.is_current() {
-    keys.any(((point, _)) => after.layout.is_point_required(point))
-      == hides_required_point_further(before.layout, after.layout)
-  }
-
-  stretch_keys = worsened_stretches(before, after)
-  prove every key in stretch_keys {
-    if before.is_current() and after.layout.is_stretch_required(key.0) {
-      hides_required_stretch_further(before.layout, after.layout)
-    }
-  } by {
-    prove stretch_keys.has((key.0, key.1))
-  }
-
-  prove if before.is_current() {
-    stretch_keys.any(((stretch, _)) => after.layout.is_stretch_required(stretch))
-      == hides_required_stretch_further(before.layout, after.layout)
-  }
-
-  Trial { model: after, change, worsened_points: keys, worsened_stretches: stretch_keys }
+  (points, stretches) = (worsened_points(before, after), worsened_stretches(before, after))
+  Trial { model: after, change, worsened_points: points, worsened_stretches: stretches }
 }
 
 fn worsened_points(before: Model, after: Model) -> List<(Text, Text)> {
@@ -122,8 +81,7 @@ fn worsened_stretches(before: Model, after: Model) -> List<(Text, Text)> {
 }
 
 pub fn Trial.needs_approval(self) -> Bool {
-  not points_released_by(@change).is_empty()
-    or not stretches_released_by(@change).is_empty()
+  release_by(@change) is not none
     or @worsened_points.any(((point, _)) => @model.layout.is_point_required(point))
     or @worsened_stretches.any(((stretch, _)) => @model.layout.is_stretch_required(stretch))
 }

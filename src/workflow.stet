@@ -87,6 +87,8 @@ fn stretches_hidden(tried: Trial) -> List<Text> {
 // Records a new edit, and applies or holds it. Returns its review if it's held.
 pub fn submit(edit state: State, change: Change, stamp: Stamp, now: Moment) -> Review? {
   // Whatever the edit, and whatever came before it, no building is newly in a required point's way.
+  // The claims about `needs_lead` say more, but only if that's defined rightly. This one states the
+  // harm without it, so it would catch a slip there.
   claim if (old state).model.is_current() {
     every point: Text, building: Text {
       if state.model.hides_required_point(point, building) {
@@ -106,6 +108,7 @@ pub fn submit(edit state: State, change: Change, stamp: Stamp, now: Moment) -> R
       }
   }
 
+  // Whatever it does to the model needed no lead.
   claim if succeeds and (old state).model.is_current() {
     not trial.needs_lead((old state).model.layout, state.model.layout)
   }
