@@ -70,6 +70,15 @@ fn describe(model: Model, name: Text) -> HiddenPoint {
   point = model.layout.points.get(name) else panic("a hidden point isn't in the layout")
   tower = model.layout.towers.get(point.item.tower) else panic("a point has no tower")
   blocked_by = model.obstructions.all().under(name).keys().map(key => blocker(model, key))
+
+  // The proof takes a long search without these two steps.
+  prove every each in blocked_by { each.is_accurate(model, name) }
+  prove every building: Text {
+    if model.obstructions.row((name, building)) is not none {
+      blocked_by.any(each => each.building == building)
+    }
+  }
+
   HiddenPoint {
     point: name,
     surface: point.item.surface,

@@ -1,4 +1,4 @@
-// The parts of `State.rules`, which every change to the stored data has to pass.
+// What `State.rules` checks at every save, by subject.
 part of state
 
 // The edits that go into the model between `before` and `after`, with their ids.
@@ -76,18 +76,4 @@ fn guard_releasing(before: Layout, after: Layout, entering: [(Text, Edit)], edit
     "only its approval lets an edit release a required stretch",
     audit.keeps_required_stretches(before, after) or is_approved,
   )
-}
-
-// This does nothing at run time. A new model is current, and the prover has to show that no route
-// or job can leave it stale or get round the workflow.
-fn require_proofs(before: State, after: State, user_id: Text) {
-  proved require if before.model.is_current() { after.model.is_current() }
-  proved require if before.model.is_current() { records_every_change(before, after) }
-  proved require if before.model.is_current() { hides_only_with_approval(before, after, user_id) }
-
-  proved require releases_points_only_with_approval(before, after, user_id)
-  proved require releases_stretches_only_with_approval(before, after, user_id)
-  proved require removals_are_real(before, after)
-  proved require names_the_caller(before, after, user_id)
-  proved require keeps_to_roles(before, after, user_id)
 }

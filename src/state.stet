@@ -76,6 +76,12 @@ pub State is saved_state.Stored {
     guard_records(before, after, entering, edit tx)
     guard_hiding(before.model, model, entering, edit tx)
     guard_releasing(before.model.layout, model.layout, entering, edit tx)
-    if not tx.skips_proof { require_proofs(before, after, tx.user_id) }
+
+    // These never run, and are proved of every route and job. A new model is current, so it always
+    // is. They have to stay in this function, or the prover won't pass them on to the routes.
+    if not tx.skips_proof {
+      proved require if before.model.is_current() { model.is_current() }
+      proved require keeps_to_workflow(before, after, tx.user_id)
+    }
   }
 }

@@ -1,6 +1,18 @@
 // What every change to the stored data has to do, whichever route makes it. Only proofs use these.
 part of state
 
+// All of the rules below.
+spec fn keeps_to_workflow(before: State, after: State, user_id: Text) -> Bool {
+  releases_points_only_with_approval(before, after, user_id)
+    and releases_stretches_only_with_approval(before, after, user_id)
+    and removals_are_real(before, after)
+    and names_the_caller(before, after, user_id)
+    and keeps_to_roles(before, after, user_id)
+    and if before.model.is_current() {
+      records_every_change(before, after) and hides_only_with_approval(before, after, user_id)
+    }
+}
+
 // The edit goes into the model in this change.
 spec fn enters(before: State, after: State, id: Text) -> Bool {
   is_in_model(after.edits.row(id)) and not is_in_model(before.edits.row(id))
