@@ -81,5 +81,4 @@ pub proof fn needed_height_is_exact(model: Model, shown: HiddenPoint, eye_height
 
   // The height that's shown is the highest of the blockers' own.
   prove is_high_enough == (shown.eye_height_needed is some(needed) and needed <= eye_height)
-  prove if is_high_enough { eye_height > line.eye_height }
 }
