@@ -82,8 +82,10 @@ pub fn snapshot(designer: TestClient) -> List<Text> {
   ["/model", "/hidden", "/edits"].map(path => designer.get(path).body)
 }
 
+// The JSON of a stretch's `parts`.
 pub fn parts(runs: [(Int, Int)]) -> Text {
-  "[{runs.map(((first, last)) => json.object().put("first", first).put("last", last).finish()).join(",")}]"
+  objects = runs.map(run => json.object().put("first", run.0).put("last", run.1).finish())
+  "[{objects.join(",")}]"
 }
 
 // Whether the list has just the runway, with these parts and this need.
